@@ -56,10 +56,10 @@ fn Machine.next_arrival(self) -> Int? {
 // Follows `pick` up to the next decision. An arrival is one under every policy, so that a student
 // has the chance to interrupt a process that she shouldn't.
 pub fn Machine.after(self, pick: Pick) -> Machine {
-  :run(place) = pick else return Machine { ..self, now: @next_arrival() else @now }
+  :run(place) = pick else return Machine { ..copy self, now: @next_arrival() else @now }
 
   length = @run_length(place)
-  var next = Machine { ..self, now: @now + length, last_ran: place }
+  var next = Machine { ..copy self, now: @now + length, last_ran: place }
   next.jobs[place].left -= length
   next.jobs[place].waiting_since = next.now
   next.turn_used = if next.jobs[place].left == 0 { 0 } else { (@turn_used + length) % @quantum }

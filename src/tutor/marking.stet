@@ -1,0 +1,96 @@
+// Marking. Only a student's picks are saved, and her timeline and mark come from replaying them.
+import /share/problem { Pick, Problem }
+import ./machine { Machine }
+import ./policies
+
+// One decision. `ran` is what the timeline followed, from `before.now` up to `until`.
+pub data Step { before: Machine, pick: Pick, ran: Pick, until: Int }
+
+pub fn Step.is_slip(self) -> Bool { @pick != @ran }
+
+// `cpu` is stopped at the next decision, unless it's done.
+pub data Replay { steps: List<Step>, cpu: Machine }
+
+pub fn Replay.slips(self) -> Int { @steps.count(step => step.is_slip()) }
+
+// What the timeline follows when `pick` is made.
+fn followed(cpu: Machine, pick: Pick) -> Pick {
+  claim policies.allows(cpu, result)
+  claim (result == pick) == policies.allows(cpu, pick)
+
+  if policies.allows(cpu, pick) { pick } else { policies.correction(cpu) }
+}
+
+pub fn replay(given: Problem, picks: [Pick]) -> Replay {
+  claim result.steps.size == picks.size
+  claim every i, step in result.steps { step.pick == picks[i] and is_fair(step) }
+  claim result.cpu == reached(Machine(given), picks)
+  claim result.slips() == slips_in(Machine(given), picks)
+
+  var steps = List<Step>(), cpu = Machine(given)
+  for done, pick in picks {
+    invariant steps.size == done
+    invariant every i, step in steps { step.pick == picks[i] and is_fair(step) }
+    invariant cpu == reached(Machine(given), picks[..done])
+    invariant steps.count(step => step.is_slip()) == slips_in(Machine(given), picks[..done])
+
+    ran = followed(cpu, pick)
+    next = cpu.after(ran)
+    steps.push(Step { before: cpu, pick, ran, until: next.now })
+    cpu = next
+  }
+
+  Replay { steps, cpu }
+}
+
+// Plays a whole problem, making each pick by `choose`.
+pub fn play_out(given: Problem, choose: fn(Machine) -> Pick) -> Replay {
+  var picks = List<Pick>(), cpu = Machine(given)
+  while not cpu.is_done() {
+    pick = choose(cpu)
+    picks.push(pick)
+    cpu = cpu.after(followed(cpu, pick))
+  }
+
+  replay(given, picks)
+}
+
+pub fn solution(given: Problem) -> Replay { play_out(given, policies.correction) }
+
+// ## What's proved about marks
+
+// The timeline obeys the policy, and a pick is a slip just when the policy forbids it.
+spec fn is_fair(step: Step) -> Bool {
+  policies.allows(step.before, step.ran)
+    and step.is_slip() != policies.allows(step.before, step.pick)
+}
+
+spec fn reached(start: Machine, picks: [Pick]) -> Machine {
+  pick = picks.last() else return start
+  cpu = reached(start, picks[..picks.size - 1])
+  cpu.after(followed(cpu, pick))
+}
+
+spec fn slips_in(start: Machine, picks: [Pick]) -> Int {
+  pick = picks.last() else return 0
+  earlier = picks[..picks.size - 1]
+  slips_in(start, earlier) + if policies.allows(reached(start, earlier), pick) { 0 } else { 1 }
+}
+
+// Two students make the same picks, except that one slips where the other picks the correction.
+// They end up at the same point, and exactly one mark apart.
+pub proof fn one_slip_costs_one_mark(start: Machine, careless: [Pick], careful: [Pick], at: Size) {
+  require at < careless.size and careful.size == careless.size
+  require every i in 0..careless.size { i == at or careless[i] == careful[i] }
+  require not policies.allows(reached(start, careless[..at]), careless[at])
+  require careful[at] == policies.correction(reached(start, careless[..at]))
+  claim reached(start, careless) == reached(start, careful)
+  claim slips_in(start, careless) == slips_in(start, careful) + 1
+
+  last = careless.size - 1
+  if at < last {
+    one_slip_costs_one_mark(start, careless[..last], careful[..last], at)
+  } else {
+    prove careless[..last] == careful[..last]
+  }
+}

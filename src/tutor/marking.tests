@@ -1,0 +1,81 @@
+import /share/problem { Policy }
+import ./policies { picks_of, problem_of }
+
+test "after a slip, the timeline goes on from the correction" {
+  replayed = replay(problem_of(:shortest_job, [(0, 5), (1, 3), (3, 2)]), picks_of("ABACB"))
+  expect replayed.steps.map(step => step.ran) == picks_of("AAACB")
+  expect replayed.steps.map(step => step.until) == [1, 3, 5, 7, 10]
+  expect replayed.slips() == 1 and replayed.cpu.is_done()
+}
+
+test "the timeline follows whichever side of a tie was picked" {
+  picks = picks_of(each("AB", "BA"))
+  replayed = replay(problem_of(:first_come, [(0, 2), (0, 3)]), picks)
+  expect replayed.steps.map(step => step.ran) == picks and replayed.slips() == 0
+}
+
+test "the longest problem there can be is played to its end" {
+  solved = solution(problem_of(:round_robin, List.filled(6, (30, 30)), quantum: 1))
+  expect solved.steps.size == 181 and solved.cpu.now == 210
+}
+
+// ## Against a slow model
+
+// Small numbers make ties and idle gaps likely.
+type Small = Int where 1 <= it <= 7
+type SmallPairs = List<(Small, Small)> where 2 <= it.size <= 6
+
+test "whatever is picked, the timeline is one that the policy could have made" (
+  policy: Policy,
+  quantum: Small,
+  pairs: SmallPairs,
+  seed: u16,
+) {
+  given = problem_of(policy, pairs.map(((arrival, work)) => (arrival - 1, Int(work))), quantum)
+  played = play_out(given, cpu => cpu.choices()[(Int(seed) / (cpu.now + 1)) % cpu.choices().size])
+  units = played.steps.flat_map(step => List.filled(step.until - step.before.now, step.ran))
+  check_unit_by_unit(given, units)
+}
+
+// Follows a timeline one unit at a time, with a real queue. Those who join it at the same moment
+// share a place.
+fn check_unit_by_unit(given: Problem, units: [Pick]) {
+  var left = given.processes.map(process => Int(process.work))
+  var queue = List<List<Size>>(), current: Size? = none, turn = 0
+  for now, unit in units {
+    var joining = List<Size>()
+    for place, process in given.processes {
+      if process.arrival == now { joining.push(place) }
+    }
+
+    is_turn_over = given.policy == :round_robin and turn == given.quantum
+    if (is_turn_over or given.policy == :shortest_remaining) and current.take() is some(place) {
+      joining.push(place)
+    }
+
+    if not joining.is_empty() { queue.push(joining) }
+    if current is none and unit is :run(chosen) {
+      waiting = queue.flat_map(group => copy group)
+      if given.policy is :first_come | :round_robin {
+        expect queue[0].has(chosen)
+      } else {
+        expect waiting.has(chosen) and waiting.all(other => left[chosen] <= left[other])
+      }
+
+      for edit group in queue { group.retain(other => other != chosen) }
+      queue.retain(group => not group.is_empty())
+      (current, turn) = (chosen, 0)
+    }
+
+    if current is some(place) {
+      expect unit == :run(place)
+      left[place] -= 1
+      turn += 1
+      if left[place] == 0 { current = none }
+    } else {
+      expect queue.is_empty()
+    }
+  }
+
+  expect left.all(amount => amount == 0)
+}
