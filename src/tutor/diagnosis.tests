@@ -1,0 +1,54 @@
+import ./policies { picks_of, problem_of }
+
+fn blamed(policy: Policy, pairs: [(Int, Int)], letters: Str) -> List<Confusion> {
+  blame(policy, marking.replay(problem_of(policy, pairs), picks_of(letters)).steps)
+}
+
+const three = [(0, 5), (1, 3), (3, 2)]
+
+test "a student who makes no slip isn't told that she's confused" {
+  expect blamed(:shortest_job, three, each("", "AAACB")).is_empty()
+}
+
+test "one policy is told from another" {
+  expect blamed(:shortest_job, three, "AAABB") == [:first_come]
+  expect blamed(:shortest_job, three, "ABACB") == [:shortest_remaining]
+  expect blamed(:first_come, three, "AAACC") == [:shortest_job]
+  expect blamed(:first_come, three, "ABBBC") == [:round_robin, :round_robin]
+  expect blamed(:shortest_remaining, three, "AABCA") == [:shortest_job]
+}
+
+test "each misread rule is recognized" {
+  expect blamed(:shortest_remaining, [(0, 5), (3, 4)], "ABB") == [:total_work]
+  expect blamed(:shortest_job, [(0, 3), (1, 2), (2, 6)], "AAACC") == [:longest_first]
+  expect blamed(:first_come, [(0, 3), (1, 4), (2, 6)], "ABC") == [:newest_first, :newest_first]
+  expect blamed(:first_come, [(0, 3), (2, 6), (1, 4)], "AAAB") == [:list_order]
+  expect blamed(:round_robin, [(0, 5), (1, 4), (3, 6)], "AABBC") == [:queue_jumping]
+  expect blamed(:round_robin, [(0, 5), (1, 6)], "AB") == [:short_turns]
+  expect blamed(:shortest_job, three, "C-") == [:too_early, :needless_idle]
+}
+
+test "a later slip can change what an earlier one is put down to" {
+  pairs = [(0, 5), (1, 3), (2, 6)]
+  expect blamed(:shortest_job, pairs, "AB") == [:shortest_remaining]
+  expect blamed(:shortest_job, pairs, "ABC") == [:newest_first, :newest_first]
+}
+
+test "right picks decide between two confusions that explain the same slip" {
+  // Shortest remaining time would pick C too, but not B, which went first in the tie at the start.
+  steps = marking.replay(problem_of(:first_come, [(0, 4), (0, 6), (1, 1)]), picks_of("BC")).steps
+  expect causes(:first_come, steps)[1] == [:newest_first, :shortest_remaining]
+}
+
+test "a slip that fits no confusion isn't blamed on one" {
+  pairs = [(0, 5), (1, 9), (2, 7), (3, 6)]
+  expect marking.replay(problem_of(:shortest_job, pairs), picks_of("AAAAC")).slips() == 1
+  expect blamed(:shortest_job, pairs, "AAAAC").is_empty()
+}
+
+test "a problem only reveals the confusions that would go wrong on it" {
+  in_order_of_size = problem_of(:shortest_job, [(0, 3), (1, 4), (2, 5)])
+  expect revealed_by(in_order_of_size)
+    == [:longest_first, :round_robin, :newest_first, :too_early, :needless_idle]
+  expect revealed_by(problem_of(:shortest_job, three)) == suspects(:shortest_job)
+}
