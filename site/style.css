@@ -14,3 +14,35 @@ fieldset[name=code] { display: contents }
 .short-form { max-width: 28rem }
 .cards { display: grid; grid-template-columns: repeat(auto-fill, minmax(min(19rem, 100%), 1fr)); gap: 1rem }
 .card.dashed { border: 1px dashed var(--input); background: none; box-shadow: none }
+
+/* Each process has a color. None is red or green, which are kept for wrong and right. */
+:root {
+  --on-process: light-dark(#fff, #14131f);
+  --right: light-dark(#15803d, #4ade80);
+  --wrong: light-dark(#dc2626, #f87171);
+}
+.process-0 { --process: light-dark(#2563eb, #7db1ff) }
+.process-1 { --process: light-dark(#b45309, #fbbf24) }
+.process-2 { --process: light-dark(#0e7490, #3fd4e8) }
+.process-3 { --process: light-dark(#a21caf, #eb8df7) }
+.process-4 { --process: light-dark(#5b21b6, #b5a1fc) }
+.process-5 { --process: light-dark(#6b4f3a, #d6b99d) }
+.process-6 { --process: light-dark(#6b7280, #9ca3af) }
+
+.token {
+  display: inline-grid;
+  flex: none;
+  place-content: center;
+  min-width: 1.5rem;
+  height: 1.5rem;
+  padding-inline: 0.25rem;
+  border-radius: 0.375rem;
+  background: var(--process);
+  color: var(--on-process);
+  font-size: 0.8125rem;
+  font-weight: 700;
+}
+
+.policy-rule { max-width: none; padding: 0.75rem 1rem; border-radius: var(--radius); background: color-mix(in srgb, var(--primary) 9%, transparent) }
+.process-facts { --gap: 0.5rem 1.5rem; color: var(--muted-foreground) }
+.decisions .time { width: 3.25rem; flex: none; color: var(--muted-foreground); font-variant-numeric: tabular-nums }

@@ -7,6 +7,7 @@ import ./classes
 import ./people
 import ./reset
 import ./state { database }
+import ./examples
 
 // To keep one user from filling the server, add `calls_per_tenant` (`stet doc OVERLOAD`).
 pub fn config() -> http.Config {
@@ -19,6 +20,7 @@ pub fn config() -> http.Config {
 pub fn add(edit router: backend.Router) {
   account.add_routes(edit router)
   classes.add_routes(edit router)
+  examples.add_routes(edit router)
   people.add_routes(edit router)
   reset.add_routes(edit router)
   backend.add_sign_out(edit router, database)

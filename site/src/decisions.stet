@@ -1,0 +1,30 @@
+// The decisions that have been answered, each with its solution.
+import icons { Icon }
+import ../../share/problem { Problem }
+import ../../src/tutor/board { Decision }
+import ./timeline { Token }
+
+// The policy's name, with its quantum if it has one.
+pub fn policy_name(given: Problem) -> Text {
+  title = given.policy.title
+  if given.policy == :round_robin { "{title}, quantum {given.quantum}" } else { title }
+}
+
+pub view PolicyRule(given: Problem) {
+  <p class="policy-rule"><strong>"{policy_name(given)}. "</strong>{given.policy.rule()}</p>
+}
+
+pub view DecisionList(decisions: [Decision]) {
+  <ol class="list decisions">
+    for decision in decisions {
+      <li>
+        <span class="time">"t = {decision.start}"</span>
+        <Token pick={decision.ran}/>
+        <div><span>{decision.reason}</span><small>{decision.events}</small></div>
+        if decision.pick != decision.ran {
+          <span class="badge danger"><Icon name={icons.x}/>"Picked {decision.pick.label()}"</span>
+        }
+      </li>
+    }
+  </ol>
+}
