@@ -46,3 +46,7 @@ fieldset[name=code] { display: contents }
 .policy-rule { max-width: none; padding: 0.75rem 1rem; border-radius: var(--radius); background: color-mix(in srgb, var(--primary) 9%, transparent) }
 .process-facts { --gap: 0.5rem 1.5rem; color: var(--muted-foreground) }
 .decisions .time { width: 3.25rem; flex: none; color: var(--muted-foreground); font-variant-numeric: tabular-nums }
+
+.class-card { display: grid; align-content: space-between; gap: 1rem; min-height: 9rem; border-top: 4px solid var(--primary); color: inherit; text-decoration: none; overflow-wrap: anywhere }
+.class-card:hover { border-color: var(--primary) }
+.join-code strong { font: 700 1.25rem ui-monospace, monospace; letter-spacing: 0.05em }

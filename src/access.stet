@@ -3,7 +3,7 @@
 import calls
 import server/backend { User }
 import ./roles { Role }
-import ./state { Class, State }
+import ./state { Class, Enrollment, State }
 
 // ## Instructors
 
@@ -19,4 +19,35 @@ fn teaches(user: User, class: Class) -> Bool {
 pub fn taught_classes(db: State, user: User) -> List<(Text, Class)> {
   own = db.classes.all_with_key(it => it.instructor, user.id).to_list()
   own.filter(((_, class)) => teaches(user, class))
+}
+
+pub fn taught_class(db: State, user: User, id: Str) -> Class {
+  if db.classes.get(id) is some(class) and teaches(user, class) { return class }
+  fail calls.not_found("You don't teach a class at this address.")
+}
+
+// The students in a class, by id.
+pub fn roster(db: State, user: User, class_id: Str) -> List<(Text, Enrollment)> {
+  _ = taught_class(db, user, class_id)
+  db.enrollments.all().under(class_id).map(row => (row.key().1, row.value()))
+}
+
+// ## Students
+
+// Returns the id of the class that this code lets the user into.
+pub fn class_to_join(db: State, user: User, code: Str) -> Text {
+  (id, class) = db.classes.find(it => it.code, code)
+    else fail calls.invalid("No class has that code. Check it with your instructor.", field: "code")
+  if class.instructor_id == user.id { fail calls.invalid("That's your own class.", field: "code") }
+  id
+}
+
+pub fn joined_classes(db: State, user: User) -> List<(Text, Class)> {
+  keys = db.enrollments.all_with_key(it => it.student, user.id).keys()
+  keys.map(((id, _)) => (id, joined_class(db, user, id)))
+}
+
+pub fn joined_class(db: State, user: User, id: Str) -> Class {
+  if db.classes.get(id) is some(class) and db.enrollments.has((id, user.id)) { return class }
+  fail calls.not_found("You aren't in a class at this address.")
 }

@@ -1,19 +1,80 @@
 import test_tabs { css }
-import server/scenarios
+import server/scenarios { TestClient, becomes_true, wait }
 import ./account { joined, signed_in }
 import ./main { play }
+import ./people { invited }
 
 with scenarios
 
-test "an instructor creates classes, and sees the newest first" with test_tabs {
+// A class that Ida teaches. Most scenes start from one.
+pub data Classroom { ida: TestClient, id: Text }
+
+pub fn Classroom.new() -> Classroom {
+  (ida, _) = invited("ida", :instructor)
+  id = ida.send(Server.classes.create("Systems"))
+  Classroom { ida, id }
+}
+
+pub fn Classroom.code(self) -> Text { @ida.send(Server.classes.taught(@id)).code }
+
+pub fn Classroom.enroll(self, name: Str) -> TestClient {
+  student = joined(name)
+  _ = student.send(Server.classes.join(@code()))
+  student
+}
+
+pub fn Classroom.student_id(self, name: Str) -> Text {
+  copy (@ida.send(Server.classes.students(@id)).first_where(it => it.name == name) else never).id
+}
+
+test "an instructor creates classes, renames one, and sees the newest first" with test_tabs {
   play(() => {
     tab = signed_in("admin").open_tab("/")
-    for title in ["Autumn", "Spring"] {
+    for title in ["Autumn", "Sprong"] {
+      tab.click("Classes")
       tab.type("Class title", title)
       tab.click("Create class")
     }
 
-    expect tab.texts(css(".class-card h3")) == ["Spring", "Autumn"]
+    tab.click("Students")
+    tab.type("Class title", "Spring")
+    tab.click("Rename")
+    tab.click("Classes")
+    expect tab.texts(css(".class-card h2")) == ["Spring", "Autumn"]
+  })
+}
+
+test "a student joins with the code, and her instructor can remove her" with test_tabs {
+  play(() => {
+    room = Classroom()
+    (desk, tab) = (room.ida.open_tab("/teach/{room.id}?tab=students"), joined("ann").open_tab("/"))
+    desk.click("Copy code")
+    tab.type("Class code", "AAAA-AAAA")
+    tab.click("Join class")
+    expect tab.is_visible("No class has that code. Check it with your instructor.")
+    tab.type("Class code", (desk.copied() else "").lower_ascii())
+    tab.click("Join class")
+    tab.click("Classes")
+    expect tab.texts(css(".class-card h2")) == ["Systems"]
+
+    wait(2s)
+    expect desk.is_visible("1 student")
+    desk.click("Remove ann")
+    desk.click("Remove student")
+    expect becomes_true(3s, () => tab.count(css(".class-card")) == 0)
+  })
+}
+
+test "a replaced code stops working, and those who joined stay" {
+  play(() => {
+    room = Classroom()
+    (ann, old_code) = (room.enroll("ann"), room.code())
+    room.ida.send(Server.classes.replace_code(room.id))
+    expect joined("bo").send(Server.classes.join(old_code)) fails e and e.kind is :invalid
+    expect ann.send(Server.classes.join(room.code())) == room.id
+    expect room.ida.send(Server.classes.join(room.code())) fails e
+      and e.message == "That's your own class."
+    expect room.ida.send(Server.classes.students(room.id)).map(it => it.name) == ["ann"]
   })
 }
 
@@ -21,5 +82,20 @@ test "a student can't create a class" {
   play(() => {
     expect joined("ann").send(Server.classes.create("Mine")) fails e
       and e.message == "Only an instructor can do that."
+  })
+}
+
+test "a class is closed to its students, to an admin, and to its instructor once she's demoted" {
+  play(() => {
+    (room, admin) = (Classroom(), signed_in("admin"))
+    (ann, ann_id) = (room.enroll("ann"), room.student_id("ann"))
+    admin.send(Server.people.set_role(people.id_of(admin, "ida"), :student))
+    for other in [ann, admin, copy room.ida] {
+      expect other.send(Server.classes.taught(room.id)) fails e and e.kind is :not_found
+      expect other.send(Server.classes.students(room.id)) fails e and e.kind is :not_found
+      expect other.send(Server.classes.replace_code(room.id)) fails e and e.kind is :not_found
+      expect other.send(Server.classes.remove_student(room.id, ann_id)) fails e
+        and e.kind is :not_found
+    }
   })
 }

@@ -12,18 +12,34 @@ pub type UserName = Text
 pub type Title = Text
   where not it.is_blank() and it.char_count() <= 80, "Enter a title of up to 80 characters."
 
-pub data Class { title: Title, instructor_id: Text }
+// Students join with the `code`.
+pub data Class { title: Title, instructor_id: Text, code: Text }
 
-pub data ClassIndexes { instructor: store.Index<Text> }
+pub data ClassIndexes { instructor: store.Index<Text>, code: store.Index<Text> }
 
 pub ClassIndexes is store.Indexes<Text, Class> {
-  fn add_keys(edit self, _id: Text, class: Class) { @instructor.add(class.instructor_id) }
+  fn add_keys(edit self, _id: Text, class: Class) {
+    @instructor.add(class.instructor_id)
+    @code.add_unique(class.code)
+  }
+}
+
+pub data Enrollment { joined: Moment }
+
+pub data EnrollmentIndexes { student: store.Index<Text> }
+
+pub EnrollmentIndexes is store.Indexes<(Text, Text), Enrollment> {
+  fn add_keys(edit self, key: (Text, Text), _enrollment: Enrollment) { @student.add(key.1) }
 }
 
 pub type State {
   // By user id. Show these to others, and not email addresses.
   pub names: store.Table<Text, UserName> = store.Table(),
   pub classes: store.Table<Text, Class, store.InMemory, ClassIndexes> = store.Table(),
+
+  // By class and student.
+  pub enrollments: store.Table<(Text, Text), Enrollment, store.InMemory, EnrollmentIndexes> =
+    store.Table(),
 }
 
 pub State is store.Tables
@@ -49,7 +65,7 @@ pub State is saved_state.Stored {
   // This runs after every change, and nothing is saved if a rule is broken. Each `proved require`
   // also shows that no mutation can break its rule.
   fn rules(before: State, after: State, edit tx: saved_state.Tx) {
-    State { names, classes } = after
+    State { names, classes, enrollments } = after
     is_instructor = tx.role >= Role.instructor.rank()
 
     only_own_name = names.all_changes(before.names, (member_id, _, _) => member_id == tx.user_id)
@@ -63,5 +79,20 @@ pub State is saved_state.Stored {
 
     kept_classes = tx.keeps_rule("only its instructor can change a class", only_own_classes)
     proved require kept_classes
+
+    own_enrollments = enrollments.all_changes(before.enrollments, (key, _, enrollment) => {
+      (class_id, student_id) = key
+      if enrollment is none { before.is_taught_by(class_id, tx) } else { student_id == tx.user_id }
+    })
+
+    kept_enrollments = tx.keeps_rule(
+      "a student joins by herself, and only her instructor removes her",
+      own_enrollments,
+    )
+    proved require kept_enrollments
   }
+}
+
+fn State.is_taught_by(self, class_id: Str, tx: saved_state.Tx) -> Bool {
+  tx.role >= Role.instructor.rank() and @classes.get(class_id)?.instructor_id == tx.user_id
 }
