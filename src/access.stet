@@ -3,7 +3,7 @@
 import calls
 import server/backend { User }
 import ./roles { Role }
-import ./state { Class, Enrollment, State }
+import ./state { Class, Enrollment, Exercise, State }
 
 // ## Instructors
 
@@ -30,6 +30,22 @@ pub fn taught_class(db: State, user: User, id: Str) -> Class {
 pub fn roster(db: State, user: User, class_id: Str) -> List<(Text, Enrollment)> {
   _ = taught_class(db, user, class_id)
   db.enrollments.all().under(class_id).map(row => (row.key().1, row.value()))
+}
+
+// A class's exercises, including its drafts, with the oldest first.
+pub fn taught_exercises(db: State, user: User, class_id: Str) -> List<(Text, Exercise)> {
+  _ = taught_class(db, user, class_id)
+  db.exercises.all_with_key(it => it.class, class_id).to_list()
+}
+
+pub fn taught_exercise(db: State, user: User, id: Str) -> Exercise {
+  if db.exercises.get(id) is some(exercise)
+      and db.classes.get(exercise.class_id) is some(class)
+      and teaches(user, class) {
+    return exercise
+  }
+
+  fail calls.not_found("You have no such exercise. It may have been deleted.")
 }
 
 // ## Students

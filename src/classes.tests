@@ -1,31 +1,11 @@
 import test_tabs { css }
-import server/scenarios { TestClient, becomes_true, wait }
+import server/scenarios { becomes_true, wait }
 import ./account { joined, signed_in }
+import ./classroom { Classroom }
 import ./main { play }
-import ./people { invited }
+import ./people
 
 with scenarios
-
-// A class that Ida teaches. Most scenes start from one.
-pub data Classroom { ida: TestClient, id: Text }
-
-pub fn Classroom.new() -> Classroom {
-  (ida, _) = invited("ida", :instructor)
-  id = ida.send(Server.classes.create("Systems"))
-  Classroom { ida, id }
-}
-
-pub fn Classroom.code(self) -> Text { @ida.send(Server.classes.taught(@id)).code }
-
-pub fn Classroom.enroll(self, name: Str) -> TestClient {
-  student = joined(name)
-  _ = student.send(Server.classes.join(@code()))
-  student
-}
-
-pub fn Classroom.student_id(self, name: Str) -> Text {
-  copy (@ida.send(Server.classes.students(@id)).first_where(it => it.name == name) else never).id
-}
 
 test "an instructor creates classes, renames one, and sees the newest first" with test_tabs {
   play(() => {

@@ -3,6 +3,7 @@
 import server/members
 import server/saved_state
 import server/store
+import /share/problem { Problem }
 import ./roles { Role }
 
 // A form shows the message that follows each `where`.
@@ -32,10 +33,29 @@ pub EnrollmentIndexes is store.Indexes<(Text, Text), Enrollment> {
   fn add_keys(edit self, key: (Text, Text), _enrollment: Enrollment) { @student.add(key.1) }
 }
 
+pub type Stage = draft | open | closed
+
+pub data Exercise { class_id: Text, title: Title, problem: Problem, due: Moment?, stage: Stage }
+
+// An open exercise closes by itself when it's due.
+pub fn Exercise.stage_at(self, now: Moment) -> Stage {
+  // The rules and the mutations both call this, so only this claim would notice a mistake in it.
+  claim (result == :open) == (@stage == :open and (@due is none or (@due is some(at) and now < at)))
+
+  if @stage == :open and @due is some(due) and now >= due { :closed } else { @stage }
+}
+
+pub data ExerciseIndexes { class: store.Index<Text> }
+
+pub ExerciseIndexes is store.Indexes<Text, Exercise> {
+  fn add_keys(edit self, _id: Text, exercise: Exercise) { @class.add(exercise.class_id) }
+}
+
 pub type State {
   // By user id. Show these to others, and not email addresses.
   pub names: store.Table<Text, UserName> = store.Table(),
   pub classes: store.Table<Text, Class, store.InMemory, ClassIndexes> = store.Table(),
+  pub exercises: store.Table<Text, Exercise, store.InMemory, ExerciseIndexes> = store.Table(),
 
   // By class and student.
   pub enrollments: store.Table<(Text, Text), Enrollment, store.InMemory, EnrollmentIndexes> =
@@ -65,7 +85,7 @@ pub State is saved_state.Stored {
   // This runs after every change, and nothing is saved if a rule is broken. Each `proved require`
   // also shows that no mutation can break its rule.
   fn rules(before: State, after: State, edit tx: saved_state.Tx) {
-    State { names, classes, enrollments } = after
+    State { names, classes, exercises, enrollments } = after
     is_instructor = tx.role >= Role.instructor.rank()
 
     only_own_name = names.all_changes(before.names, (member_id, _, _) => member_id == tx.user_id)
@@ -90,6 +110,23 @@ pub State is saved_state.Stored {
       own_enrollments,
     )
     proved require kept_enrollments
+
+    own_exercises = exercises.all_changes(before.exercises, (_, old_row, new_row) => {
+      if old_row is some(was) and not before.is_taught_by(was.class_id, tx) { return false }
+      exercise = new_row else return true
+      before.is_taught_by(exercise.class_id, tx)
+    })
+
+    kept_exercises = tx.keeps_rule("only a class's instructor sets its exercises", own_exercises)
+    proved require kept_exercises
+
+    problems_are_fixed = exercises.all_changes(before.exercises, (_, old_row, new_row) => {
+      (some(was), some(exercise)) = (old_row, new_row) else return true
+      was.stage == :draft or (exercise.stage != :draft and exercise.problem == was.problem)
+    })
+
+    kept_problems = tx.keeps_rule("a published problem never changes", problems_are_fixed)
+    proved require kept_problems
   }
 }
 

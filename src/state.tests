@@ -1,18 +1,26 @@
 // These tests break each rule in `State.rules` on purpose. The mutations never do, so nothing else
 // would notice if a rule were weakened or removed.
 
+import ./tutor/policies { problem_of }
+
 const enrollment = Enrollment { joined: Moment.epoch() }
 
-// Ida teaches the class "os", and Ann is in it.
+// Ida teaches the class "os", and Ann is in it. It has an exercise at each stage.
 fn sample_state() -> State {
   var sample = State {}
   sample.classes.insert("os", class_of("ida", "OLD"))
   sample.enrollments.insert(("os", "ann"), enrollment)
+  for stage in Stage.all { sample.exercises.insert(stage.name, exercise_at(stage)) }
   sample
 }
 
 fn class_of(instructor_id: Str, code: Str = "NEW") -> Class {
   Class { title: "Systems", instructor_id, code }
+}
+
+fn exercise_at(stage: Stage, work: Int = 3) -> Exercise {
+  given = problem_of(:first_come, [(0, work), (1, 2)])
+  Exercise { class_id: "os", title: "Queue", problem: given, due: none, stage }
 }
 
 // Ida and Ivo are instructors, and everyone else is a student.
@@ -43,4 +51,19 @@ test "a student joins by herself, and only her instructor removes her" {
   expect not is_allowed(each("ann", "ida"), db => db.enrollments.put(("os", "bo"), enrollment))
   expect is_allowed("ida", db => db.enrollments.remove(("os", "ann")))
   expect not is_allowed(each("ann", "ivo"), db => db.enrollments.remove(("os", "ann")))
+}
+
+test "only a class's instructor sets its exercises" {
+  expect is_allowed("ida", db => db.exercises.put("new", exercise_at(:draft)))
+  expect not is_allowed(each("ann", "ivo"), db => db.exercises.put("new", exercise_at(:draft)))
+  expect not is_allowed("ivo", db => db.exercises.remove("draft"))
+}
+
+test "a published problem never changes" {
+  expect is_allowed("ida", db => db.exercises.put("draft", exercise_at(:open, work: 9)))
+  expect not is_allowed(
+    "ida",
+    db => db.exercises.put(each("open", "closed"), exercise_at(:open, work: 9)),
+  )
+  expect not is_allowed("ida", db => db.exercises.put("open", exercise_at(:draft)))
 }

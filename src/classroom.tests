@@ -1,0 +1,55 @@
+// What the scenes share.
+import calls { Seen }
+import server/scenarios { TestClient }
+import /share/problem { Problem }
+import ./account { joined }
+import ./classes
+import ./exercises { Details, SetExercise }
+import ./people { invited }
+import ./tutor/policies { problem_of }
+
+// A class that Ida teaches. Most scenes start from one.
+pub data Classroom { ida: TestClient, id: Text }
+
+pub fn Classroom.new() -> Classroom {
+  (ida, _) = invited("ida", :instructor)
+  id = ida.send(Server.classes.create("Systems"))
+  Classroom { ida, id }
+}
+
+pub fn Classroom.code(self) -> Text { @ida.send(Server.classes.taught(@id)).code }
+
+pub fn Classroom.enroll(self, name: Str) -> TestClient {
+  student = joined(name)
+  _ = student.send(Server.classes.join(@code()))
+  student
+}
+
+pub fn Classroom.student_id(self, name: Str) -> Text {
+  copy (@ida.send(Server.classes.students(@id)).first_where(it => it.name == name) else never).id
+}
+
+// Its right picks are A, A, A, C and B, at the times 0, 1, 3, 5 and 7. It ends at 10.
+pub fn shortest_first() -> Problem { problem_of(:shortest_job, [(0, 5), (1, 3), (3, 2)]) }
+
+pub fn Classroom.draft(
+  self,
+  title: Str,
+  given: Problem = shortest_first(),
+  due: Moment? = none,
+) -> Text {
+  @ida.send(Server.exercises.create(@id, Details { title, due, problem: given }))
+}
+
+pub fn Classroom.publish(
+  self,
+  title: Str,
+  given: Problem = shortest_first(),
+  due: Moment? = none,
+) -> Text {
+  id = @draft(title, given, due)
+  @ida.send(Server.exercises.publish(Seen.of(@exercise(id))))
+  id
+}
+
+pub fn Classroom.exercise(self, id: Str) -> SetExercise { @ida.send(Server.exercises.one(id)) }
