@@ -11,6 +11,8 @@
 .sign-in-again::backdrop { background: var(--background) }
 fieldset[name=code] { display: contents }
 
+.back-link { display: flex; align-items: center; gap: 0.375rem; width: fit-content; margin-bottom: 0.25rem; color: var(--muted-foreground); text-decoration: none }
+.back-link:hover { color: var(--primary-text) }
 .short-form { max-width: 28rem }
 .cards { display: grid; grid-template-columns: repeat(auto-fill, minmax(min(19rem, 100%), 1fr)); gap: 1rem }
 .card.dashed { border: 1px dashed var(--input); background: none; box-shadow: none }
@@ -50,3 +52,29 @@ fieldset[name=code] { display: contents }
 .class-card { display: grid; align-content: space-between; gap: 1rem; min-height: 9rem; border-top: 4px solid var(--primary); color: inherit; text-decoration: none; overflow-wrap: anywhere }
 .class-card:hover { border-color: var(--primary) }
 .join-code strong { font: 700 1.25rem ui-monospace, monospace; letter-spacing: 0.05em }
+
+.exercises > li { align-items: center }
+.exercises > li > div > a { font-weight: 600; color: inherit; text-decoration: none; overflow-wrap: anywhere }
+.exercises > li > div > a:hover { text-decoration: underline }
+.policy-tile {
+  display: grid;
+  flex: none;
+  place-content: center;
+  width: 3rem;
+  height: 2.5rem;
+  border-radius: var(--radius);
+  background: color-mix(in srgb, var(--primary) 12%, transparent);
+  color: var(--primary-text);
+  font-size: 0.75rem;
+  font-weight: 700;
+}
+
+.editor { display: grid; grid-template-columns: minmax(0, 1fr); align-items: start; gap: 2rem; max-width: none }
+@media (width > 56rem) { .editor { grid-template-columns: 21rem minmax(0, 1fr) } }
+.process-fields { display: grid; grid-template-columns: auto 1fr 1fr; align-items: center; gap: 0.5rem }
+.process-fields b { font-weight: 500 }
+.process-fields input { width: 100% }
+.coverage { display: grid; grid-template-columns: repeat(auto-fill, minmax(min(18rem, 100%), 1fr)); gap: 0.375rem; margin: 0; padding: 0 }
+.coverage li { display: flex; align-items: center; gap: 0.5rem; margin: 0 }
+.coverage .revealed svg { color: var(--right) }
+.coverage .missed { color: var(--muted-foreground) }

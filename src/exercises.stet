@@ -91,6 +91,13 @@ export mutation reopen(user: User, edit db: State, now: Now, id: Text) {
   db.exercises.put(id, exercise)
 }
 
+// Makes a new draft, as to set the same processes under another policy.
+export mutation duplicate(user: User, edit db: State, edit tx: Tx, id: Text) {
+  saved = access.taught_exercise(db, user, id)
+  title = Title.of("{saved.title} (copy)") else saved.title
+  db.exercises.insert(tx.new_id(), Exercise { ..saved, title, due: none, stage: :draft })
+}
+
 export mutation delete(user: User, edit db: State, now: Now, seen: Seen<SetExercise>) {
   id = seen.value.id
   seen.check_unchanged(SetExercise(id, access.taught_exercise(db, user, id), now))

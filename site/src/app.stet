@@ -10,6 +10,7 @@ import ./reset_screens
 import ./sign_in { SignInForm }
 import ./policies_screen
 import ./teaching/class_screen
+import ./teaching/editor_screens
 
 // The page's settings, which an ordinary app leaves as they are.
 const config = site.Config {}

@@ -69,3 +69,7 @@ view AccountMenu(name: Str) {
 // An input and its label. If what's typed is refused, Stet puts the reason after the label, inside
 // the div.
 pub view Field(label: Str, ...input) {<div><label>{label} <input .../></label></div>}
+
+pub view BackLink(label: Str, ...a) {
+  <a class="back-link" ...><Icon name={icons.arrow_left}/>{label}</a>
+}

@@ -5,13 +5,17 @@ import widgets/toasts
 import ../../../src/classes
 import ../layout { Shell }
 import ./students_tab { StudentsTab }
+import ../../../src/exercises
+import ./exercises_tab { ExercisesTab }
 
-table Tab  | label: Str {
-  students | "Students"
+table Tab   | label: Str {
+  exercises | "Exercises"
+  students  | "Students"
 }
 
-view TeachClass(id: Text, edit tab: Tab = :students) at "/teach/{id}" in Shell {
+view TeachClass(id: Text, edit tab: Tab = :exercises) at "/teach/{id}" in Shell {
   live taught = await Server.classes.taught(id)
+  live all = await Server.exercises.list(id)
 
   <title>{@taught.title}</title>
   <header>
@@ -26,6 +30,7 @@ view TeachClass(id: Text, edit tab: Tab = :students) at "/teach/{id}" in Shell {
   </tabs.Tabs>
   <tabs.Panel id="class" class="stack">
     match @tab {
+      :exercises => <ExercisesTab class_id={id} all={@all}/>
       :students => <StudentsTab taught={@taught}/>
     }
   </tabs.Panel>

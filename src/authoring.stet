@@ -1,0 +1,21 @@
+// Help for an instructor who is writing an exercise.
+import server/backend { Staff }
+import /share/confusion { Confusion }
+import /share/problem { Policy, Problem }
+import ./tutor/board { Board }
+import ./tutor/diagnosis
+import ./tutor/generator
+
+// A student with one of the `missed` confusions could still get full marks.
+pub data Preview { solution: Board, revealed: List<Confusion>, missed: List<Confusion> }
+
+// This solves any problem, so a student mustn't be able to call it.
+export query preview(_staff: Staff, given: Problem) -> Preview {
+  revealed = diagnosis.revealed_by(given)
+  missed = diagnosis.suspects(given.policy).filter(suspect => not revealed.has(suspect))
+  Preview { solution: board.solved(given), revealed, missed }
+}
+
+export query suggest(_staff: Staff, policy: Policy, seed: u32) -> Problem {
+  generator.revealing_problem(policy, seed)
+}
