@@ -2,6 +2,8 @@
 // test the user themselves.
 import calls
 import server/backend { User }
+import server/private_rows
+import /share/problem { Pick }
 import ./roles { Role }
 import ./state { Class, Enrollment, Exercise, State }
 
@@ -66,4 +68,38 @@ pub fn joined_classes(db: State, user: User) -> List<(Text, Class)> {
 pub fn joined_class(db: State, user: User, id: Str) -> Class {
   if db.classes.get(id) is some(class) and db.enrollments.has((id, user.id)) { return class }
   fail calls.not_found("You aren't in a class at this address.")
+}
+
+// The published exercises of a class that the user is in, with the oldest first.
+pub fn assigned_exercises(db: State, user: User, class_id: Str) -> List<(Text, Exercise)> {
+  _ = joined_class(db, user, class_id)
+  all = db.exercises.all_with_key(it => it.class, class_id).to_list()
+  all.filter(((_, exercise)) => exercise.stage != :draft)
+}
+
+pub fn assigned_exercise(db: State, user: User, id: Str) -> Exercise {
+  if db.exercises.get(id) is some(exercise)
+      and exercise.stage != :draft
+      and db.enrollments.has((exercise.class_id, user.id)) {
+    return exercise
+  }
+
+  fail calls.not_found("That exercise isn't in any of your classes.")
+}
+
+// ## Answers
+
+// One student's picks in one exercise, in order.
+pub fn picks(db: State, user: User, exercise_id: Str, student_id: Str) -> List<Pick> {
+  claim if succeeds and user.id != student_id {
+    db.exercises.row(exercise_id) is some(exercise)
+      and db.classes.row(exercise.class_id)?.instructor_id == user.id
+  }
+
+  if user.id != student_id { _ = taught_exercise(db, user, exercise_id) }
+  reader = private_rows.read_as(student_id)
+  stored = db.answers.all().under((exercise_id, student_id)).values()
+  stored.map(
+    answer => answer.read(reader) else panic("an answer belongs to the student in its key")
+  )
 }

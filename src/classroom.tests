@@ -3,10 +3,11 @@ import calls { Seen }
 import server/scenarios { TestClient }
 import /share/problem { Problem }
 import ./account { joined }
+import ./attempts
 import ./classes
 import ./exercises { Details, SetExercise }
 import ./people { invited }
-import ./tutor/policies { problem_of }
+import ./tutor/policies { picks_of, problem_of }
 
 // A class that Ida teaches. Most scenes start from one.
 pub data Classroom { ida: TestClient, id: Text }
@@ -53,3 +54,9 @@ pub fn Classroom.publish(
 }
 
 pub fn Classroom.exercise(self, id: Str) -> SetExercise { @ida.send(Server.exercises.one(id)) }
+
+// Makes picks such as "AB-C", from wherever the student has got to.
+pub fn answer_all(student: TestClient, id: Str, letters: Str) {
+  answered = student.send(Server.attempts.mine(id)).board.decisions.size
+  for i, pick in picks_of(letters) { student.send(Server.attempts.answer(id, answered + i, pick)) }
+}

@@ -101,6 +101,12 @@ export mutation duplicate(user: User, edit db: State, edit tx: Tx, id: Text) {
 export mutation delete(user: User, edit db: State, now: Now, seen: Seen<SetExercise>) {
   id = seen.value.id
   seen.check_unchanged(SetExercise(id, access.taught_exercise(db, user, id), now))
+  if db.answers.count_under(id) > 0 {
+    fail calls.invalid(
+      "Students have answered this exercise, so it can't be deleted. You can close it instead."
+    )
+  }
+
   db.exercises.remove(id)
 }
 

@@ -10,6 +10,7 @@ import ./state { database }
 import ./examples
 import ./exercises
 import ./authoring
+import ./attempts
 
 // To keep one user from filling the server, add `calls_per_tenant` (`stet doc OVERLOAD`).
 pub fn config() -> http.Config {
@@ -21,6 +22,7 @@ pub fn config() -> http.Config {
 // A file's add_routes serves its queries and mutations.
 pub fn add(edit router: backend.Router) {
   account.add_routes(edit router)
+  attempts.add_routes(edit router)
   authoring.add_routes(edit router)
   classes.add_routes(edit router)
   examples.add_routes(edit router)

@@ -1,9 +1,10 @@
 // What the server saves, and the rules that it follows. Rows are held in memory, and each change is
 // synced to a log on disk before the reply is sent.
 import server/members
+import server/private_rows { Private }
 import server/saved_state
 import server/store
-import /share/problem { Problem }
+import /share/problem { Pick, Problem }
 import ./roles { Role }
 
 // A form shows the message that follows each `where`.
@@ -60,6 +61,9 @@ pub type State {
   // By class and student.
   pub enrollments: store.Table<(Text, Text), Enrollment, store.InMemory, EnrollmentIndexes> =
     store.Table(),
+
+  // By exercise, student and step. Each belongs to its student.
+  pub answers: store.Table<(Text, Text, Int), Private<Pick>> = store.Table(),
 }
 
 pub State is store.Tables
@@ -85,7 +89,7 @@ pub State is saved_state.Stored {
   // This runs after every change, and nothing is saved if a rule is broken. Each `proved require`
   // also shows that no mutation can break its rule.
   fn rules(before: State, after: State, edit tx: saved_state.Tx) {
-    State { names, classes, exercises, enrollments } = after
+    State { names, classes, exercises, enrollments, answers } = after
     is_instructor = tx.role >= Role.instructor.rank()
 
     only_own_name = names.all_changes(before.names, (member_id, _, _) => member_id == tx.user_id)
@@ -127,6 +131,38 @@ pub State is saved_state.Stored {
 
     kept_problems = tx.keeps_rule("a published problem never changes", problems_are_fixed)
     proved require kept_problems
+
+    marks_stay = exercises.all_changes(before.exercises, (id, _, exercise) => {
+      exercise is not none or answers.count_under(id) == 0
+    })
+
+    kept_marks = tx.keeps_rule("an exercise that has been answered isn't deleted", marks_stay)
+    proved require kept_marks
+
+    answers_are_final = answers.all_old_rows(before.answers, _ => false)
+    kept_answers = tx.keeps_rule("an answer is never changed or removed", answers_are_final)
+    proved require kept_answers
+
+    in_order = answers.all_changes(before.answers, (key, _, _) => {
+      (exercise_id, student_id, step) = key
+      step == before.answers.count_under((exercise_id, student_id))
+    })
+
+    kept_order = tx.keeps_rule("steps are answered in order", in_order)
+    proved require kept_order
+
+    may_answer = answers.all_changes(before.answers, (key, _, answer) => {
+      (exercise_id, student_id, _) = key
+      exercise = before.exercises.get(exercise_id) else return false
+      student_id == tx.user_id
+        and answer?.owner == student_id
+        and before.enrollments.has((exercise.class_id, student_id))
+        and exercise.stage_at(tx.now) == :open
+    })
+
+    kept_answering =
+      tx.keeps_rule("a student answers for herself, in her class, while it's open", may_answer)
+    proved require kept_answering
   }
 }
 

@@ -5,12 +5,15 @@ import ./tutor/policies { problem_of }
 
 const enrollment = Enrollment { joined: Moment.epoch() }
 
-// Ida teaches the class "os", and Ann is in it. It has an exercise at each stage.
+// Ida teaches the class "os", and Ann is in it. It has an exercise at each stage, and one that
+// has just fallen due. Ann has answered one step of the open one.
 fn sample_state() -> State {
   var sample = State {}
   sample.classes.insert("os", class_of("ida", "OLD"))
   sample.enrollments.insert(("os", "ann"), enrollment)
   for stage in Stage.all { sample.exercises.insert(stage.name, exercise_at(stage)) }
+  sample.exercises.insert("due", Exercise { ..exercise_at(:open), due: Moment.epoch() })
+  answer(edit sample, "open", "ann", 0)
   sample
 }
 
@@ -21,6 +24,10 @@ fn class_of(instructor_id: Str, code: Str = "NEW") -> Class {
 fn exercise_at(stage: Stage, work: Int = 3) -> Exercise {
   given = problem_of(:first_come, [(0, work), (1, 2)])
   Exercise { class_id: "os", title: "Queue", problem: given, due: none, stage }
+}
+
+fn answer(edit db: State, exercise_id: Str, student_id: Str, step: Int) {
+  db.answers.put((exercise_id, student_id, step), Private(student_id, Pick.idle))
 }
 
 // Ida and Ivo are instructors, and everyone else is a student.
@@ -66,4 +73,32 @@ test "a published problem never changes" {
     db => db.exercises.put(each("open", "closed"), exercise_at(:open, work: 9)),
   )
   expect not is_allowed("ida", db => db.exercises.put("open", exercise_at(:draft)))
+}
+
+test "an exercise that has been answered isn't deleted" {
+  expect is_allowed("ida", db => db.exercises.remove("closed"))
+  expect not is_allowed("ida", db => db.exercises.remove("open"))
+}
+
+test "an answer is never changed or removed" {
+  expect not is_allowed(
+    "ann",
+    db => db.answers.put(("open", "ann", 0), Private("ann", Pick.run(0))),
+  )
+  expect not is_allowed(each("ann", "ida"), db => db.answers.remove(("open", "ann", 0)))
+}
+
+test "steps are answered in order" {
+  expect is_allowed("ann", db => answer(edit db, "open", "ann", 1))
+  expect not is_allowed("ann", db => answer(edit db, "open", "ann", each(-1, 2)))
+}
+
+test "a student answers for herself, in her class, while it's open" {
+  expect not is_allowed(each("bo", "ida"), db => answer(edit db, "open", "ann", 1))
+  expect not is_allowed("ann", db => db.answers.put(("open", "ann", 1), Private("bo", Pick.idle)))
+  expect not is_allowed("bo", db => answer(edit db, "open", "bo", 0))
+  expect not is_allowed(
+    "ann",
+    db => answer(edit db, each("draft", "closed", "due", "gone"), "ann", 0),
+  )
 }

@@ -1,0 +1,48 @@
+// A student's attempt at an exercise. She has just one, which begins with her first answer.
+import calls
+import server/backend { Now, User }
+import server/private_rows { Private }
+import /share/problem { Pick, Problem }
+import ./access
+import ./state { State }
+import ./tutor/board { Board }
+import ./tutor/marking
+
+pub data Attempt { class_id: Text, title: Text, due: Moment?, is_open: Bool, board: Board }
+
+export query mine(user: User, db: State, now: Now, id: Text) -> Attempt {
+  exercise = access.assigned_exercise(db, user, id)
+  picks = access.picks(db, user, id, user.id)
+  Attempt {
+    class_id: exercise.class_id,
+    title: exercise.title,
+    due: exercise.due,
+    is_open: exercise.stage_at(now) == :open,
+    board: Board(exercise.problem, marking.replay(exercise.problem, picks)),
+  }
+}
+
+// `step` is the one that she was looking at, so a screen that's behind can't answer a later one.
+export mutation answer(user: User, edit db: State, now: Now, id: Text, step: Int, pick: Pick) {
+  exercise = access.assigned_exercise(db, user, id)
+  if exercise.stage_at(now) != :open {
+    fail calls.invalid("This exercise has closed, so it takes no more answers.")
+  }
+
+  check_answer(exercise.problem, access.picks(db, user, id, user.id), step, pick)
+  db.answers.insert((id, user.id, step), Private(user.id, pick))
+}
+
+// No refusal depends on whether the pick is right, so she can't learn the solution by trying.
+pub fn check_answer(given: Problem, earlier: [Pick], step: Int, pick: Pick) {
+  if step < earlier.size {
+    fail calls.invalid("You've already answered that step, and your first answer stands.")
+  }
+
+  if step > earlier.size { fail calls.invalid("Answer the earlier steps first.") }
+  cpu = marking.replay(given, earlier).cpu
+  if cpu.is_done() { fail calls.invalid("Every process has finished.") }
+  if not cpu.choices().has(pick) {
+    fail calls.invalid("Pick a process that still has work to do.")
+  }
+}
