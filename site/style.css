@@ -78,3 +78,7 @@ fieldset[name=code] { display: contents }
 .coverage li { display: flex; align-items: center; gap: 0.5rem; margin: 0 }
 .coverage .revealed svg { color: var(--right) }
 .coverage .missed { color: var(--muted-foreground) }
+
+.finding { display: grid; grid-template-columns: 1fr auto; align-content: start; align-items: start; gap: 0.5rem }
+.finding > * { margin: 0 }
+.finding p { grid-column: 1 / -1 }

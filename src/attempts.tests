@@ -1,5 +1,6 @@
 import calls { Seen }
 import tasks
+import test_tabs { BrowserTab, css }
 import server/scenarios { TestClient, anonymous, kill, start, wait }
 import ./account { joined }
 import ./classroom { Classroom, answer_all }
@@ -98,5 +99,94 @@ test "nobody outside the class can answer, and nobody can open a draft" {
     }
 
     expect anonymous().send(Server.attempts.answer(id, 0, :idle)) fails e and e.kind is :signed_out
+  })
+}
+
+// ## Through the page
+
+fn click_all(tab: BrowserTab, letters: Str) {
+  for letter in letters.chars {
+    tab.click("Run {letter}")
+    wait(1s)
+  }
+}
+
+test "a student slips once, is told why, and loses one mark" with test_tabs {
+  play(() => {
+    room = Classroom()
+    tab = room.enroll("ann").open_tab("/exercises/{room.publish("Warm-up")}")
+    click_all(tab, "AB")
+    expect tab.has_text(css(".feedback"), "B was wrong at t = 1. A keeps the CPU")
+    expect tab.has_text(css(".feedback"), "Uses shortest remaining time?")
+    expect tab.is_visible("t = 3 A is running. C arrives. What runs next?")
+    expect tab.texts(css(".facts b"))
+      == ["2 of 5 left", "3 of 3 left", "2 of 2 left", "Run nothing"]
+    expect tab.texts(css(".cpu .bar .sr-only")) == ["A, 0 to 3"]
+    expect tab.texts(css(".lane.process-1 .slip")) == ["Wrong pick at 1: B"]
+    expect tab.is_visible("1 / 2 so far")
+
+    click_all(tab, "A")
+    expect tab.is_disabled("Run A") and not tab.received_text().contains("C has the least work")
+    click_all(tab, "CB")
+    expect tab.received_text().contains("C has the least work")
+    expect tab.is_visible("4 / 5 final mark") and tab.is_visible("The average wait was 2.67")
+    expect tab.texts(css(".finding h3")) == ["Uses shortest remaining time"]
+    expect tab.texts(css("tbody tr > *")).join(" ") == "A 0 5 5 5 0 B 1 3 10 9 6 C 3 2 7 4 2"
+  })
+}
+
+test "keys answer too, and a double press answers only one step" with test_tabs {
+  play(() => {
+    room = Classroom()
+    (ann, id) = (room.enroll("ann"), room.publish("Warm-up"))
+    tab = ann.open_tab("/exercises/{id}")
+    tab.press("a")
+    tab.press("a")
+    wait(1s)
+    tab.press("i")
+    wait(1s)
+    tab.double_click("Run A")
+    wait(1s)
+
+    // The button that has the focus is now disabled.
+    tab.press("c")
+    expect saved_picks(ann, id) == picks_of("A-AC")
+  })
+}
+
+test "a second tab can't answer a step whose solution the first has shown" with test_tabs {
+  play(() => {
+    room = Classroom()
+    (ann, id) = (room.enroll("ann"), room.publish("Warm-up"))
+    (laptop, phone) =
+      (ann.open_tab("/exercises/{id}"), ann.open_tab("/exercises/{id}", browser: "phone"))
+    phone.set_network(:late_request(2s))
+    phone.click("Run A")
+    laptop.click("Run B")
+    wait(5s)
+    expect phone.has_text(css("body"), "You've already answered that step")
+    expect saved_picks(ann, id) == picks_of("B")
+  })
+}
+
+test "a pick counts once, whatever the network does" with test_tabs {
+  play(() => {
+    room = Classroom()
+    tab = room.enroll("ann").open_tab("/exercises/{room.publish("Warm-up")}")
+    tab.set_network(each(:lost_request(1), :lost_reply(1), :repeat(5s)))
+    tab.click("Run A")
+    wait(20s)
+    expect tab.is_visible("1 / 1 so far") and not tab.has_text(css("body"), "already answered")
+  })
+}
+
+test "closing an exercise takes its choices off an open screen" with test_tabs {
+  play(() => {
+    room = Classroom()
+    id = room.publish("Warm-up")
+    tab = room.enroll("ann").open_tab("/exercises/{id}")
+    room.ida.send(Server.exercises.close(id))
+    wait(3s)
+    expect tab.is_visible("This exercise has closed.") and tab.count(css(".choice")) == 0
   })
 }

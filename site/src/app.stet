@@ -11,6 +11,7 @@ import ./sign_in { SignInForm }
 import ./policies_screen
 import ./teaching/class_screen
 import ./teaching/editor_screens
+import ./studying/exercise_screen
 
 // The page's settings, which an ordinary app leaves as they are.
 const config = site.Config {}

@@ -2,7 +2,7 @@
 // have been answered, and only the question for the next one.
 import /share/confusion { Confusion }
 import /share/problem { Pick, Problem }
-import ./diagnosis
+import ./diagnosis { Finding }
 import ./marking { Replay }
 import ./wording
 
@@ -26,6 +26,7 @@ pub data Board {
   end: Int,
   decisions: List<Decision>,
   question: Question?,
+  findings: List<Finding>,
 }
 
 pub fn Board.new(given: Problem, replayed: Replay) -> Board {
@@ -43,7 +44,8 @@ pub fn Board.new(given: Problem, replayed: Replay) -> Board {
     })
   }
 
-  Board { problem: given, now: cpu.now, end: end_of(given), decisions, question }
+  findings = diagnosis.tally(diagnosis.blame(given.policy, steps))
+  Board { problem: given, now: cpu.now, end: end_of(given), decisions, question, findings }
 }
 
 pub fn solved(given: Problem) -> Board { Board(given, marking.solution(given)) }

@@ -72,6 +72,18 @@ pub fn blame(policy: Policy, steps: [Step]) -> List<Confusion> {
   causes(policy, steps).filter_map(fitting => fitting.first())
 }
 
+pub data Finding { key confusion: Confusion, slips: Int }
+
+// Counts the slips that each confusion is blamed for, with the commonest first.
+pub fn tally(blamed: [Confusion]) -> List<Finding> {
+  all = Confusion.all.map(it => Finding {
+    confusion: it,
+    slips: blamed.count(other => other == it),
+  })
+
+  all.filter(finding => finding.slips > 0).sorted_by(finding => -finding.slips)
+}
+
 // The confusions that are sure to cost a mark on the way through this problem's solution.
 pub fn revealed_by(given: Problem) -> List<Confusion> {
   steps = marking.solution(given).steps

@@ -1,0 +1,24 @@
+// Where a student works through an exercise.
+import locale
+import ../../../src/attempts
+import ../layout { BackLink, Shell }
+import ./workbench { Workbench }
+
+view ExerciseScreen(id: Text) at "/exercises/{id}" in Shell {
+  live attempt = await Server.attempts.mine(id)
+
+  <title>{@attempt.title}</title>
+  <Workbench
+    board={@attempt.board}
+    may_answer={@attempt.is_open}
+    on.answer={await Server.attempts.answer(id, value.step, value.pick)}
+  >
+    <BackLink href="/classes/{@attempt.class_id}" label="Exercises"/>
+    <h1>{@attempt.title}</h1>
+    if not @attempt.is_open {
+      <p>"This exercise has closed."</p>
+    } else if @attempt.due is some(due) {
+      <p>"Due {locale.date_time(due)}"</p>
+    }
+  </Workbench>
+}
