@@ -56,6 +56,7 @@ fieldset[name=code] { display: contents }
 .exercises > li { align-items: center }
 .exercises > li > div > a { font-weight: 600; color: inherit; text-decoration: none; overflow-wrap: anywhere }
 .exercises > li > div > a:hover { text-decoration: underline }
+.exercises .button { min-width: 5.5rem }
 .policy-tile {
   display: grid;
   flex: none;

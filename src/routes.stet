@@ -11,6 +11,7 @@ import ./examples
 import ./exercises
 import ./authoring
 import ./attempts
+import ./coursework
 
 // To keep one user from filling the server, add `calls_per_tenant` (`stet doc OVERLOAD`).
 pub fn config() -> http.Config {
@@ -25,6 +26,7 @@ pub fn add(edit router: backend.Router) {
   attempts.add_routes(edit router)
   authoring.add_routes(edit router)
   classes.add_routes(edit router)
+  coursework.add_routes(edit router)
   examples.add_routes(edit router)
   exercises.add_routes(edit router)
   people.add_routes(edit router)

@@ -24,10 +24,10 @@ view Home() at "/" in Shell {
       </a>
     }
     for class in @mine.joined {
-      <div class="card class-card">
+      <a class="card class-card" href="/classes/{class.id}">
         <h2>{class.title}</h2>
         <p class="muted">"Taught by {class.instructor}"</p>
-      </div>
+      </a>
     }
     if @is_instructor { <NewClassForm/> } else { <JoinClassForm/> }
   </div>
@@ -50,8 +50,8 @@ view JoinClassForm() {
   <form
     class="card dashed"
     on.submit={
-      _ = await Server.classes.join(form)
-      form.reset()
+      id = await Server.classes.join(form)
+      router.push("/classes/{id}")
     }
   >
     <Field label="Class code" name="code" placeholder="XXXX-XXXX" autocomplete="off" required/>

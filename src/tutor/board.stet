@@ -3,7 +3,7 @@
 import /share/confusion { Confusion }
 import /share/problem { Pick, Problem }
 import ./diagnosis { Finding }
-import ./marking { Replay }
+import ./marking { Mark, Replay }
 import ./wording
 
 // `causes` has the confusions that would have made a slip, with the likeliest first.
@@ -26,6 +26,7 @@ pub data Board {
   end: Int,
   decisions: List<Decision>,
   question: Question?,
+  mark: Mark,
   findings: List<Finding>,
 }
 
@@ -45,7 +46,15 @@ pub fn Board.new(given: Problem, replayed: Replay) -> Board {
   }
 
   findings = diagnosis.tally(diagnosis.blame(given.policy, steps))
-  Board { problem: given, now: cpu.now, end: end_of(given), decisions, question, findings }
+  Board {
+    problem: given,
+    now: cpu.now,
+    end: end_of(given),
+    decisions,
+    question,
+    mark: replayed.mark(),
+    findings,
+  }
 }
 
 pub fn solved(given: Problem) -> Board { Board(given, marking.solution(given)) }

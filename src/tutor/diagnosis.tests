@@ -28,6 +28,10 @@ test "each misread rule is recognized" {
   expect blamed(:shortest_job, three, "C-") == [:too_early, :needless_idle]
 }
 
+test "one confusion that explains two slips is likelier than two that explain one each" {
+  expect blamed(:shortest_job, three, "ABABB") == [:round_robin, :round_robin]
+}
+
 test "a later slip can change what an earlier one is put down to" {
   pairs = [(0, 5), (1, 3), (2, 6)]
   expect blamed(:shortest_job, pairs, "AB") == [:shortest_remaining]

@@ -13,6 +13,16 @@ pub data Replay { steps: List<Step>, cpu: Machine }
 
 pub fn Replay.slips(self) -> Int { @steps.count(step => step.is_slip()) }
 
+// Each decision is worth one mark.
+pub data Mark { right: Int, answered: Int, is_done: Bool }
+
+pub fn Replay.mark(self) -> Mark {
+  claim result.right == @steps.size - @slips()
+
+  right = @steps.count(step => not step.is_slip())
+  Mark { right, answered: @steps.size, is_done: @cpu.is_done() }
+}
+
 // What the timeline follows when `pick` is made.
 fn followed(cpu: Machine, pick: Pick) -> Pick {
   claim policies.allows(cpu, result)

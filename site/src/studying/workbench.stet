@@ -11,7 +11,6 @@ pub data Answer { step: Int, pick: Pick }
 
 // The children are its heading.
 pub view Workbench(board: Board, may_answer: Bool, children: view(), on.answer: Answer) {
-  live right = board.decisions.count(decision => decision.pick == decision.ran)
   live commands = if may_answer and board.question is some(it) {
     it.choices.map(command_for)
   } else {
@@ -38,8 +37,8 @@ pub view Workbench(board: Board, may_answer: Bool, children: view(), on.answer: 
       <hgroup>children()</hgroup>
       if not board.decisions.is_empty() {
         <p class="score end">
-          <strong>"{@right} / {board.decisions.size}"</strong>
-          if board.question is none { " final mark" } else { " so far" }
+          <strong>"{board.mark.right} / {board.mark.answered}"</strong>
+          if board.mark.is_done { " final mark" } else { " so far" }
         </p>
       }
     </header>
@@ -59,11 +58,11 @@ pub view Workbench(board: Board, may_answer: Bool, children: view(), on.answer: 
         }
       </div>
     }
-    if (board.question is none or not may_answer) and not board.findings.is_empty() {
+    if (board.mark.is_done or not may_answer) and not board.findings.is_empty() {
       <h2>"What the slips suggest"</h2>
       <Findings findings={board.findings}/>
     }
-    if board.question is none { <WaitingTimes board={board}/> }
+    if board.mark.is_done { <WaitingTimes board={board}/> }
     if not board.decisions.is_empty() {
       <h2>"Decisions"</h2>
       <DecisionList decisions={board.decisions}/>

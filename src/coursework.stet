@@ -1,0 +1,40 @@
+// A class, as one of its students sees it.
+import server/backend { Now, User }
+import /share/confusion { Confusion }
+import /share/problem { Problem }
+import ./access
+import ./classes { JoinedClass }
+import ./state { State }
+import ./tutor/diagnosis { Finding }
+import ./tutor/marking { Mark }
+
+pub data Assignment {
+  key id: Text,
+  title: Text,
+  problem: Problem,
+  due: Moment?,
+  is_open: Bool,
+  mark: Mark,
+}
+
+// `findings` covers all of her attempts in the class.
+pub data Coursework { class: JoinedClass, assignments: List<Assignment>, findings: List<Finding> }
+
+export query mine(user: User, db: State, now: Now, class_id: Text) -> Coursework {
+  class = JoinedClass(db, class_id, access.joined_class(db, user, class_id))
+  var assignments = List<Assignment>(), blamed = List<Confusion>()
+  for (id, exercise) in access.assigned_exercises(db, user, class_id) {
+    replayed = marking.replay(exercise.problem, access.picks(db, user, id, user.id))
+    blamed += diagnosis.blame(exercise.problem.policy, replayed.steps)
+    assignments.push(Assignment {
+      id,
+      title: exercise.title,
+      problem: exercise.problem,
+      due: exercise.due,
+      is_open: exercise.stage_at(now) == :open,
+      mark: replayed.mark(),
+    })
+  }
+
+  Coursework { class, assignments, findings: diagnosis.tally(blamed) }
+}
