@@ -5,7 +5,7 @@ import server/backend { User }
 import server/private_rows
 import /share/problem { Pick }
 import ./roles { Role }
-import ./state { Class, Enrollment, Exercise, State }
+import ./state { Class, Enrollment, Exercise, Round, State }
 
 // ## Instructors
 
@@ -102,4 +102,12 @@ pub fn picks(db: State, user: User, exercise_id: Str, student_id: Str) -> List<P
   stored.map(
     answer => answer.read(reader) else panic("an answer belongs to the student in its key")
   )
+}
+
+// Not even an instructor sees someone else's practice.
+pub fn own_round(db: State, user: User) -> Round? {
+  claim if result is not none { db.practice.row(user.id)?.owner == user.id }
+
+  stored = try db.practice.get(user.id)
+  stored.read(private_rows.read_as(user.id))
 }

@@ -12,6 +12,7 @@ import ./exercises
 import ./authoring
 import ./attempts
 import ./coursework
+import ./practice
 
 // To keep one user from filling the server, add `calls_per_tenant` (`stet doc OVERLOAD`).
 pub fn config() -> http.Config {
@@ -30,6 +31,7 @@ pub fn add(edit router: backend.Router) {
   examples.add_routes(edit router)
   exercises.add_routes(edit router)
   people.add_routes(edit router)
+  practice.add_routes(edit router)
   reset.add_routes(edit router)
   backend.add_sign_out(edit router, database)
   router.background(() => account_mail.send_codes(database))

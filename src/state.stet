@@ -52,6 +52,9 @@ pub ExerciseIndexes is store.Indexes<Text, Exercise> {
   fn add_keys(edit self, _id: Text, exercise: Exercise) { @class.add(exercise.class_id) }
 }
 
+// A made-up problem that someone is practicing on. `number` counts their rounds.
+pub data Round { number: Int, problem: Problem, picks: List<Pick> = [] }
+
 pub type State {
   // By user id. Show these to others, and not email addresses.
   pub names: store.Table<Text, UserName> = store.Table(),
@@ -64,6 +67,9 @@ pub type State {
 
   // By exercise, student and step. Each belongs to its student.
   pub answers: store.Table<(Text, Text, Int), Private<Pick>> = store.Table(),
+
+  // Each user's latest round, by their id.
+  pub practice: store.Table<Text, Private<Round>> = store.Table(),
 }
 
 pub State is store.Tables
@@ -89,7 +95,7 @@ pub State is saved_state.Stored {
   // This runs after every change, and nothing is saved if a rule is broken. Each `proved require`
   // also shows that no mutation can break its rule.
   fn rules(before: State, after: State, edit tx: saved_state.Tx) {
-    State { names, classes, exercises, enrollments, answers } = after
+    State { names, classes, exercises, enrollments, answers, practice } = after
     is_instructor = tx.role >= Role.instructor.rank()
 
     only_own_name = names.all_changes(before.names, (member_id, _, _) => member_id == tx.user_id)
@@ -163,6 +169,13 @@ pub State is saved_state.Stored {
     kept_answering =
       tx.keeps_rule("a student answers for herself, in her class, while it's open", may_answer)
     proved require kept_answering
+
+    own_practice = practice.all_changes(
+      before.practice,
+      (id, _, round) => id == tx.user_id and round?.owner == id,
+    )
+    kept_practice = tx.keeps_rule("nobody changes someone else's practice", own_practice)
+    proved require kept_practice
   }
 }
 

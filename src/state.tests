@@ -102,3 +102,10 @@ test "a student answers for herself, in her class, while it's open" {
     db => answer(edit db, each("draft", "closed", "due", "gone"), "ann", 0),
   )
 }
+
+test "nobody changes someone else's practice" {
+  round = Round { number: 1, problem: exercise_at(:open).problem }
+  expect is_allowed("ann", db => db.practice.put("ann", Private("ann", round)))
+  expect not is_allowed("ann", db => db.practice.put("ann", Private("ida", round)))
+  expect not is_allowed("ida", db => db.practice.put("ann", Private(each("ann", "ida"), round)))
+}

@@ -13,6 +13,7 @@ import ./teaching/class_screen
 import ./teaching/editor_screens
 import ./studying/exercise_screen
 import ./studying/coursework_screen
+import ./studying/practice_screen
 
 // The page's settings, which an ordinary app leaves as they are.
 const config = site.Config {}

@@ -39,6 +39,9 @@ pub view Shell(children: view()) in Layout {
       <a class="brand" href="/"><Icon name={icons.cpu}/>"Be the Scheduler"</a>
       <nav>
         <a href="/" aria-current={current("")}><Icon name={icons.graduation_cap}/>"Classes"</a>
+        <a href="/practice" aria-current={current("practice")}>
+          <Icon name={icons.dices}/>"Practice"
+        </a>
         <a href="/policies" aria-current={current("policies")}>
           <Icon name={icons.book_open}/>"Policies"
         </a>

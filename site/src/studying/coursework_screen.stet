@@ -26,7 +26,9 @@ view CourseworkScreen(id: Text) at "/classes/{id}" in Shell {
   </ul>
   if not @work.findings.is_empty() {
     <section>
-      <h2>"What to work on"</h2>
+      <header>
+        <h2>"What to work on"</h2><a class="button" href="/practice">"Try a practice problem"</a>
+      </header>
       <Findings findings={@work.findings}/>
     </section>
   }

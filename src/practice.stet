@@ -1,0 +1,47 @@
+// Practice on made-up problems, which is private and counts toward no mark.
+import calls
+import server/backend { After, Tx, User }
+import server/private_rows { Private }
+import /share/problem { Pick, Policy, Problem }
+import ./access
+import ./attempts
+import ./state { Round, State }
+import ./tutor/board { Board }
+import ./tutor/generator
+import ./tutor/marking
+
+pub data Practice { number: Int, board: Board }
+
+export query current(user: User, db: State) -> Practice? {
+  round = try access.own_round(db, user)
+  Practice {
+    number: round.number,
+    board: Board(round.problem, marking.replay(round.problem, round.picks)),
+  }
+}
+
+// The server makes up the problem. If a student could choose it, she could rehearse an exercise.
+export mutation start(_user: User, policy: Policy) -> After<NewRound, ()> {
+  After(NewRound { problem: generator.revealing_problem(policy, Random.below(1 << 48)) })
+}
+
+data NewRound { problem: Problem }
+
+NewRound is backend.Change {
+  fn save(self, user: User, edit db: State, edit _tx: Tx) {
+    number = (access.own_round(db, user)?.number else 0) + 1
+    db.practice.put(user.id, Private(user.id, Round { number, problem: @problem }))
+  }
+}
+
+export mutation answer(user: User, edit db: State, number: Int, step: Int, pick: Pick) {
+  var round =
+    access.own_round(db, user) else fail calls.invalid("Choose a policy to practice first.")
+  if round.number != number {
+    fail calls.invalid("You've started another problem since that one.")
+  }
+
+  attempts.check_answer(round.problem, round.picks, step, pick)
+  round.picks.push(pick)
+  db.practice.put(user.id, Private(user.id, round))
+}
