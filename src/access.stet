@@ -34,6 +34,15 @@ pub fn roster(db: State, user: User, class_id: Str) -> List<(Text, Enrollment)> 
   db.enrollments.all().under(class_id).map(row => (row.key().1, row.value()))
 }
 
+pub fn student_name(db: State, user: User, class_id: Str, student_id: Str) -> Text {
+  _ = taught_class(db, user, class_id)
+  if db.enrollments.has((class_id, student_id)) and db.names.get(student_id) is some(name) {
+    return name
+  }
+
+  fail calls.not_found("That student isn't in this class.")
+}
+
 // A class's exercises, including its drafts, with the oldest first.
 pub fn taught_exercises(db: State, user: User, class_id: Str) -> List<(Text, Exercise)> {
   _ = taught_class(db, user, class_id)

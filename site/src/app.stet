@@ -14,6 +14,7 @@ import ./teaching/editor_screens
 import ./studying/exercise_screen
 import ./studying/coursework_screen
 import ./studying/practice_screen
+import ./teaching/results_screens
 
 // The page's settings, which an ordinary app leaves as they are.
 const config = site.Config {}

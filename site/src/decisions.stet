@@ -1,8 +1,8 @@
-// The decisions that have been answered, each with its solution.
+// The parts that explain a problem: its rule, its solution, and the reason for each decision.
 import icons { Icon }
 import ../../share/problem { Problem }
-import ../../src/tutor/board { Decision }
-import ./timeline { Token }
+import ../../src/tutor/board { Board, Decision }
+import ./timeline { Timeline, Token }
 
 // The policy's name, with its quantum if it has one.
 pub fn policy_name(given: Problem) -> Text {
@@ -12,6 +12,19 @@ pub fn policy_name(given: Problem) -> Text {
 
 pub view PolicyRule(given: Problem) {
   <p class="policy-rule"><strong>"{policy_name(given)}. "</strong>{given.policy.rule()}</p>
+}
+
+pub view SolutionCard(board: Board) {
+  <div class="card stack">
+    <div class="row process-facts">
+      for place, process in board.problem.processes key place {
+        <span>
+          <Token pick={:run(place)}/>" arrives at {process.arrival}, needs {process.work}"
+        </span>
+      }
+    </div>
+    <Timeline board={board}/>
+  </div>
 }
 
 pub view DecisionList(decisions: [Decision]) {

@@ -2,9 +2,8 @@
 import widgets/tabs
 import ../../share/problem { Policy }
 import ../../src/examples
-import ./decisions { DecisionList, PolicyRule }
+import ./decisions { DecisionList, PolicyRule, SolutionCard }
 import ./layout { Shell }
-import ./timeline { Timeline, Token }
 
 view Policies(edit policy: Policy = :first_come) at "/policies" in Shell {
   live boards = await Server.examples.list()
@@ -28,16 +27,7 @@ view Policies(edit policy: Policy = :first_come) at "/policies" in Shell {
   <tabs.Panel id="policies" class="stack">
     if @boards.first_where(board => board.problem.policy == @policy) is some(board) {
       <PolicyRule given={board.problem}/>
-      <div class="card stack">
-        <div class="row process-facts">
-          for place, process in board.problem.processes key place {
-            <span>
-              <Token pick={:run(place)}/>" arrives at {process.arrival}, needs {process.work}"
-            </span>
-          }
-        </div>
-        <Timeline board={board}/>
-      </div>
+      <SolutionCard board={board}/>
       <DecisionList decisions={board.decisions}/>
     }
   </tabs.Panel>

@@ -53,16 +53,22 @@ pub fn replay(given: Problem, picks: [Pick]) -> Replay {
   Replay { steps, cpu }
 }
 
-// Plays a whole problem, making each pick by `choose`.
-pub fn play_out(given: Problem, choose: fn(Machine) -> Pick) -> Replay {
-  var picks = List<Pick>(), cpu = Machine(given)
+// The picks that `choose` would make, from `start` until every process has finished.
+fn picks_to_finish(start: Machine, choose: fn(Machine) -> Pick) -> List<Pick> {
+  var picks = List<Pick>(), cpu = copy start
   while not cpu.is_done() {
     pick = choose(cpu)
     picks.push(pick)
     cpu = cpu.after(followed(cpu, pick))
   }
 
-  replay(given, picks)
+  picks
+}
+
+pub fn Replay.steps_left(self) -> Int { picks_to_finish(@cpu, policies.correction).size }
+
+fn play_out(given: Problem, choose: fn(Machine) -> Pick) -> Replay {
+  replay(given, picks_to_finish(Machine(given), choose))
 }
 
 pub fn solution(given: Problem) -> Replay { play_out(given, policies.correction) }

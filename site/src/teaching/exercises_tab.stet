@@ -40,15 +40,24 @@ view ExerciseRow(exercise: SetExercise) {
   <li>
     <PolicyTile policy={exercise.details.problem.policy}/>
     <div>
-      <a href="/exercises/{exercise.id}/edit">{@title}</a>
+      screen = if exercise.stage == :draft { "edit" } else { "results" }
+      <a href="/exercises/{exercise.id}/{screen}">{@title}</a>
       <ExerciseFacts given={exercise.details.problem} due={exercise.details.due}/>
     </div>
+    <StageBadge stage={exercise.stage}/>
     if exercise.stage == :draft {
       <button class="small" aria-label="Publish {@title}" on.click={await publish()}>
         "Publish…"
       </button>
+    } else {
+      <a
+        class="button small"
+        href="/exercises/{exercise.id}/results"
+        aria-label="Results of {@title}"
+      >
+        "Results"
+      </a>
     }
-    <StageBadge stage={exercise.stage}/>
     <menus.Menu aria-label="More for {@title}" class="ghost icon">
       view label() { <Icon name={icons.ellipsis}/> }
       <menus.MenuLink href="/exercises/{exercise.id}/edit">"Edit"</menus.MenuLink>

@@ -1,0 +1,109 @@
+// How the class did on one exercise, and how one student did.
+import fields
+import extra/data_table
+import ../../../src/results { StudentResult }
+import ../../../src/tutor/grading { HardDecision }
+import ../decisions { SolutionCard, policy_name }
+import ../layout { BackLink, Shell }
+import ../studying/workbench { Workbench }
+import ./insights { CommonConfusions, GradeChip }
+
+view ResultsScreen(id: Text) at "/exercises/{id}/results" in Shell {
+  live report = await Server.results.of_exercise(id)
+  live grades = @report.students.map(student => student.grade)
+
+  <title>{@report.title}</title>
+  <hgroup>
+    <BackLink href="/teach/{@report.class_id}" label="Exercises"/>
+    <h1>{@report.title}</h1>
+    <p>{policy_name(@report.solution.problem)}</p>
+  </hgroup>
+  <dl class="stats">
+    <div>
+      <dt>"Finished"</dt><dd>"{@grades.count(it => it.mark.is_done)} of {@grades.size}"</dd>
+    </div>
+    <div>
+      <dt>"Part way"</dt>
+      <dd>"{@grades.count(it => it.mark.answered > 0 and not it.mark.is_done)}"</dd>
+    </div>
+    <div>
+      <dt>"Finishers' average"</dt>
+      <dd>
+        if @report.average is some(percent) { "{percent}%" } else { "–" }
+      </dd>
+    </div>
+    <div><dt>"Full marks"</dt><dd>"{@grades.count(it => it.mark.right == it.out_of)}"</dd></div>
+  </dl>
+  <SolutionCard board={@report.solution}/>
+  <div class="columns">
+    <section>
+      <h2>"Common confusions"</h2>
+      <CommonConfusions confusions={@report.confusions} class_size={@grades.size}/>
+    </section>
+    <section><h2>"Hardest decisions"</h2><HardestDecisions hardest={@report.hardest}/></section>
+  </div>
+  <section><h2>"Marks"</h2><StudentTable exercise_id={id} students={@report.students}/></section>
+}
+
+view HardestDecisions(hardest: [HardDecision]) {
+  if hardest.is_empty() { <p class="empty">"Nobody has slipped yet."</p> }
+  <ol class="list decisions">
+    for i, hard in hardest key i {
+      <li>
+        <span class="time">"t = {hard.time}"</span>
+        <div>
+          <b>
+            "{hard.missed} of {hard.faced} slipped, most often by picking {hard.commonest_slip.label()}"
+          </b>
+          <small>"{hard.events} {hard.reason}"</small>
+        </div>
+      </li>
+    }
+  </ol>
+}
+
+// `share` is only for sorting, and `place` is the student's in the list.
+data Row { place: Size, id: Text, name: Text, share: F64, confusion: Text }
+Row is fields.Fields
+
+fn Row.new(place: Size, student: StudentResult) -> Row {
+  Row {
+    place,
+    id: student.id,
+    name: student.name,
+    share: F64(student.grade.mark.right) / F64(student.grade.out_of),
+    confusion: student.main_confusion?.title else "",
+  }
+}
+
+view StudentTable(exercise_id: Str, students: [StudentResult]) {
+  live rows = List.filled_by(students.size, place => Row(place, students[place]))
+  live columns = [
+    data_table.column("name", "Student"),
+    data_table.column("confusion", "Main confusion"),
+    data_table.column("share", "Mark", searchable: false),
+  ]
+  live table = data_table.table(@rows, row => row.id, @columns, default_sort: "name")
+
+  <data_table.DataTable table={@table} label="Marks" empty="Nobody has joined this class yet.">
+    view cell(row, field) {
+      match field {
+        "name" => <a class="row-link" href="/exercises/{exercise_id}/results/{row.id}">
+          {row.name}
+        </a>
+        "confusion" => "{row.confusion}"
+        else => if students.get(row.place) is some(student) { <GradeChip grade={student.grade}/> }
+      }
+    }
+  </data_table.DataTable>
+}
+
+view ReviewScreen(id: Text, student_id: Text) at "/exercises/{id}/results/{student_id}" in Shell {
+  live review = await Server.results.of_student(id, student_id)
+
+  <title>"{@review.student}: {@review.title}"</title>
+  <Workbench board={@review.board} may_answer={false} on.answer={}>
+    <BackLink href="/exercises/{id}/results" label={@review.title}/>
+    <h1>{@review.student}</h1>
+  </Workbench>
+}

@@ -1,0 +1,57 @@
+// How a class did on one exercise, for its instructor.
+import server/backend { User }
+import /share/confusion { Confusion }
+import ./access
+import ./account
+import ./state { State }
+import ./tutor/board { Board }
+import ./tutor/diagnosis
+import ./tutor/grading { CommonConfusion, Grade, HardDecision, Paper }
+import ./tutor/marking { Step }
+
+pub data StudentResult { id: Text, name: Text, grade: Grade, main_confusion: Confusion? }
+
+// `average` is a percentage, over the attempts that are finished.
+pub data Results {
+  class_id: Text,
+  title: Text,
+  solution: Board,
+  students: List<StudentResult>,
+  average: Int?,
+  confusions: List<CommonConfusion>,
+  hardest: List<HardDecision>,
+}
+
+export query of_exercise(user: User, db: State, id: Text) -> Results {
+  exercise = access.taught_exercise(db, user, id)
+  var students = List<StudentResult>()
+  var blamed = List<(Text, List<Confusion>)>()
+  var steps = List<Step>()
+  for (student_id, _) in access.roster(db, user, exercise.class_id) {
+    name = account.name_of(db, student_id)
+    paper = Paper(exercise.problem, access.picks(db, user, id, student_id))
+    main_confusion = diagnosis.tally(paper.blamed).first()?.confusion
+    students.push(StudentResult { id: student_id, name, grade: paper.grade, main_confusion })
+    blamed.push((name, paper.blamed))
+    steps += paper.steps
+  }
+
+  Results {
+    class_id: exercise.class_id,
+    title: exercise.title,
+    solution: board.solved(exercise.problem),
+    average: grading.percent_of(students.map(it => it.grade).filter(grade => grade.mark.is_done)),
+    students,
+    confusions: grading.common_confusions(blamed),
+    hardest: grading.hardest_decisions(steps, 3),
+  }
+}
+
+pub data Review { title: Text, student: Text, board: Board }
+
+export query of_student(user: User, db: State, id: Text, student_id: Text) -> Review {
+  exercise = access.taught_exercise(db, user, id)
+  student = access.student_name(db, user, exercise.class_id, student_id)
+  replayed = marking.replay(exercise.problem, access.picks(db, user, id, student_id))
+  Review { title: exercise.title, student, board: Board(exercise.problem, replayed) }
+}
