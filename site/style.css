@@ -83,3 +83,4 @@ fieldset[name=code] { display: contents }
 .finding { display: grid; grid-template-columns: 1fr auto; align-content: start; align-items: start; gap: 0.5rem }
 .finding > * { margin: 0 }
 .finding p { grid-column: 1 / -1 }
+.grade-link { text-decoration: none }

@@ -14,6 +14,7 @@ import ./attempts
 import ./coursework
 import ./practice
 import ./results
+import ./gradebook
 
 // To keep one user from filling the server, add `calls_per_tenant` (`stet doc OVERLOAD`).
 pub fn config() -> http.Config {
@@ -31,6 +32,7 @@ pub fn add(edit router: backend.Router) {
   coursework.add_routes(edit router)
   examples.add_routes(edit router)
   exercises.add_routes(edit router)
+  gradebook.add_routes(edit router)
   people.add_routes(edit router)
   practice.add_routes(edit router)
   reset.add_routes(edit router)

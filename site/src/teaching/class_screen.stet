@@ -7,10 +7,13 @@ import ../layout { Shell }
 import ./students_tab { StudentsTab }
 import ../../../src/exercises
 import ./exercises_tab { ExercisesTab }
+import ./marks_tab { ConfusionsTab, MarksTab }
 
-table Tab   | label: Str {
-  exercises | "Exercises"
-  students  | "Students"
+table Tab    | label: Str {
+  exercises  | "Exercises"
+  marks      | "Marks"
+  confusions | "Confusions"
+  students   | "Students"
 }
 
 view TeachClass(id: Text, edit tab: Tab = :exercises) at "/teach/{id}" in Shell {
@@ -31,6 +34,8 @@ view TeachClass(id: Text, edit tab: Tab = :exercises) at "/teach/{id}" in Shell 
   <tabs.Panel id="class" class="stack">
     match @tab {
       :exercises => <ExercisesTab class_id={id} all={@all}/>
+      :marks => <MarksTab class_id={id}/>
+      :confusions => <ConfusionsTab class_id={id}/>
       :students => <StudentsTab taught={@taught}/>
     }
   </tabs.Panel>

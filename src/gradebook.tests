@@ -1,0 +1,37 @@
+import test_tabs { css }
+import server/scenarios
+import ./classroom { Classroom, answer_all }
+import ./main { play }
+import ./tutor/policies { problem_of }
+
+test "the gradebook has every published exercise, on the screen and in its file"
+    with scenarios, test_tabs {
+  play(() => {
+    room = Classroom()
+    (bo, ann) = (room.enroll("bo"), room.enroll("ann"))
+    one = room.publish("One")
+    _ = room.draft("Exam")
+    two = room.publish("Two", problem_of(:first_come, [(0, 2), (0, 3)]))
+    answer_all(ann, one, "A-ACB")
+    answer_all(ann, two, "B-")
+    answer_all(bo, one, "AB-")
+
+    tab = room.ida.open_tab("/teach/{room.id}")
+    tab.click("Marks")
+    expect tab.texts(css("tbody tr > *")).join(" | ")
+      == "ann | 71% | 4 / 5 | 1 / 2 | bo | 14% | 1 / 5, unfinished | Not started"
+
+    tab.click("Download CSV")
+    expect tab.downloads()[0].text().replace("\u{feff}", "")
+      == "Student,Total %,One,One (out of),Two,Two (out of)\r\nann,71,4,5,1,2\r\nbo,14,1,5,0,2\r\n"
+
+    tab.click("Confusions")
+    expect tab.texts(css(".confusions summary")) == [
+      "Leaves the CPU idle while work waits 2 students, 3 slips",
+      "Uses shortest remaining time 1 student, 1 slip",
+    ]
+    tab.click(css("details:first-child summary"))
+    expect tab.is_visible("ann, bo")
+    expect ann.send(Server.gradebook.of_class(room.id)) fails e and e.kind is :not_found
+  })
+}
