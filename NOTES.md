@@ -10,7 +10,7 @@ Who may see and do what:
 - A visitor can only sign in, create a student's account or reset a password.
 - A student joins a class with its code. She sees its published exercises and her own attempts, and never a draft or anything of another student's.
 - An instructor creates classes. Only a class's own instructor can change it, set its exercises, remove its students or see their marks.
-- An admin is an instructor who also gives out roles. That doesn't let them into anyone else's class.
+- An admin is an instructor who also invites people, gives out roles and disables accounts. That doesn't let them into anyone else's class.
 
 Marking:
 - Any choice that the policy allows is accepted, and the timeline goes on from that choice.

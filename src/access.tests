@@ -2,8 +2,13 @@ import server/access_test { Customer }
 import server/scenarios { anonymous }
 import server/two_worlds
 import ./account { joined, signed_in }
+import ./classroom { Classroom, answer_all, shortest_first }
+import ./exercises { Details }
 import ./main { play }
 import ./people { invited }
+import ./attempts
+import ./practice
+import ./classes
 
 // This fails if a user can see or change what's another's, or use what's only for instructors. It
 // finds each export by itself.
@@ -12,12 +17,19 @@ test "each route keeps users apart" with scenarios {
   access_test.run(play, set_up_users, [
     :shared("/_calls/account/join"),
     :shared("/_calls/reset/*"),
+
+    // A class's current code works for whoever has it. classes.tests shows that an old one doesn't.
+    :shared_input("/_calls/classes/join", "code"),
+
+    // A student who's removed from one class still sees her others. classes.tests shows that the
+    // one goes from her list.
+    :outlives_removal("/_calls/classes/list"),
   ])
 }
 
 // Each `two_worlds` test plays a scene twice, changing only a secret, and fails if any route then
 // sends an outsider something different.
-test "only instructors can tell what a student's email address is" with scenarios {
+test "only admins can tell what a student's email address is" with scenarios {
   set_time_limit(5m)
   two_worlds.run(play, worlds => {
     (admin, (bo, _)) = (signed_in("admin"), invited("bo"))
@@ -30,24 +42,81 @@ test "only instructors can tell what a student's email address is" with scenario
   })
 }
 
+test "only a student and her instructor can tell that she has answered" with scenarios {
+  set_time_limit(5m)
+  two_worlds.run(play, worlds => {
+    room = Classroom()
+    (ann, bo, id) = (room.enroll("ann"), room.enroll("bo"), room.publish("Warm-up"))
+    answer_all(bo, id, "A")
+    _ = worlds.secretly(
+      owner: ann,
+      outsiders: [bo, invited("ivo", :instructor).0],
+      () => ann.post_call(Server.attempts.answer(id, 0, :idle)),
+    )
+  })
+}
+
+test "a student can't tell that there's a draft" with scenarios {
+  set_time_limit(5m)
+  two_worlds.run(play, worlds => {
+    room = Classroom()
+    exam = Details { title: "Exam", due: none, problem: shortest_first() }
+    _ = worlds.secretly(
+      owner: room.ida,
+      outsiders: [room.enroll("ann")],
+      () => room.ida.post_call(Server.exercises.create(room.id, exam)),
+    )
+  })
+}
+
+test "an instructor can't tell that her student is practicing" with scenarios {
+  set_time_limit(5m)
+  two_worlds.run(play, worlds => {
+    room = Classroom()
+    ann = room.enroll("ann")
+    _ = worlds.secretly(
+      owner: ann,
+      outsiders: [room.ida],
+      () => ann.post_call(Server.practice.start(:first_come)),
+    )
+  })
+}
+
 // List what a lower role may use after `except`, so that a route that's added later is refused too.
-const only_for_admins = """
-  /_calls/people/* except /_calls/people/list /_calls/people/invite /_calls/people/withdraw
-  /_calls/people/set_disabled
+const only_for_instructors = """
+  /_calls/* except /_calls/account/* /_calls/reset/* /_calls/session /_calls/sign_out
+  /_calls/classes/list /_calls/classes/join /_calls/coursework/* /_calls/attempts/*
+  /_calls/practice/* /_calls/examples/*
   """
 
-// This is called for each of two users, on one server. If the test can't make an export work, it
-// prints a line to add here, and a release waits for that.
+// This is called twice on one server, and each time makes a class with an instructor and students.
 fn set_up_users(name: Str) -> Customer {
-  (user, signed_out, admin) = (joined(name), joined("old-{name}"), signed_in("admin"))
+  (signed_out, admin) = (joined("old-{name}"), signed_in("admin"))
   expect signed_out.post("/_calls/sign_out", "").status() == 204
-  ((clerk, _), (leaver, leaver_id)) =
-    (invited("clerk-{name}", :instructor), invited("left-{name}", :instructor))
+
+  (instructor, _) = invited("instructor-{name}", :instructor)
+  room = Classroom {
+    id: instructor.send(Server.classes.create("Class of {name}")),
+    ida: copy instructor,
+  }
+
+  (student, leaver) = (room.enroll(name), room.enroll("left-{name}"))
+  id = room.publish("Exercise of {name}")
+  _ = room.draft("Draft of {name}")
+  answer_all(student, id, "AB")
+  student.send(Server.practice.start(:first_come))
+  student.send(Server.practice.answer(1, 0, :idle))
+
+  removal = Server.classes.remove_student(room.id, room.student_id("left-{name}"))
   Customer {
-    people: [user],
-    staff: [copy admin, copy clerk],  // They may see every user's data.
-    staff_only: ["/_calls/people/*", "/_calls/authoring/*"],
-    refused: [(signed_out, "/_calls/account/my_name"), (clerk, only_for_admins)],
-    leavers: [(leaver, admin.new_call(Server.people.set_disabled(leaver_id, true)))],
+    people: [copy instructor, copy student],
+    staff: [admin],
+    staff_only: ["/_calls/people/*"],
+    refused: [
+      (signed_out, "/_calls/account/my_name"),
+      (student, only_for_instructors),
+      (copy instructor, "/_calls/people/*"),
+    ],
+    leavers: [(leaver, instructor.new_call(removal))],
   }
 }

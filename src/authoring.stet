@@ -1,7 +1,8 @@
 // Help for an instructor who is writing an exercise.
-import server/backend { Staff }
+import server/backend { User }
 import /share/confusion { Confusion }
 import /share/problem { Policy, Problem }
+import ./access
 import ./tutor/board { Board }
 import ./tutor/diagnosis
 import ./tutor/generator
@@ -10,12 +11,14 @@ import ./tutor/generator
 pub data Preview { solution: Board, revealed: List<Confusion>, missed: List<Confusion> }
 
 // This solves any problem, so a student mustn't be able to call it.
-export query preview(_staff: Staff, given: Problem) -> Preview {
+export query preview(user: User, given: Problem) -> Preview {
+  access.check_instructor(user)
   revealed = diagnosis.revealed_by(given)
   missed = diagnosis.suspects(given.policy).filter(suspect => not revealed.has(suspect))
   Preview { solution: board.solved(given), revealed, missed }
 }
 
-export query suggest(_staff: Staff, policy: Policy, seed: u32) -> Problem {
+export query suggest(user: User, policy: Policy, seed: u32) -> Problem {
+  access.check_instructor(user)
   generator.revealing_problem(policy, seed)
 }

@@ -91,7 +91,18 @@ export mutation join(user: User, edit db: State, edit tx: Tx, code: Text) -> Tex
   id
 }
 
-export mutation remove_student(user: User, edit db: State, id: Text, student_id: Text) {
-  _ = access.taught_class(db, user, id)
-  db.enrollments.remove((id, student_id))
+// This replaces the code too, or she could use it to come straight back.
+export mutation remove_student(_user: User, id: Text, student_id: Text) -> After<Removal, ()> {
+  After(Removal { class_id: id, student_id, code: join_code.random() })
+}
+
+data Removal { class_id: Text, student_id: Text, code: Text }
+
+Removal is backend.Change {
+  fn save(self, user: User, edit db: State, edit _tx: Tx) {
+    class = access.taught_class(db, user, @class_id)
+    if not db.enrollments.has((@class_id, @student_id)) { return }
+    db.enrollments.remove((@class_id, @student_id))
+    db.classes.put(@class_id, Class { ..class, code: @code })
+  }
 }

@@ -58,6 +58,16 @@ test "a replaced code stops working, and those who joined stay" {
   })
 }
 
+test "a student who's removed can't come back with the code that she knows" {
+  play(() => {
+    room = Classroom()
+    (ann, known_code) = (room.enroll("ann"), room.code())
+    room.ida.send(Server.classes.remove_student(room.id, room.student_id("ann")))
+    expect ann.send(Server.classes.join(known_code)) fails e
+      and e.message.contains("No class has that code")
+  })
+}
+
 test "a student can't create a class" {
   play(() => {
     expect joined("ann").send(Server.classes.create("Mine")) fails e

@@ -31,20 +31,24 @@ test "an admin invites someone as an instructor, demotes them, and disables them
     anonymous().send(Server.reset.set_password(mailed_code("ann", since), "a-password"))
 
     ann = signed_in("ann")
-    expect ann.send(Server.people.list()).size == 2
-    office.click("Make ann@example.com student")
-    expect ann.send(Server.people.list()) fails e and e.kind is :forbidden
-    office.click("Disable ann@example.com")
+    expect ann.send(Server.account.is_instructor())
+    office.click("Change ann@example.com")
+    office.click("Make student")
+    expect not ann.send(Server.account.is_instructor())
+    office.click("Change ann@example.com")
+    office.click("Disable")
     expect ann.send(Server.people.list()) fails e and e.kind is :signed_out
   })
 }
 
-test "instructors can't give a role, or change their equals or an admin" with scenarios {
+test "instructors can't list, invite or change anyone" with scenarios {
   play(() => {
-    ((ann, _), _) = (invited("ann", :instructor), invited("bo", :instructor))
+    ((ann, _), _) =
+      (invited("ann", :instructor), invited("bo", each(Role.student, Role.instructor)))
     inviting = Server.people.invite("cy", "cy@example.com", :instructor)
     expect ann.send(inviting) fails e and e.kind is :forbidden
-    for person in ann.send(Server.people.list()) {
+    expect ann.send(Server.people.list()) fails e and e.kind is :forbidden
+    for person in signed_in("admin").send(Server.people.list()) {
       expect ann.send(Server.people.set_disabled(person.id, true)) fails e and e.kind is :forbidden
     }
   })

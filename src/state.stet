@@ -90,19 +90,19 @@ pub const store_options: saved_state.Options = saved_state.Options {
 pub State is saved_state.Stored {
   keeps_members = true
   keeps_jobs = true
-  staff_role = Role.instructor.rank()  // The lowest rank for an export that takes `Staff`.
+  staff_role = Role.admin.rank()  // The lowest rank for an export that takes `Staff`.
 
   // This runs after every change, and nothing is saved if a rule is broken. Each `proved require`
   // also shows that no mutation can break its rule.
   fn rules(before: State, after: State, edit tx: saved_state.Tx) {
     State { names, classes, exercises, enrollments, answers, practice } = after
-    is_instructor = tx.role >= Role.instructor.rank()
 
     only_own_name = names.all_changes(before.names, (member_id, _, _) => member_id == tx.user_id)
-    tx.guard_rule("only an instructor can set someone else's name", only_own_name or is_instructor)
+    is_admin = tx.role >= Role.admin.rank()
+    tx.guard_rule("only an admin can set someone else's name", only_own_name or is_admin)
 
     only_own_classes = classes.all_changes(before.classes, (_, old_class, new_class) => {
-      is_instructor
+      tx.role >= Role.instructor.rank()
         and new_class?.instructor_id == tx.user_id
         and (old_class is none or old_class?.instructor_id == tx.user_id)
     })

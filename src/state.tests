@@ -30,9 +30,14 @@ fn answer(edit db: State, exercise_id: Str, student_id: Str, step: Int) {
   db.answers.put((exercise_id, student_id, step), Private(student_id, Pick.idle))
 }
 
-// Ida and Ivo are instructors, and everyone else is a student.
+// Ada is an admin, Ida and Ivo are instructors, and everyone else is a student.
 fn is_allowed(user_id: Str, make_edit: fn(edit State)) -> Bool {
-  role = if user_id is "ida" | "ivo" { Role.instructor } else { Role.student }
+  role = match user_id {
+    "ada" => Role.admin
+    "ida" | "ivo" => Role.instructor
+    else => Role.student
+  }
+
   before = sample_state()
   var after = copy before, tx = saved_state.fake_tx(user_id, Moment.epoch(), role.rank())
   make_edit(edit after)
@@ -40,9 +45,9 @@ fn is_allowed(user_id: Str, make_edit: fn(edit State)) -> Bool {
   tx.broken_rule is none
 }
 
-test "only an instructor can set someone else's name" {
-  expect is_allowed(each("ann", "ida"), db => db.names.put("ann", "Ann"))
-  expect not is_allowed("bo", db => db.names.put("ann", "Ann"))
+test "only an admin can set someone else's name" {
+  expect is_allowed(each("ann", "ada"), db => db.names.put("ann", "Ann"))
+  expect not is_allowed(each("bo", "ida"), db => db.names.put("ann", "Ann"))
 }
 
 test "only its instructor can change a class" {

@@ -30,7 +30,7 @@ pub view Plain(children: view()) in Layout { <main class="flow narrow">children(
 // Goes around the screens that need an account.
 pub view Shell(children: view()) in Layout {
   live name = await Server.account.my_name()
-  live is_instructor = await Server.account.is_instructor()
+  live is_admin = await Server.account.is_admin()
 
   task live { await Server.follow_changes() }
 
@@ -45,7 +45,7 @@ pub view Shell(children: view()) in Layout {
         <a href="/policies" aria-current={current("policies")}>
           <Icon name={icons.book_open}/>"Policies"
         </a>
-        if @is_instructor {
+        if @is_admin {
           <a href="/people" aria-current={current("people")}><Icon name={icons.users}/>"People"</a>
         }
       </nav>

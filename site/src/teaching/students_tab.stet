@@ -46,7 +46,7 @@ view RemoveButton(class_id: Str, student: Student) {
     class="ghost small"
     aria-label="Remove {student.name}"
     on.click={
-      detail = "Their answers are kept, and count again if they rejoin. To keep them out, replace the code too."
+      detail = "The class gets a new code, so that they can't rejoin by themselves. Their answers are kept in case they come back."
       if await dialog.confirm(
         "Remove {student.name}?",
         detail,
