@@ -53,10 +53,12 @@ fieldset[name=code] { display: contents }
 .class-card:hover { border-color: var(--primary) }
 .join-code strong { font: 700 1.25rem ui-monospace, monospace; letter-spacing: 0.05em }
 
-.exercises > li { align-items: center }
+.exercises > li { flex-wrap: wrap; align-items: center; justify-content: end; gap: 0.5rem 0.75rem }
+:is(.exercises, .decisions) small { white-space: normal }
+@media (width < 40rem) { .exercises > li > div { flex-basis: 75% } }
 .exercises > li > div > a { font-weight: 600; color: inherit; text-decoration: none; overflow-wrap: anywhere }
 .exercises > li > div > a:hover { text-decoration: underline }
-.exercises .button { min-width: 5.5rem }
+.exercises > li > :is(.button, button:not(.icon)) { min-width: 5.5rem }
 .policy-tile {
   display: grid;
   flex: none;

@@ -38,7 +38,9 @@ pub view Shell(children: view()) in Layout {
     <header>
       <a class="brand" href="/"><Icon name={icons.cpu}/>"Be the Scheduler"</a>
       <nav>
-        <a href="/" aria-current={current("")}><Icon name={icons.graduation_cap}/>"Classes"</a>
+        <a href="/" aria-current={current("classes")}>
+          <Icon name={icons.graduation_cap}/>"Classes"
+        </a>
         <a href="/practice" aria-current={current("practice")}>
           <Icon name={icons.dices}/>"Practice"
         </a>
@@ -56,7 +58,11 @@ pub view Shell(children: view()) in Layout {
 }
 
 fn current(section: Str) -> Literal? {
-  if (router.segments().first() else "") == section { "page" } else { none }
+  if section_of(router.segments().first() else "") == section { "page" } else { none }
+}
+
+fn section_of(segment: Str) -> Str {
+  if segment is "" | "teach" | "exercises" { "classes" } else { segment }
 }
 
 view AccountMenu(name: Str) {

@@ -1,9 +1,10 @@
 .workbench { --gap: 1rem; outline: none }
 .workbench > .card { padding-bottom: 0.75rem }
+.workbench > :global(h2:not(.question)) { margin-top: 1rem }
 .score { color: var(--muted-foreground) }
 .score strong { color: var(--foreground); font-size: 1.75rem; font-variant-numeric: tabular-nums }
 
-.question { font-size: 1.125rem }
+.question { font-size: 1.125rem; text-wrap: wrap }
 .question span { margin-right: 0.25rem; padding: 0.125rem 0.625rem; border-radius: 1rem; background: var(--primary); color: var(--primary-foreground) }
 
 .choices { display: grid; grid-template-columns: repeat(auto-fit, minmax(8.25rem, 1fr)); gap: 0.625rem }
@@ -22,8 +23,15 @@
 .choice small { color: var(--muted-foreground) }
 .facts { display: grid }
 .facts b { font-size: 1rem }
-.gauge { display: flex; overflow: hidden; border-radius: 1rem; background: color-mix(in srgb, var(--process) 18%, transparent) }
+.gauge { display: flex; height: 100%; overflow: hidden; border-radius: 1rem; background: color-mix(in srgb, var(--process) 18%, transparent) }
 .gauge span { background: var(--process) }
+
+@media (width < 40rem) {
+  .question { min-height: 2lh }
+  .choices { grid-template-columns: repeat(auto-fit, minmax(6.75rem, 1fr)); gap: 0.375rem }
+  .choice { gap: 0.25rem; padding: 0.5rem }
+  .facts b { font-size: 0.8125rem }
+}
 
 .feedback {
   display: grid;

@@ -94,7 +94,7 @@ view Choices(board: Board, question: Question, on.pick: Pick) {
       >
         <span class="row">
           <Token pick={pick}/>
-          if question.running == place { <small>"On the CPU"</small> }
+          if question.running == place { <small>"Just ran"</small> }
         </span>
         <span id="facts-{place}" class="facts">
           <b>
