@@ -29,7 +29,7 @@ test "each route keeps users apart" with scenarios {
 
 // Each `two_worlds` test plays a scene twice, changing only a secret, and fails if any route then
 // sends an outsider something different.
-test "only admins can tell what a student's email address is" with scenarios {
+test "only admins can tell which address was invited" with scenarios {
   set_time_limit(5m)
   two_worlds.run(play, worlds => {
     (admin, (bo, _)) = (signed_in("admin"), invited("bo"))

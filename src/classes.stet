@@ -15,7 +15,7 @@ pub data JoinedClass { key id: Text, title: Title, instructor: Text }
 // In each list, the newest class comes first.
 pub data Classes { taught: List<TaughtClass>, joined: List<JoinedClass> }
 
-pub data Student { id: Text, name: Text, joined: Moment }
+pub data Student { id: Text, name: Text, email: Text, joined: Moment }
 pub Student is fields.Fields
 
 fn TaughtClass.new(db: State, id: Str, class: Class) -> TaughtClass {
@@ -41,6 +41,7 @@ export query students(user: User, db: State, id: Text) -> List<Student> {
   access.roster(db, user, id).map(((student_id, enrollment)) => Student {
     id: student_id,
     name: account.name_of(db, student_id),
+    email: enrollment.email,
     joined: enrollment.joined,
   })
 }
@@ -85,7 +86,8 @@ export mutation rename(user: User, edit db: State, id: Text, title: Edit<Title>)
 export mutation join(user: User, edit db: State, edit tx: Tx, code: Text) -> Text {
   id = access.class_to_join(db, user, join_code.tidy(code))
   if not db.enrollments.has((id, user.id)) {
-    db.enrollments.insert((id, user.id), Enrollment { joined: tx.now })
+    email = tx.members.get(user.id)?.name else panic("the caller has an account")
+    db.enrollments.insert((id, user.id), Enrollment { joined: tx.now, email })
   }
 
   id

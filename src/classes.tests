@@ -38,7 +38,7 @@ test "a student joins with the code, and her instructor can remove her" with tes
     expect tab.texts(css(".class-card h2")) == ["Systems"]
 
     wait(2s)
-    expect desk.is_visible("1 student")
+    expect desk.is_visible("1 student") and desk.is_visible("ann@example.com")
     desk.click("Remove ann")
     desk.click("Remove student")
     expect becomes_true(3s, () => tab.count(css(".class-card")) == 0)

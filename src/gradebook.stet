@@ -9,7 +9,7 @@ import ./tutor/grading { CommonConfusion, Grade, Paper }
 pub data Heading { id: Text, title: Text }
 
 // There's a grade for each exercise, and `total` is the percentage of all their marks.
-pub data StudentGrades { id: Text, name: Text, grades: List<Grade>, total: Int? }
+pub data StudentGrades { id: Text, name: Text, email: Text, grades: List<Grade>, total: Int? }
 
 pub data Gradebook {
   exercises: List<Heading>,
@@ -20,11 +20,18 @@ pub data Gradebook {
 export query of_class(user: User, db: State, class_id: Text) -> Gradebook {
   published = access.taught_exercises(db, user, class_id).filter(((_, it)) => it.stage != :draft)
   var students = List<StudentGrades>(), blamed = List<(Text, List<Confusion>)>()
-  for (student_id, _) in access.roster(db, user, class_id) {
+  for (student_id, enrollment) in access.roster(db, user, class_id) {
     name = account.name_of(db, student_id)
     papers = published.map(((id, it)) => Paper(it.problem, access.picks(db, user, id, student_id)))
     grades = papers.map(paper => paper.grade)
-    students.push(StudentGrades { id: student_id, name, total: grading.percent_of(grades), grades })
+    students.push(StudentGrades {
+      id: student_id,
+      name,
+      email: enrollment.email,
+      total: grading.percent_of(grades),
+      grades,
+    })
+
     blamed.push((name, papers.flat_map(paper => copy paper.blamed)))
   }
 

@@ -1,3 +1,4 @@
+import csv
 import test_tabs { css }
 import server/scenarios
 import ./classroom { Classroom, answer_all }
@@ -22,8 +23,11 @@ test "the gradebook has every published exercise, on the screen and in its file"
       == "ann | 71% | 4 / 5 | 1 / 2 | bo | 14% | 1 / 5, unfinished | Not started"
 
     tab.click("Download CSV")
-    expect tab.downloads()[0].text().replace("\u{feff}", "")
-      == "Student,Total %,One,One (out of),Two,Two (out of)\r\nann,71,4,5,1,2\r\nbo,14,1,5,0,2\r\n"
+    expect csv.rows(tab.downloads()[0].text(), ',').map(row => row.join("|")) == [
+      "Student|Email|Total %|One|One (out of)|Two|Two (out of)",
+      "ann|ann@example.com|71|4|5|1|2",
+      "bo|bo@example.com|14|1|5|0|2",
+    ]
 
     tab.click("Confusions")
     expect tab.texts(css(".confusions summary")) == [

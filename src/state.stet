@@ -26,7 +26,8 @@ pub ClassIndexes is store.Indexes<Text, Class> {
   }
 }
 
-pub data Enrollment { joined: Moment }
+// Anyone can type any name, so an instructor knows a student by her confirmed address.
+pub data Enrollment { joined: Moment, email: Text }
 
 pub data EnrollmentIndexes { student: store.Index<Text> }
 
@@ -56,8 +57,7 @@ pub ExerciseIndexes is store.Indexes<Text, Exercise> {
 pub data Round { number: Int, problem: Problem, picks: List<Pick> = [] }
 
 pub type State {
-  // By user id. Show these to others, and not email addresses.
-  pub names: store.Table<Text, UserName> = store.Table(),
+  pub names: store.Table<Text, UserName> = store.Table(),  // by user id
   pub classes: store.Table<Text, Class, store.InMemory, ClassIndexes> = store.Table(),
   pub exercises: store.Table<Text, Exercise, store.InMemory, ExerciseIndexes> = store.Table(),
 

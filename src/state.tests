@@ -3,7 +3,7 @@
 
 import ./tutor/policies { problem_of }
 
-const enrollment = Enrollment { joined: Moment.epoch() }
+const enrollment = Enrollment { joined: Moment.epoch(), email: "someone@example.com" }
 
 // Ida teaches the class "os", and Ann is in it. It has an exercise at each stage, and one that
 // has just fallen due. Ann has answered one step of the open one.

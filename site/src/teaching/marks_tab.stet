@@ -75,11 +75,12 @@ view GradeLink(book: Gradebook, row: Row, exercise_id: Str) {
 fn spreadsheet(book: Gradebook) -> Text {
   var sheet = csv.Writer.for_people(',', [:words])
   sheet.write_row(
-    ["Student", "Total %"] + book.exercises.flat_map(it => ["{it.title}", "{it.title} (out of)"])
+    ["Student", "Email", "Total %"]
+      + book.exercises.flat_map(it => ["{it.title}", "{it.title} (out of)"])
   )
   for student in book.students.sorted_by(it => it.name[..]) {
     marks = student.grades.flat_map(grade => ["{grade.mark.right}", "{grade.out_of}"])
-    sheet.write_row([student.name, student.total.map(it => "{it}") else ""] + marks)
+    sheet.write_row([student.name, student.email, student.total.map(it => "{it}") else ""] + marks)
   }
 
   // Excel needs this mark to read the file as UTF-8.

@@ -10,6 +10,7 @@ pub view StudentsTab(taught: TaughtClass) {
   live students = Server.classes.students(taught.id)
   live columns = [
     data_table.column("name", "Student"),
+    data_table.column("email", "Email"),
     data_table.column("joined", "Joined"),
     data_table.actions_column("Actions", width: 104),
   ]
@@ -23,6 +24,7 @@ pub view StudentsTab(taught: TaughtClass) {
     view cell(student, field) {
       match field {
         "name" => "{student.name}"
+        "email" => "{student.email}"
         "joined" => "{locale.date_time(student.joined)}"
         else => <RemoveButton class_id={taught.id} student={student}/>
       }
