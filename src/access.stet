@@ -63,9 +63,12 @@ pub fn taught_exercise(db: State, user: User, id: Str) -> Exercise {
 
 // Returns the id of the class that this code lets the user into.
 pub fn class_to_join(db: State, user: User, code: Str) -> Text {
-  (id, class) = db.classes.find(it => it.code, code)
+  if user.role >= Role.instructor.rank() {
+    fail calls.forbidden("An instructor can see any solution, so they can't join a class.")
+  }
+
+  (id, _) = db.classes.find(it => it.code, code)
     else fail calls.invalid("No class has that code. Check it with your instructor.", field: "code")
-  if class.instructor_id == user.id { fail calls.invalid("That's your own class.", field: "code") }
   id
 }
 

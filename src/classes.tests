@@ -52,8 +52,9 @@ test "a replaced code stops working, and those who joined stay" {
     room.ida.send(Server.classes.replace_code(room.id))
     expect joined("bo").send(Server.classes.join(old_code)) fails e and e.kind is :invalid
     expect ann.send(Server.classes.join(room.code())) == room.id
-    expect room.ida.send(Server.classes.join(room.code())) fails e
-      and e.message == "That's your own class."
+    expect room.ida.send(Server.classes.join(room.code())) fails e and e.kind is :forbidden
+    expect signed_in("admin").send(Server.classes.join(room.code())) fails e
+      and e.kind is :forbidden
     expect room.ida.send(Server.classes.students(room.id)).map(it => it.name) == ["ann"]
   })
 }

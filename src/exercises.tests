@@ -69,6 +69,7 @@ test "nobody but its instructor can read or change an exercise as its author" {
         other.post_call(Server.exercises.update(id, Edit.of(shown.details, shown.details))),
         other.post_call(Server.exercises.publish(Seen.of(shown))),
         other.post_call(Server.exercises.close(id)),
+        other.post_call(Server.exercises.duplicate(id)),
         other.post_call(Server.exercises.reopen(id)),
         other.post_call(Server.exercises.delete(Seen.of(shown))),
       ]
