@@ -11,10 +11,22 @@
 .sign-in-again::backdrop { background: var(--background) }
 fieldset[name=code] { display: contents }
 
-.back-link { display: flex; align-items: center; gap: 0.375rem; width: fit-content; margin-bottom: 0.25rem; color: var(--muted-foreground); text-decoration: none }
+.back-link {
+  display: flex;
+  align-items: center;
+  gap: 0.375rem;
+  width: fit-content;
+  margin-bottom: 0.25rem;
+  color: var(--muted-foreground);
+  text-decoration: none;
+}
 .back-link:hover { color: var(--primary-text) }
 .short-form { max-width: 28rem }
-.cards { display: grid; grid-template-columns: repeat(auto-fill, minmax(min(19rem, 100%), 1fr)); gap: 1rem }
+.cards {
+  display: grid;
+  grid-template-columns: repeat(auto-fill, minmax(min(19rem, 100%), 1fr));
+  gap: 1rem;
+}
 .card.dashed { border: 1px dashed var(--input); background: none; box-shadow: none }
 
 /* Each process has a color. None is red or green, which are kept for wrong and right. */
@@ -45,18 +57,42 @@ fieldset[name=code] { display: contents }
   font-weight: 700;
 }
 
-.policy-rule { max-width: none; padding: 0.75rem 1rem; border-radius: var(--radius); background: color-mix(in srgb, var(--primary) 9%, transparent) }
+.policy-rule {
+  max-width: none;
+  padding: 0.75rem 1rem;
+  border-radius: var(--radius);
+  background: color-mix(in srgb, var(--primary) 9%, transparent);
+}
 .process-facts { --gap: 0.5rem 1.5rem; color: var(--muted-foreground) }
-.decisions .time { width: 3.25rem; flex: none; color: var(--muted-foreground); font-variant-numeric: tabular-nums }
+.decisions .time {
+  width: 3.25rem;
+  flex: none;
+  color: var(--muted-foreground);
+  font-variant-numeric: tabular-nums;
+}
 
-.class-card { display: grid; align-content: space-between; gap: 1rem; min-height: 9rem; border-top: 4px solid var(--primary); color: inherit; text-decoration: none; overflow-wrap: anywhere }
+.class-card {
+  display: grid;
+  align-content: space-between;
+  gap: 1rem;
+  min-height: 9rem;
+  border-top: 4px solid var(--primary);
+  color: inherit;
+  text-decoration: none;
+  overflow-wrap: anywhere;
+}
 .class-card:hover { border-color: var(--primary) }
 .join-code strong { font: 700 1.25rem ui-monospace, monospace; letter-spacing: 0.05em }
 
 .exercises > li { flex-wrap: wrap; align-items: center; justify-content: end; gap: 0.5rem 0.75rem }
 :is(.exercises, .decisions) small { white-space: normal }
 @media (width < 40rem) { .exercises > li > div { flex-basis: 75% } }
-.exercises > li > div > a { font-weight: 600; color: inherit; text-decoration: none; overflow-wrap: anywhere }
+.exercises > li > div > a {
+  font-weight: 600;
+  color: inherit;
+  text-decoration: none;
+  overflow-wrap: anywhere;
+}
 .exercises > li > div > a:hover { text-decoration: underline }
 .exercises > li > :is(.button, button:not(.icon)) { min-width: 5.5rem }
 .policy-tile {
@@ -72,17 +108,40 @@ fieldset[name=code] { display: contents }
   font-weight: 700;
 }
 
-.editor { display: grid; grid-template-columns: minmax(0, 1fr); align-items: start; gap: 2rem; max-width: none }
+.editor {
+  display: grid;
+  grid-template-columns: minmax(0, 1fr);
+  align-items: start;
+  gap: 2rem;
+  max-width: none;
+}
 @media (width > 56rem) { .editor { grid-template-columns: 21rem minmax(0, 1fr) } }
-.process-fields { display: grid; grid-template-columns: auto 1fr 1fr; align-items: center; gap: 0.5rem }
+.process-fields {
+  display: grid;
+  grid-template-columns: auto 1fr 1fr;
+  align-items: center;
+  gap: 0.5rem;
+}
 .process-fields b { font-weight: 500 }
 .process-fields input { width: 100% }
-.coverage { display: grid; grid-template-columns: repeat(auto-fill, minmax(min(18rem, 100%), 1fr)); gap: 0.375rem; margin: 0; padding: 0 }
+.coverage {
+  display: grid;
+  grid-template-columns: repeat(auto-fill, minmax(min(18rem, 100%), 1fr));
+  gap: 0.375rem;
+  margin: 0;
+  padding: 0;
+}
 .coverage li { display: flex; align-items: center; gap: 0.5rem; margin: 0 }
 .coverage .revealed svg { color: var(--right) }
 .coverage .missed { color: var(--muted-foreground) }
 
-.finding { display: grid; grid-template-columns: 1fr auto; align-content: start; align-items: start; gap: 0.5rem }
+.finding {
+  display: grid;
+  grid-template-columns: 1fr auto;
+  align-content: start;
+  align-items: start;
+  gap: 0.5rem;
+}
 .finding > * { margin: 0 }
 .finding p { grid-column: 1 / -1 }
 .grade-link { text-decoration: none }

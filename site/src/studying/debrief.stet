@@ -1,9 +1,22 @@
-// What there is to learn from an attempt once it's over.
+// What there is to learn from an attempt.
 import fields
 import extra/data_table
 import ../../../src/tutor/board { Board }
 import ../../../src/tutor/diagnosis { Finding }
+import ../decisions { DecisionList }
 import ../timeline { Token, finish_time }
+
+pub view Debrief(board: Board, is_over: Bool) {
+  if is_over and not board.findings.is_empty() {
+    <h2>"What the slips suggest"</h2>
+    <Findings findings={board.findings}/>
+  }
+  if board.mark.is_done { <WaitingTimes board={board}/> }
+  if not board.decisions.is_empty() {
+    <h2>"Decisions"</h2>
+    <DecisionList decisions={board.decisions}/>
+  }
+}
 
 pub view Findings(findings: [Finding]) {
   <div class="cards">
@@ -34,7 +47,7 @@ fn Times.new(board: Board, place: Size) -> Times {
   }
 }
 
-pub view WaitingTimes(board: Board) {
+view WaitingTimes(board: Board) {
   live rows = List.filled_by(board.problem.processes.size, place => Times(board, place))
   live average = F64(@rows.sum(row => row.waiting)) / F64(@rows.size)
   live columns = [

@@ -1,11 +1,11 @@
 // An attempt: its timeline, the next decision, and what the earlier ones have shown.
-import icons { Icon }
 import widgets/shortcuts
 import ../../../share/problem { Pick }
-import ../../../src/tutor/board { Board, Decision, Question }
-import ../decisions { DecisionList, PolicyRule }
-import ../timeline { Timeline, Token, color_of }
-import ./debrief { Findings, WaitingTimes }
+import ../../../src/tutor/board { Board }
+import ../decisions { PolicyRule }
+import ../timeline { Timeline }
+import ./choices { Choices, Feedback }
+import ./debrief { Debrief }
 
 pub data Answer { step: Int, pick: Pick }
 
@@ -58,15 +58,7 @@ pub view Workbench(board: Board, may_answer: Bool, children: view(), on.answer: 
         }
       </div>
     }
-    if (board.mark.is_done or not may_answer) and not board.findings.is_empty() {
-      <h2>"What the slips suggest"</h2>
-      <Findings findings={board.findings}/>
-    }
-    if board.mark.is_done { <WaitingTimes board={board}/> }
-    if not board.decisions.is_empty() {
-      <h2>"Decisions"</h2>
-      <DecisionList decisions={board.decisions}/>
-    }
+    <Debrief board={board} is_over={board.mark.is_done or not may_answer}/>
   </div>
 }
 
@@ -75,71 +67,5 @@ fn command_for(pick: Pick) -> shortcuts.Command<Pick> {
     id: pick,
     label: pick.label(),
     keys: pick.label().first_bytes(1).lower_ascii(),
-  }
-}
-
-// A finished process keeps its button, so that the others never move under the pointer.
-view Choices(board: Board, question: Question, on.pick: Pick) {
-  <h2 class="question"><span>"t = {board.now}"</span>" {question.events} What runs next?"</h2>
-  <div class="choices">
-    for place, process in board.problem.processes key place {
-      pick = Pick.run(place)
-      left = question.work_left[place]
-      <button
-        class="plain choice process-{place}"
-        aria-label="Run {pick.label()}"
-        aria-describedby="facts-{place}"
-        disabled={left == 0}
-        on.click={on.pick(pick)}
-      >
-        <span class="row">
-          <Token pick={pick}/>
-          if question.running == place { <small>"Just ran"</small> }
-        </span>
-        <span id="facts-{place}" class="facts">
-          <b>
-            if left == 0 { "Finished" } else { "{left} of {process.work} left" }
-          </b>
-          <small>" arrival {process.arrival}"</small>
-        </span>
-        <span class="gauge"><span style.width="{left * 100 / process.work}%"></span></span>
-      </button>
-    }
-    <button
-      class="plain choice process-{color_of(:idle)}"
-      aria-label="Stay idle"
-      on.click={on.pick(:idle)}
-    >
-      <span class="row"><Token pick={:idle}/></span>
-      <span class="facts"><b>"Run nothing"</b><small>" and wait"</small></span>
-    </button>
-  </div>
-}
-
-view Feedback(decision: Decision) {
-  if decision.pick == decision.ran {
-    <div class="feedback right">
-      <Icon name={icons.circle_check}/>
-      <p>
-        <strong>"{decision.pick.label()} was right at t = {decision.start}. "</strong>
-        {decision.reason}
-      </p>
-    </div>
-  } else {
-    <div class="feedback wrong">
-      <Icon name={icons.circle_x}/>
-      <p>
-        <strong>"{decision.pick.label()} was wrong at t = {decision.start}. "</strong>
-        "{decision.reason} The timeline has been corrected."
-      </p>
-      if decision.causes.first() is some(cause) {
-        <p><strong>"{cause.title}? "</strong>{cause.advice()}</p>
-      }
-      if decision.causes.size > 1 {
-        <p class="muted">
-          "It also fits: {decision.causes[1..].map(it => Text(it.title)).join("; ")}."
-        </p>
-      }
-    </div>
   }
 }
