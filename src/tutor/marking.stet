@@ -34,6 +34,7 @@ fn followed(cpu: Machine, pick: Pick) -> Pick {
 pub fn replay(given: Problem, picks: [Pick]) -> Replay {
   claim result.steps.size == picks.size
   claim every i, step in result.steps { step.pick == picks[i] and is_fair(step) }
+  claim every i, step in result.steps { step.before == reached(Machine(given), picks[..i]) }
   claim result.cpu == reached(Machine(given), picks)
   claim result.slips() == slips_in(Machine(given), picks)
 
@@ -41,6 +42,7 @@ pub fn replay(given: Problem, picks: [Pick]) -> Replay {
   for done, pick in picks {
     invariant steps.size == done
     invariant every i, step in steps { step.pick == picks[i] and is_fair(step) }
+    invariant every i, step in steps { step.before == reached(Machine(given), picks[..i]) }
     invariant cpu == reached(Machine(given), picks[..done])
     invariant steps.count(step => step.is_slip()) == slips_in(Machine(given), picks[..done])
 
