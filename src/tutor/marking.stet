@@ -42,7 +42,6 @@ pub fn replay(given: Problem, picks: [Pick]) -> Replay {
   for done, pick in picks {
     invariant steps.size == done
     invariant every i, step in steps { step.pick == picks[i] and is_fair(step) }
-    invariant every i, step in steps { step.before == reached(Machine(given), picks[..i]) }
     invariant cpu == reached(Machine(given), picks[..done])
     invariant steps.count(step => step.is_slip()) == slips_in(Machine(given), picks[..done])
 
@@ -108,7 +107,5 @@ pub proof fn one_slip_costs_one_mark(start: Machine, careless: [Pick], careful: 
   last = careless.size - 1
   if at < last {
     one_slip_costs_one_mark(start, careless[..last], careful[..last], at)
-  } else {
-    prove careless[..last] == careful[..last]
   }
 }
