@@ -2,6 +2,7 @@
 
 ## Open questions
 - **In round robin, who goes first if a process arrives just as another's turn ends?** Textbooks differ, and the brief says to accept any choice that the policy allows. So it's a tie, and either order is right.
+- **Is everyone's mark out of the same number?** Not always. The timeline follows the student's side of a tie, and that can change how many decisions are left.
 - **Should a closed exercise show its whole solution?** It doesn't. An instructor can reopen it, and a student could then answer steps that she had been shown.
 
 ## Rules that must always hold
@@ -23,3 +24,16 @@ Answering:
 - Steps are answered in order. An answer is never changed or removed, so no step is answered twice.
 - Only a student of the class can answer, only for herself, and only while the exercise is open.
 - A published exercise's processes and policy never change, and one that has been answered is never deleted.
+
+## Other rules
+- There's a decision at time 0, at every arrival, when a process finishes, and when a turn ends while another process is waiting. Staying idle is one of the choices.
+- When a slip is corrected at a tie, the running process carries on if it may. Otherwise the earliest letter runs.
+- A slip is put down to the confusion that explains the most slips in that attempt, and then to the one that agrees with the most picks. So a later slip can change the diagnosis of an earlier one. A slip that fits none isn't blamed on any.
+- An exercise has 2 to 6 processes, which arrive from 0 to 30 and need 1 to 30 units. A quantum is 1 to 10.
+- An exercise closes when it's due, or when its instructor closes it. A due date can't be set in the past, and reopening drops one that has passed.
+- An instructor sees an unfinished attempt's mark out of all its steps. A student's total is her share of the marks in every published exercise, and an exercise's average is over those who finished.
+- An instructor sees her students' email addresses.
+- Removing a student replaces the class's code, and takes her out of its results. Her answers are kept, and count again if she rejoins.
+- An instructor can't join a class, since the editor solves any problem. A student who is promoted stays in hers. An instructor who is demoted can't open her classes until she's promoted again.
+- A class can be renamed, but not deleted.
+- Starting a practice problem discards the one before.
