@@ -135,6 +135,27 @@ test "a student slips once, is told why, and loses one mark" with test_tabs {
   })
 }
 
+fn style_of(tab: BrowserTab, selector: Str) -> Text? { tab.attribute(css(selector), "style") }
+
+test "each lane shows when its process arrived, waited and ran" with test_tabs {
+  play(() => {
+    room = Classroom()
+    tab = room.enroll("ann").open_tab("/exercises/{room.publish("Warm-up")}")
+    click_all(tab, "AA")
+    expect style_of(tab, ".choice.process-0 .gauge span") == "width: 40%;"
+
+    // The timeline is 10 units long, and this takes it to 7.
+    click_all(tab, "AB")
+    expect style_of(tab, ".now") == "left: 70%;"
+    expect style_of(tab, ".lane.process-1 .waiting") == "left: 10%; width: 60%;"
+    expect style_of(tab, ".lane.process-1 .slip") == "left: 50%;"
+    expect tab.count(css(".lane.process-1 .bar")) == 0
+    expect style_of(tab, ".lane.process-2 .arrival") == "left: 30%;"
+    expect style_of(tab, ".lane.process-2 .bar") == "left: 50%; width: 20%;"
+    expect style_of(tab, ".lane.process-0 .waiting") == "left: 0%; width: 50%;"
+  })
+}
+
 test "keys answer too, and a double press answers only one step" with test_tabs {
   play(() => {
     room = Classroom()
