@@ -14,6 +14,20 @@ test "the timeline follows whichever side of a tie was picked" {
   expect replayed.steps.map(step => step.ran) == picks and replayed.slips() == 0
 }
 
+test "a slip at a tie lets the running process carry on, or else runs the earliest letter" {
+  // At 2, A arrives with as much work as B has left.
+  running = replay(problem_of(:shortest_remaining, [(2, 3), (0, 5)]), picks_of("B-"))
+  expect running.steps.map(step => step.ran) == picks_of("BB")
+
+  // At 3, A and B need the same, though B came first.
+  waiting = replay(problem_of(:shortest_job, [(2, 2), (1, 2), (0, 3)]), picks_of("CCC-"))
+  expect waiting.steps.map(step => step.ran) == picks_of("CCCA")
+
+  // At 2, A arrives just as B's turn ends.
+  turning = replay(problem_of(:round_robin, [(2, 1), (0, 5)]), picks_of("B-"))
+  expect turning.steps.map(step => step.ran) == picks_of("BB")
+}
+
 test "the longest problem there can be is played to its end" {
   solved = solution(problem_of(:round_robin, List.filled(6, (30, 30)), quantum: 1))
   expect solved.steps.size == 181 and solved.cpu.now == 210

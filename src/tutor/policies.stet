@@ -23,6 +23,15 @@ pub fn allows(cpu: Machine, pick: Pick) -> Bool {
 pub fn correction(cpu: Machine) -> Pick {
   claim allows(cpu, result)
 
+  // In a tie, the process that ran last carries on if it may. Otherwise the earliest letter runs.
+  claim if cpu.last_ran is some(last) and textbook_allows(cpu, :run(last)) {
+    result == :run(last)
+  } else {
+    every place: Size {
+      if textbook_allows(cpu, :run(place)) { result is :run(chosen) and chosen <= place }
+    }
+  }
+
   habit.of_policy(cpu.policy).choose(cpu)
 }
 
