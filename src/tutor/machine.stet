@@ -4,14 +4,17 @@ import /share/problem { Pick, Policy, Problem, Quantum }
 // A process, and how far it has got. `waiting_since` is when it arrived or last ran.
 pub data Job { arrival: Int, work: Int, left: Int, waiting_since: Int }
 
-pub data Machine {
-  policy: Policy,
-  quantum: Quantum,
-  jobs: List<Job>,
-  now: Int = 0,
-  last_ran: Size? = none,
-  turn_used: Int = 0,  // This is 0 between turns.
+// Only this module can make or change one, so every machine comes from `new` and `after`.
+pub type Machine {
+  pub readonly policy: Policy,
+  pub readonly quantum: Quantum,
+  pub readonly jobs: List<Job>,
+  pub readonly now: Int = 0,
+  pub readonly last_ran: Size? = none,
+  pub readonly turn_used: Int = 0,  // This is 0 between turns.
 }
+  claim every job in @jobs { 0 <= job.left <= job.work }
+  claim 0 <= @turn_used < @quantum
 
 pub fn Machine.new(given: Problem) -> Machine {
   jobs = given.processes.map(process => Job {
@@ -24,7 +27,11 @@ pub fn Machine.new(given: Problem) -> Machine {
   Machine { policy: given.policy, quantum: given.quantum, jobs }
 }
 
-pub fn Machine.is_done(self) -> Bool { @jobs.all(job => job.left <= 0) }
+pub fn Machine.is_done(self) -> Bool {
+  claim result == every job in @jobs { job.left == 0 }
+
+  @jobs.all(job => job.left <= 0)
+}
 
 pub fn Machine.is_ready(self, place: Size) -> Bool {
   place < @jobs.size and @jobs[place].arrival <= @now and @jobs[place].left > 0
@@ -56,6 +63,17 @@ fn Machine.next_arrival(self) -> Int? {
 // Follows `pick` up to the next decision. An arrival is one under every policy, so that a student
 // has the chance to interrupt a process that she shouldn't.
 pub fn Machine.after(self, pick: Pick) -> Machine {
+  proved require if pick is :run(place) { @is_ready(place) }
+
+  // The clock moves on to the next decision, and skips none.
+  claim if pick is :idle and every job in @jobs { job.arrival <= @now } {
+    result == self
+  } else {
+    result.now > @now and @has_decision_at(result.now, pick)
+  }
+
+  claim every time in @now + 1..result.now { not @has_decision_at(time, pick) }
+
   :run(place) = pick else return Machine { ..copy self, now: @next_arrival() else @now }
 
   length = @run_length(place)
@@ -76,4 +94,17 @@ fn Machine.run_length(self, place: Size) -> Int {
   }
 
   length
+}
+
+// Whether there's something to decide at a later time, if `pick` is followed until then: a process
+// arrives, or the running one finishes, or its turn ends while another is waiting.
+pub spec fn Machine.has_decision_at(self, time: Int, pick: Pick) -> Bool {
+  if any job in @jobs { job.arrival == time } { return true }
+  :run(place) = pick else return false
+  elapsed = time - @now
+  if @jobs.get(place)?.left == elapsed { return true }
+
+  @policy == :round_robin
+    and (@turn_used + elapsed) % @quantum == 0
+    and any other, job in @jobs { other != place and job.arrival <= time and job.left > 0 }
 }

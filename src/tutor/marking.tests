@@ -48,14 +48,15 @@ test "whatever is picked, the timeline is one that the policy could have made" (
   given = problem_of(policy, pairs.map(((arrival, work)) => (arrival - 1, Int(work))), quantum)
   played = play_out(given, cpu => cpu.choices()[(Int(seed) / (cpu.now + 1)) % cpu.choices().size])
   units = played.steps.flat_map(step => List.filled(step.until - step.before.now, step.ran))
-  check_unit_by_unit(given, units)
+  expect played.steps.map(step => step.before.now) == check_unit_by_unit(given, units)
 }
 
 // Follows a timeline one unit at a time, with a real queue. Those who join it at the same moment
-// share a place.
-fn check_unit_by_unit(given: Problem, units: [Pick]) {
+// share a place. Returns the times at which there was something to decide.
+fn check_unit_by_unit(given: Problem, units: [Pick]) -> List<Int> {
   var left = given.processes.map(process => Int(process.work))
   var queue = List<List<Size>>(), current: Size? = none, turn = 0
+  var decisions = List<Int>(), last_finish: Int? = none
   for now, unit in units {
     var joining = List<Size>()
     for place, process in given.processes {
@@ -63,6 +64,11 @@ fn check_unit_by_unit(given: Problem, units: [Pick]) {
     }
 
     is_turn_over = given.policy == :round_robin and turn == given.quantum
+    is_contested = is_turn_over and not queue.is_empty()
+    if now == 0 or not joining.is_empty() or last_finish == now or is_contested {
+      decisions.push(now)
+    }
+
     if (is_turn_over or given.policy == :shortest_remaining) and current.take() is some(place) {
       joining.push(place)
     }
@@ -85,11 +91,12 @@ fn check_unit_by_unit(given: Problem, units: [Pick]) {
       expect unit == :run(place)
       left[place] -= 1
       turn += 1
-      if left[place] == 0 { current = none }
+      if left[place] == 0 { (current, last_finish) = (none, now + 1) }
     } else {
       expect queue.is_empty()
     }
   }
 
   expect left.all(amount => amount == 0)
+  decisions
 }
