@@ -15,6 +15,13 @@ pub type Machine {
 }
   claim every job in @jobs { 0 <= job.left <= job.work }
   claim 0 <= @turn_used < @quantum
+  // In the middle of a turn, the process that ran last can go on.
+  claim if @turn_used > 0 {
+    @last_ran is some(place)
+      and @jobs.get(place) is some(job)
+      and job.arrival <= @now
+      and job.left > 0
+  }
 
 pub fn Machine.new(given: Problem) -> Machine {
   jobs = given.processes.map(process => Job {

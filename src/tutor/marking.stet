@@ -2,6 +2,7 @@
 import /share/problem { Pick, Problem }
 import ./machine { Machine }
 import ./policies
+import ./timeline
 
 // One decision. `ran` is what the timeline followed, from `before.now` up to `until`.
 pub data Step { before: Machine, pick: Pick, ran: Pick, until: Int }
@@ -38,16 +39,34 @@ pub fn replay(given: Problem, picks: [Pick]) -> Replay {
   claim result.cpu == reached(Machine(given), picks)
   claim result.slips() == slips_in(Machine(given), picks)
 
+  // Each pick is judged on what the timeline before it shows.
+  claim every i, step in result.steps { timeline.leads_to(given, result.steps[..i], step.before) }
+  claim timeline.leads_to(given, result.steps, result.cpu)
+  claim every step in result.steps { step.before.is_done() or ends_at_next_decision(step) }
+
+  // No process gets more than its work, and the attempt is over just when each has had all of it.
+  claim every place, process in given.processes {
+    timeline.time_run(result.steps, place) <= process.work
+  }
+
+  claim result.cpu.is_done() == every place, process in given.processes {
+    timeline.time_run(result.steps, place) == process.work
+  }
+
   var steps = List<Step>(), cpu = Machine(given)
   for done, pick in picks {
     invariant steps.size == done
     invariant every i, step in steps { step.pick == picks[i] and is_fair(step) }
     invariant cpu == reached(Machine(given), picks[..done])
     invariant steps.count(step => step.is_slip()) == slips_in(Machine(given), picks[..done])
+    invariant timeline.leads_to(given, steps, cpu)
+    invariant every i, step in steps { timeline.leads_to(given, steps[..i], step.before) }
+    invariant every step in steps { step.before.is_done() or ends_at_next_decision(step) }
 
     ran = followed(cpu, pick)
     next = cpu.after(ran)
     steps.push(Step { before: cpu, pick, ran, until: next.now })
+    proof timeline.one_more_step(given, steps, next)
     cpu = next
   }
 
@@ -80,6 +99,14 @@ pub fn solution(given: Problem) -> Replay { play_out(given, policies.correction)
 spec fn is_fair(step: Step) -> Bool {
   policies.allows(step.before, step.ran)
     and step.is_slip() != policies.allows(step.before, step.pick)
+}
+
+spec fn ends_at_next_decision(step: Step) -> Bool {
+  step.until > step.before.now
+    and step.before.has_decision_at(step.until, step.ran)
+    and every time in step.before.now + 1..step.until {
+      not step.before.has_decision_at(time, step.ran)
+    }
 }
 
 spec fn reached(start: Machine, picks: [Pick]) -> Machine {
