@@ -1,8 +1,8 @@
 // An imaginary computer, stopped at a moment when its scheduler has to decide.
-import /share/problem { Pick, Policy, Problem, Quantum }
+import /share/problem { Arrival, Pick, Policy, Problem, Quantum, Work }
 
 // A process, and how far it has got. `waiting_since` is when it arrived or last ran.
-pub data Job { arrival: Int, work: Int, left: Int, waiting_since: Int }
+pub data Job { arrival: Arrival, work: Work, left: Int, waiting_since: Int }
 
 // Only this module can make or change one, so every machine comes from `new` and `after`.
 pub type Machine {
@@ -14,6 +14,10 @@ pub type Machine {
   pub readonly turn_used: Int = 0,  // This is 0 between turns.
 }
   claim every job in @jobs { 0 <= job.left <= job.work }
+  // Time only passes in work, or in waiting for an arrival.
+  claim @now == 0 or any latest in @jobs {
+    0 < @now <= latest.arrival + @jobs.sum(job => job.work - job.left)
+  }
   claim 0 <= @turn_used < @quantum
   // In the middle of a turn, the process that ran last can go on.
   claim if @turn_used > 0 {
@@ -71,6 +75,7 @@ fn Machine.next_arrival(self) -> Int? {
 // has the chance to interrupt a process that she shouldn't.
 pub fn Machine.after(self, pick: Pick) -> Machine {
   proved require if pick is :run(place) { @is_ready(place) }
+  claim never panics
 
   // The clock moves on to the next decision, and skips none.
   claim if pick is :idle and every job in @jobs { job.arrival <= @now } {
@@ -80,9 +85,11 @@ pub fn Machine.after(self, pick: Pick) -> Machine {
   }
 
   claim every time in @now + 1..result.now { not @has_decision_at(time, pick) }
+  claim if result.now > @now { result.still_to_come() < @still_to_come() }
 
   :run(place) = pick else return Machine { ..copy self, now: @next_arrival() else @now }
 
+  prove @jobs.sum(job => job.work - job.left) < 1 << 61
   length = @run_length(place)
   var next = Machine { ..copy self, now: @now + length, last_ran: place }
   next.jobs[place].left -= length
@@ -114,4 +121,11 @@ pub spec fn Machine.has_decision_at(self, time: Int, pick: Pick) -> Bool {
   @policy == :round_robin
     and (@turn_used + elapsed) % @quantum == 0
     and any other, job in @jobs { other != place and job.arrival <= time and job.left > 0 }
+}
+
+// The work and the waiting for arrivals that lie ahead. Each step lessens it, so timelines end.
+pub spec fn Machine.still_to_come(self) -> Int {
+  claim result >= 0
+
+  @jobs.sum(job => job.left + max(job.arrival - @now, 0))
 }

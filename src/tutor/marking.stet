@@ -73,25 +73,37 @@ pub fn replay(given: Problem, picks: [Pick]) -> Replay {
   Replay { steps, cpu }
 }
 
-// The picks that `choose` would make, from `start` until every process has finished.
-fn picks_to_finish(start: Machine, choose: fn(Machine) -> Pick) -> List<Pick> {
+// The corrections, from `start` until every process has finished.
+fn picks_to_finish(start: Machine) -> List<Pick> {
+  claim terminates
+  claim result.size == decisions_from(start)
+  claim reached(start, result).is_done() and slips_in(start, result) == 0
+
   var picks = List<Pick>(), cpu = copy start
   while not cpu.is_done() {
-    pick = choose(cpu)
+    decreases cpu.still_to_come()
+    invariant picks.size + decisions_from(cpu) == decisions_from(start)
+    invariant cpu == reached(start, picks) and slips_in(start, picks) == 0
+
+    pick = policies.correction(cpu)
     picks.push(pick)
-    cpu = cpu.after(followed(cpu, pick))
+    cpu = cpu.after(pick)
   }
 
   picks
 }
 
-pub fn Replay.steps_left(self) -> Int { picks_to_finish(@cpu, policies.correction).size }
+pub fn Replay.steps_left(self) -> Int {
+  claim result == decisions_from(@cpu)
 
-fn play_out(given: Problem, choose: fn(Machine) -> Pick) -> Replay {
-  replay(given, picks_to_finish(Machine(given), choose))
+  picks_to_finish(@cpu).size
 }
 
-pub fn solution(given: Problem) -> Replay { play_out(given, policies.correction) }
+pub fn solution(given: Problem) -> Replay {
+  claim result.cpu.is_done() and result.slips() == 0
+
+  replay(given, picks_to_finish(Machine(given)))
+}
 
 // ## What's proved about marks
 
@@ -107,6 +119,14 @@ spec fn ends_at_next_decision(step: Step) -> Bool {
     and every time in step.before.now + 1..step.until {
       not step.before.has_decision_at(time, step.ran)
     }
+}
+
+// How many decisions are left, if each tie goes as a correction would.
+pub spec fn decisions_from(cpu: Machine) -> Int {
+  decreases cpu.still_to_come()
+  claim result >= 0 and (result == 0) == cpu.is_done()
+
+  if cpu.is_done() { 0 } else { 1 + decisions_from(cpu.after(policies.correction(cpu))) }
 }
 
 spec fn reached(start: Machine, picks: [Pick]) -> Machine {

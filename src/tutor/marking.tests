@@ -51,6 +51,18 @@ test "whatever is picked, the timeline is one that the policy could have made" (
   expect played.steps.map(step => step.before.now) == check_unit_by_unit(given, units)
 }
 
+// Makes the picks that `choose` does, until every process has finished.
+pub fn play_out(given: Problem, choose: fn(Machine) -> Pick) -> Replay {
+  var picks = List<Pick>(), cpu = Machine(given)
+  while not cpu.is_done() {
+    pick = choose(cpu)
+    picks.push(pick)
+    cpu = cpu.after(followed(cpu, pick))
+  }
+
+  replay(given, picks)
+}
+
 // Follows a timeline one unit at a time, with a real queue. Those who join it at the same moment
 // share a place. Returns the times at which there was something to decide.
 fn check_unit_by_unit(given: Problem, units: [Pick]) -> List<Int> {
