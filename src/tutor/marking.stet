@@ -19,6 +19,7 @@ pub data Mark { right: Int, answered: Int, is_done: Bool }
 
 pub fn Replay.mark(self) -> Mark {
   claim result.right == @steps.size - @slips()
+  claim result.answered == @steps.size and result.is_done == @cpu.is_done()
 
   right = @steps.count(step => not step.is_slip())
   Mark { right, answered: @steps.size, is_done: @cpu.is_done() }
@@ -129,16 +130,22 @@ pub spec fn decisions_from(cpu: Machine) -> Int {
   if cpu.is_done() { 0 } else { 1 + decisions_from(cpu.after(policies.correction(cpu))) }
 }
 
-spec fn reached(start: Machine, picks: [Pick]) -> Machine {
+pub spec fn reached(start: Machine, picks: [Pick]) -> Machine {
   pick = picks.last() else return start
   cpu = reached(start, picks[..picks.size - 1])
   cpu.after(followed(cpu, pick))
 }
 
-spec fn slips_in(start: Machine, picks: [Pick]) -> Int {
+pub spec fn slips_in(start: Machine, picks: [Pick]) -> Int {
   pick = picks.last() else return 0
   earlier = picks[..picks.size - 1]
   slips_in(start, earlier) + if policies.allows(reached(start, earlier), pick) { 0 } else { 1 }
+}
+
+pub spec fn is_mark_of(mark: Mark, given: Problem, picks: [Pick]) -> Bool {
+  mark.answered == picks.size
+    and mark.right == picks.size - slips_in(Machine(given), picks)
+    and mark.is_done == reached(Machine(given), picks).is_done()
 }
 
 // Two students make the same picks, except that one slips where the other picks the correction.
