@@ -2,6 +2,7 @@
 // each confusion would have made.
 import /share/confusion { Confusion }
 import /share/problem { Pick, Policy, Problem }
+import ./evidence
 import ./habit { Habit }
 import ./machine { Machine }
 import ./marking { Step }
@@ -16,11 +17,20 @@ table rivals(policy: Policy) -> List<Confusion> {
 }
 
 pub fn suspects(policy: Policy) -> List<Confusion> {
+  // Every policy is compared with each of the other three.
+  claim result.has(:first_come) == (policy != :first_come)
+  claim result.has(:shortest_job) == (policy != :shortest_job)
+  claim result.has(:shortest_remaining) == (policy != :shortest_remaining)
+  claim result.has(:round_robin) == (policy != :round_robin)
+  claim result.has(:too_early) and result.has(:needless_idle)
+
   rivals(policy) + [Confusion.too_early, Confusion.needless_idle]
 }
 
 // Whether someone with this confusion might make this pick.
 fn would_pick(suspect: Confusion, cpu: Machine, pick: Pick) -> Bool {
+  claim result == evidence.is_typical_of(suspect, cpu, pick)
+
   right = habit.of_policy(cpu.policy)
   mistaken = match suspect {
     :first_come => habit.of_policy(:first_come)
@@ -40,28 +50,58 @@ fn would_pick(suspect: Confusion, cpu: Machine, pick: Pick) -> Bool {
 }
 
 fn explains(suspect: Confusion, step: Step) -> Bool {
+  claim result == evidence.fits(suspect, step)
+
   step.is_slip() and would_pick(suspect, step.before, step.pick)
 }
 
 // The suspects, with the one that explains the most slips first. Right picks are evidence too: of
 // two that explain as many, the one that agrees with more of the other picks is likelier.
 fn by_likelihood(policy: Policy, steps: [Step]) -> List<Confusion> {
-  weighed = suspects(policy).filter_map(suspect => {
-    slips = steps.count(step => explains(suspect, step))
-    if slips == 0 { return none }
-    agreements = steps.count(step => would_pick(suspect, step.before, step.pick))
-    some((suspect, slips, agreements))
-  })
+  claim every suspect: Confusion {
+    result.has(suspect) == (suspects(policy).has(suspect) and evidence.weight(suspect, steps).0 > 0)
+  }
+
+  claim is_likeliest_first(result, steps)
+
+  weighed = suspects(policy).filter_map(suspect => weigh(suspect, steps))
+  prove every entry in weighed {
+    (entry.1, entry.2) == evidence.weight(entry.0, steps) and entry.1 > 0
+  }
 
   weighed.sorted_by(((_, slips, agreements)) => (-slips, -agreements)).map(entry => entry.0)
+}
+
+// The suspect, the slips that it explains and the picks that it agrees with, if it explains any.
+fn weigh(suspect: Confusion, steps: [Step]) -> (Confusion, Int, Int)? {
+  spec weight = evidence.weight(suspect, steps)
+  claim if result is some(entry) {
+    entry.0 == suspect and (entry.1, entry.2) == weight and weight.0 > 0
+  } else {
+    weight.0 == 0
+  }
+
+  slips = steps.count(step => explains(suspect, step))
+  if slips == 0 { return none }
+  (suspect, slips, steps.count(step => would_pick(suspect, step.before, step.pick)))
+}
+
+spec fn is_likeliest_first(ranked: [Confusion], steps: [Step]) -> Bool {
+  every later in 0..ranked.size {
+    every earlier in 0..later { evidence.is_as_likely(ranked[earlier], ranked[later], steps) }
+  }
 }
 
 // For each step, the confusions that would have made its slip, with the likeliest first.
 pub fn causes(policy: Policy, steps: [Step]) -> List<List<Confusion>> {
   claim result.size == steps.size
   claim every i, step in steps {
-    every cause in result[i] { step.is_slip() and would_pick(cause, step.before, step.pick) }
+    every cause: Confusion {
+      result[i].has(cause) == (suspects(policy).has(cause) and evidence.fits(cause, step))
+    }
   }
+
+  claim every fitting in result { is_likeliest_first(fitting, steps) }
 
   ranked = by_likelihood(policy, steps)
   steps.map(step => ranked.filter(suspect => explains(suspect, step)))
@@ -69,7 +109,27 @@ pub fn causes(policy: Policy, steps: [Step]) -> List<List<Confusion>> {
 
 // The likeliest cause of each slip that has one.
 pub fn blame(policy: Policy, steps: [Step]) -> List<Confusion> {
-  causes(policy, steps).filter_map(fitting => fitting.first())
+  claim evidence.is_fair_blame(result, suspects(policy), steps)
+
+  by_step = causes(policy, steps)
+  prove every i, step in steps {
+    by_step[i].is_empty() != suspects(policy).any(suspect => evidence.fits(suspect, step))
+  }
+
+  prove every i, step in steps {
+    if by_step[i].first() is some(cause) {
+      evidence.is_likeliest(cause, suspects(policy), steps, step)
+    }
+  }
+
+  var blamed = List<Confusion>()
+  for done, fitting in by_step {
+    invariant evidence.blames_each(blamed, suspects(policy), steps, steps[..done])
+
+    if fitting.first() is some(cause) { blamed.push(cause) }
+  }
+
+  blamed
 }
 
 pub data Finding { key confusion: Confusion, slips: Int }

@@ -13,7 +13,7 @@ pub type Machine {
   pub readonly last_ran: Size? = none,
   pub readonly turn_used: Int = 0,  // This is 0 between turns.
 }
-  claim every job in @jobs { 0 <= job.left <= job.work }
+  claim every job in @jobs { 0 <= job.left <= job.work and job.waiting_since >= 0 }
   // Time only passes in work, or in waiting for an arrival.
   claim @now == 0 or any latest in @jobs {
     0 < @now <= latest.arrival + @jobs.sum(job => job.work - job.left)

@@ -35,7 +35,7 @@ pub fn correction(cpu: Machine) -> Pick {
   habit.of_policy(cpu.policy).choose(cpu)
 }
 
-spec fn can_run(cpu: Machine, job: Job) -> Bool { job.arrival <= cpu.now and job.left > 0 }
+pub spec fn can_run(cpu: Machine, job: Job) -> Bool { job.arrival <= cpu.now and job.left > 0 }
 
 spec fn textbook_allows(cpu: Machine, pick: Pick) -> Bool {
   :run(place) = pick else return every job in cpu.jobs { not can_run(cpu, job) }
