@@ -136,12 +136,34 @@ pub data Finding { key confusion: Confusion, slips: Int }
 
 // Counts the slips that each confusion is blamed for, with the commonest first.
 pub fn tally(blamed: [Confusion]) -> List<Finding> {
+  claim is_tally_of(result, blamed)
+
   all = Confusion.all.map(it => Finding {
     confusion: it,
     slips: blamed.count(other => other == it),
   })
 
-  all.filter(finding => finding.slips > 0).sorted_by(finding => -finding.slips)
+  prove every at, finding in all { Int(finding.confusion) == at }
+  found = all.filter(finding => finding.slips > 0)
+  prove every j in 0..found.size {
+    every i in 0..j { found[i].confusion != found[j].confusion }
+  }
+
+  found.sorted_by(finding => -finding.slips)
+}
+
+pub spec fn is_tally_of(findings: [Finding], blamed: [Confusion]) -> Bool {
+  (every finding in findings {
+    finding.slips == blamed.count_of(finding.confusion) and finding.slips > 0
+  })
+    and (every cause in blamed {
+      any finding in findings { finding.confusion == cause }
+    })
+    and every at, later in findings {
+      every earlier in findings[..at] {
+        earlier.confusion != later.confusion and earlier.slips >= later.slips
+      }
+    }
 }
 
 // The confusions that are sure to cost a mark on the way through this problem's solution.

@@ -2,6 +2,7 @@
 import /share/confusion { Confusion }
 import /share/problem { Pick, Problem }
 import ./diagnosis
+import ./evidence
 import ./machine { Machine }
 import ./marking { Mark, Step }
 import ./policies
@@ -32,6 +33,8 @@ pub data Paper { steps: List<Step>, grade: Grade, blamed: List<Confusion> }
 
 pub fn Paper.new(given: Problem, picks: [Pick]) -> Paper {
   claim is_grade_of(result.grade, given, picks)
+  claim result.steps == marking.replay(given, picks).steps
+  claim evidence.is_fair_blame(result.blamed, diagnosis.suspects(given.policy), result.steps)
 
   // Nobody gets full marks without finishing, or is denied them without a slip.
   claim (result.grade.mark.right == result.grade.out_of)
@@ -74,13 +77,51 @@ pub data CommonConfusion { key confusion: Confusion, slips: Int, students: List<
 
 // Takes each student's name with what her slips were blamed on. The most widespread comes first.
 pub fn common_confusions(students: [(Text, List<Confusion>)]) -> List<CommonConfusion> {
-  all = Confusion.all.map(suspect => CommonConfusion {
+  claim every common in result { common.slips > 0 and sums_up(common, students) }
+
+  // None is left out or listed twice.
+  claim every student in students {
+    every cause in student.1 {
+      any common in result { common.confusion == cause }
+    }
+  }
+
+  claim every at, later in result {
+    every earlier in result[..at] {
+      earlier.confusion != later.confusion
+        and (earlier.students.size, earlier.slips) >= (later.students.size, later.slips)
+    }
+  }
+
+  all = Confusion.all.map(suspect => CommonConfusion(suspect, students))
+  prove every at, common in all { Int(common.confusion) == at }
+  found = all.filter(it => it.slips > 0)
+  prove every j in 0..found.size {
+    every i in 0..j { found[i].confusion != found[j].confusion }
+  }
+
+  found.sorted_by(it => (-it.students.size, -it.slips))
+}
+
+fn CommonConfusion.new(suspect: Confusion, students: [(Text, List<Confusion>)]) -> CommonConfusion {
+  claim result.confusion == suspect and sums_up(result, students)
+  claim every student in students {
+    if student.1.has(suspect) { result.slips > 0 }
+  }
+
+  CommonConfusion {
     confusion: suspect,
     slips: students.sum(((_, blamed)) => blamed.count(it => it == suspect)),
     students: students.filter(((_, blamed)) => blamed.has(suspect)).map(it => it.0).sorted(),
-  })
+  }
+}
 
-  all.filter(it => it.slips > 0).sorted_by(it => (-it.students.size, -it.slips))
+// It has all the slips that its confusion was blamed for, and names just those who made them.
+spec fn sums_up(common: CommonConfusion, students: [(Text, List<Confusion>)]) -> Bool {
+  suspect = common.confusion
+  names = students.filter(((_, blamed)) => blamed.has(suspect)).map(it => it.0)
+  common.slips == students.sum(((_, blamed)) => blamed.count(it => it == suspect))
+    and is_permutation(common.students, names)
 }
 
 // `missed` of the students who `faced` this decision got it wrong, most often by `commonest_slip`.
