@@ -9,7 +9,18 @@ import ./state { Class, Enrollment, Exercise, Round, State }
 
 // ## Instructors
 
+// The claims say this apart from `teaches`, so that they would notice a mistake in it.
+pub spec fn is_instructor_of(db: State, user: User, class_id: Str) -> Bool {
+  user.role >= Role.instructor.rank() and db.classes.row(class_id)?.instructor_id == user.id
+}
+
+pub spec fn is_author_of(db: State, user: User, exercise_id: Str) -> Bool {
+  db.exercises.row(exercise_id) is some(exercise) and is_instructor_of(db, user, exercise.class_id)
+}
+
 pub fn check_instructor(user: User) {
+  claim succeeds == (user.role >= Role.instructor.rank())
+
   if user.role < Role.instructor.rank() { fail calls.forbidden("Only an instructor can do that.") }
 }
 
@@ -24,6 +35,9 @@ pub fn taught_classes(db: State, user: User) -> List<(Text, Class)> {
 }
 
 pub fn taught_class(db: State, user: User, id: Str) -> Class {
+  claim succeeds == is_instructor_of(db, user, id)
+  claim if succeeds { db.classes.row(id) == result }
+
   if db.classes.get(id) is some(class) and teaches(user, class) { return class }
   fail calls.not_found("You don't teach a class at this address.")
 }
@@ -50,6 +64,9 @@ pub fn taught_exercises(db: State, user: User, class_id: Str) -> List<(Text, Exe
 }
 
 pub fn taught_exercise(db: State, user: User, id: Str) -> Exercise {
+  claim succeeds == is_author_of(db, user, id)
+  claim if succeeds { db.exercises.row(id) == result }
+
   if db.exercises.get(id) is some(exercise)
       and db.classes.get(exercise.class_id) is some(class)
       and teaches(user, class) {
@@ -60,6 +77,12 @@ pub fn taught_exercise(db: State, user: User, id: Str) -> Exercise {
 }
 
 // ## Students
+
+pub spec fn is_assigned(db: State, user: User, exercise_id: Str) -> Bool {
+  db.exercises.row(exercise_id) is some(exercise)
+    and exercise.stage != :draft
+    and db.enrollments.row((exercise.class_id, user.id)) is not none
+}
 
 // Returns the id of the class that this code lets the user into.
 pub fn class_to_join(db: State, user: User, code: Str) -> Text {
@@ -84,12 +107,21 @@ pub fn joined_class(db: State, user: User, id: Str) -> Class {
 
 // The published exercises of a class that the user is in, with the oldest first.
 pub fn assigned_exercises(db: State, user: User, class_id: Str) -> List<(Text, Exercise)> {
+  claim if succeeds {
+    every entry in result {
+      is_assigned(db, user, entry.0) and db.exercises.row(entry.0) == entry.1
+    }
+  }
+
   _ = joined_class(db, user, class_id)
   all = db.exercises.all_with_key(it => it.class, class_id).to_list()
   all.filter(((_, exercise)) => exercise.stage != :draft)
 }
 
 pub fn assigned_exercise(db: State, user: User, id: Str) -> Exercise {
+  claim succeeds == is_assigned(db, user, id)
+  claim if succeeds { db.exercises.row(id) == result }
+
   if db.exercises.get(id) is some(exercise)
       and exercise.stage != :draft
       and db.enrollments.has((exercise.class_id, user.id)) {
@@ -103,10 +135,7 @@ pub fn assigned_exercise(db: State, user: User, id: Str) -> Exercise {
 
 // One student's picks in one exercise, in order.
 pub fn picks(db: State, user: User, exercise_id: Str, student_id: Str) -> List<Pick> {
-  claim if succeeds and user.id != student_id {
-    db.exercises.row(exercise_id) is some(exercise)
-      and db.classes.row(exercise.class_id)?.instructor_id == user.id
-  }
+  claim succeeds == (user.id == student_id or is_author_of(db, user, exercise_id))
 
   if user.id != student_id { _ = taught_exercise(db, user, exercise_id) }
   reader = private_rows.read_as(student_id)

@@ -3,7 +3,9 @@ import server/scenarios { becomes_true }
 import ./account { signed_in }
 import ./classes
 import ./classroom { Classroom, answer_all }
+import ./gradebook
 import ./main { play }
+import ./people
 
 with scenarios
 
@@ -63,5 +65,22 @@ test "only the class's own instructor sees results, and only for her students" {
 
     expect room.ida.send(Server.results.of_student(id, "stranger")) fails e
       and e.message == "That student isn't in this class."
+  })
+}
+
+test "a demoted instructor can't read her class's answers until she's promoted again" {
+  play(() => {
+    (room, admin) = (Classroom(), signed_in("admin"))
+    id = room.publish("Warm-up")
+    answer_all(room.enroll("ann"), id, "AB")
+    (ann_id, ida_id) = (room.student_id("ann"), people.id_of(admin, "ida"))
+
+    admin.send(Server.people.set_role(ida_id, :student))
+    expect room.ida.send(Server.results.of_exercise(id)) fails e and e.kind is :not_found
+    expect room.ida.send(Server.results.of_student(id, ann_id)) fails e and e.kind is :not_found
+    expect room.ida.send(Server.gradebook.of_class(room.id)) fails e and e.kind is :not_found
+
+    admin.send(Server.people.set_role(ida_id, :instructor))
+    expect room.ida.send(Server.results.of_student(id, ann_id)).board.mark.answered == 2
   })
 }
