@@ -138,11 +138,7 @@ pub fn picks(db: State, user: User, exercise_id: Str, student_id: Str) -> List<P
   claim succeeds == (user.id == student_id or is_author_of(db, user, exercise_id))
 
   if user.id != student_id { _ = taught_exercise(db, user, exercise_id) }
-  reader = private_rows.read_as(student_id)
-  stored = db.answers.all().under((exercise_id, student_id)).values()
-  stored.map(
-    answer => answer.read(reader) else panic("an answer belongs to the student in its key")
-  )
+  db.picks(private_rows.read_as(student_id), exercise_id)
 }
 
 // Not even an instructor sees someone else's practice.

@@ -6,6 +6,7 @@ import /share/problem { Pick, Problem }
 import ./access
 import ./state { State }
 import ./tutor/board { Board }
+import ./tutor/machine { Machine }
 import ./tutor/marking
 
 pub data Attempt { class_id: Text, title: Text, due: Moment?, is_open: Bool, board: Board }
@@ -24,6 +25,10 @@ export query mine(user: User, db: State, now: Now, id: Text) -> Attempt {
 
 // `step` is the one that she was looking at, so a screen that's behind can't answer a later one.
 export mutation answer(user: User, edit db: State, now: Now, id: Text, step: Int, pick: Pick) {
+  claim if succeeds {
+    db.answers.row((id, user.id, step)) == Private(user.id, pick)
+  }
+
   exercise = access.assigned_exercise(db, user, id)
   if exercise.stage_at(now) != :open {
     fail calls.invalid("This exercise has closed, so it takes no more answers.")
@@ -35,6 +40,8 @@ export mutation answer(user: User, edit db: State, now: Now, id: Text, step: Int
 
 // No refusal depends on whether the pick is right, so she can't learn the solution by trying.
 pub fn check_answer(given: Problem, earlier: [Pick], step: Int, pick: Pick) {
+  claim succeeds == (step == earlier.size and marking.reached(Machine(given), earlier).offers(pick))
+
   if step < earlier.size {
     fail calls.invalid("You've already answered that step, and your first answer stands.")
   }

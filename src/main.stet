@@ -17,8 +17,9 @@ import ./people
 import ./routes
 import ./state { database }
 
-// No other code can look inside a saved answer or a round of practice.
-claim never uses private_rows.read_as except [access.picks, access.own_round]
+// No other code can look inside a saved answer or a round of practice. The rules only do
+// so to check a change, and send nothing.
+claim never uses private_rows.read_as except [access.picks, access.own_round, state.State.rules]
 
 fn main() {
   system.private_file_modes()  // so that this machine's other users can't read what it saves

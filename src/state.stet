@@ -1,11 +1,13 @@
 // What the server saves, and the rules that it follows. Rows are held in memory, and each change is
 // synced to a log on disk before the reply is sent.
 import server/members
-import server/private_rows { Private }
+import server/private_rows { Private, Reader }
 import server/saved_state
 import server/store
 import /share/problem { Pick, Problem }
 import ./roles { Role }
+import ./tutor/machine { Machine }
+import ./tutor/marking
 
 // A form shows the message that follows each `where`.
 pub type UserName = Text
@@ -73,6 +75,30 @@ pub type State {
 }
 
 pub State is store.Tables
+
+// The picks that the reader's owner has made in an exercise, in order.
+pub fn State.picks(self, reader: Reader, exercise_id: Str) -> List<Pick> {
+  claim result.size == @answers.count_under((exercise_id, reader.owner))
+
+  // The rules below number the steps from 0, with no gaps.
+  claim if every step: Int {
+    @answers.row((exercise_id, reader.owner, step)) is none or 0 <= step < result.size
+  } {
+    every step, pick in result {
+      @answers.row((exercise_id, reader.owner, step))?.read(reader) == pick
+    }
+  }
+
+  rows = @answers.all().under((exercise_id, reader.owner)).to_list()
+  spec steps = rows.map(((key, _)) => key.2)
+  prove every i in 1..steps.size { steps[i - 1] < steps[i] }
+  prove every i in 0..steps.size { steps[0] + i <= steps[i] }
+  prove every i in 0..steps.size { steps[i] + (steps.size - 1 - i) <= steps[steps.size - 1] }
+  prove every i, row in rows { @answers.row((exercise_id, reader.owner, steps[i])) == row.1 }
+  rows.map(
+    ((_, answer)) => answer.read(reader) else panic("an answer belongs to the student in its key")
+  )
+}
 
 pub const database = saved_state.Database<State>.new()
 
@@ -170,13 +196,50 @@ pub State is saved_state.Stored {
       tx.keeps_rule("a student answers for herself, in her class, while it's open", may_answer)
     proved require kept_answering
 
+    were_offered = answers.all_changes(before.answers, (key, _, answer) => {
+      (exercise_id, student_id, _) = key
+      (some(exercise), some(stored)) = (before.exercises.get(exercise_id), answer) else return false
+      reader = private_rows.read_as(student_id)
+      stored.read(reader) is some(pick)
+        and is_on_offer(exercise.problem, before.picks(reader, exercise_id), pick)
+    })
+
+    kept_offers = tx.keeps_rule("an answer is one of its step's choices", were_offered)
+    proved require kept_offers
+
     own_practice = practice.all_changes(
       before.practice,
       (id, _, round) => id == tx.user_id and round?.owner == id,
     )
     kept_practice = tx.keeps_rule("nobody changes someone else's practice", own_practice)
     proved require kept_practice
+
+    practice_goes_on = practice.all_changes(before.practice, (id, old_row, new_row) => {
+      reader = private_rows.read_as(id)
+      round = new_row?.read(reader) else return false
+      was = old_row?.read(reader) else return round.picks.is_empty()
+      round.follows(was)
+    })
+
+    kept_rounds =
+      tx.keeps_rule("practice gains one of its choices, or starts a new round", practice_goes_on)
+    proved require kept_rounds
   }
+}
+
+// After the last step, nothing is.
+fn is_on_offer(given: Problem, earlier: [Pick], pick: Pick) -> Bool {
+  claim result == marking.reached(Machine(given), earlier).offers(pick)
+
+  marking.replay(given, earlier).cpu.choices().has(pick)
+}
+
+fn Round.follows(self, was: Round) -> Bool {
+  pick = @picks.last() else return @number > was.number
+  @number == was.number
+    and @problem == was.problem
+    and @picks[..@picks.size - 1] == was.picks
+    and is_on_offer(was.problem, was.picks, pick)
 }
 
 fn State.is_taught_by(self, class_id: Str, tx: saved_state.Tx) -> Bool {

@@ -1,12 +1,14 @@
 // These tests break each rule in `State.rules` on purpose. The mutations never do, so nothing else
 // would notice if a rule were weakened or removed.
 
-import ./tutor/policies { problem_of }
+import ./tutor/policies { picks_of, problem_of }
 
 const enrollment = Enrollment { joined: Moment.epoch(), email: "someone@example.com" }
 
 // Ida teaches the class "os", and Ann is in it. It has an exercise at each stage, and one that
-// has just fallen due. Ann has answered one step of the open one.
+// has just fallen due. Ann has answered one step of the open one. Cy has got to its last step,
+// where only B has work left, and Di has finished it. Each is as far through the same problem in
+// practice.
 fn sample_state() -> State {
   var sample = State {}
   sample.classes.insert("os", class_of("ida", "OLD"))
@@ -14,6 +16,13 @@ fn sample_state() -> State {
   for stage in Stage.all { sample.exercises.insert(stage.name, exercise_at(stage)) }
   sample.exercises.insert("due", Exercise { ..exercise_at(:open), due: Moment.epoch() })
   answer(edit sample, "open", "ann", 0)
+  for (student_id, answered) in [("cy", 2), ("di", 3)] {
+    sample.enrollments.insert(("os", student_id), enrollment)
+    for step in 0..answered { answer(edit sample, "open", student_id, step) }
+  }
+
+  practice(edit sample, "cy", "A-")
+  practice(edit sample, "di", "A-B")
   sample
 }
 
@@ -26,8 +35,13 @@ fn exercise_at(stage: Stage, work: Int = 3) -> Exercise {
   Exercise { class_id: "os", title: "Queue", problem: given, due: none, stage }
 }
 
-fn answer(edit db: State, exercise_id: Str, student_id: Str, step: Int) {
-  db.answers.put((exercise_id, student_id, step), Private(student_id, Pick.idle))
+fn answer(edit db: State, exercise_id: Str, student_id: Str, step: Int, pick: Pick = :idle) {
+  db.answers.put((exercise_id, student_id, step), Private(student_id, pick))
+}
+
+fn practice(edit db: State, user_id: Str, letters: Str, number: Int = 2, work: Int = 3) {
+  round = Round { number, problem: exercise_at(:open, work).problem, picks: picks_of(letters) }
+  db.practice.put(user_id, Private(user_id, round))
 }
 
 // Ada is an admin, Ida and Ivo are instructors, and everyone else is a student.
@@ -108,9 +122,32 @@ test "a student answers for herself, in her class, while it's open" {
   )
 }
 
+test "an answer is one of its step's choices" {
+  expect is_allowed("cy", db => answer(edit db, "open", "cy", 2, each(Pick.run(1), Pick.idle)))
+  expect not is_allowed("cy", db => answer(edit db, "open", "cy", 2, :run(each(0, 2))))
+  expect not is_allowed("di", db => answer(edit db, "open", "di", 3, each(Pick.run(1), Pick.idle)))
+}
+
 test "nobody changes someone else's practice" {
   round = Round { number: 1, problem: exercise_at(:open).problem }
   expect is_allowed("ann", db => db.practice.put("ann", Private("ann", round)))
   expect not is_allowed("ann", db => db.practice.put("ann", Private("ida", round)))
   expect not is_allowed("ida", db => db.practice.put("ann", Private(each("ann", "ida"), round)))
+}
+
+test "a round of practice only gains one of its choices" {
+  expect is_allowed("cy", db => practice(edit db, "cy", each("A-B", "A--")))
+  for letters in ["AA", "AAB", "A", "", "A-A", "A-C", "A-BB"] {
+    expect not is_allowed("cy", db => practice(edit db, "cy", letters))
+  }
+
+  expect not is_allowed("cy", db => practice(edit db, "cy", "A-B", work: 9))
+  expect not is_allowed("di", db => practice(edit db, "di", "A-B-"))
+}
+
+test "a new round of practice has a higher number, and no picks" {
+  expect is_allowed("cy", db => practice(edit db, "cy", "", number: 3, work: 9))
+  expect not is_allowed("cy", db => practice(edit db, "cy", "", number: 1))
+  expect not is_allowed("cy", db => practice(edit db, "cy", "A-B", number: 3))
+  expect not is_allowed("ann", db => practice(edit db, "ann", "A"))
 }

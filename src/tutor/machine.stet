@@ -58,7 +58,10 @@ pub fn Machine.running(self) -> Size? {
 // What a student is offered. That includes the processes that haven't arrived, since picking one
 // is a mistake worth finding.
 pub fn Machine.choices(self) -> List<Pick> {
+  claim every pick: Pick { result.has(pick) == @offers(pick) }
+
   if @is_done() { return [] }
+  prove every place in 0..@jobs.size { @places()[place] == place }
   @places().filter(place => @jobs[place].left > 0).map(place => Pick.run(place)) + [Pick.idle]
 }
 
@@ -128,4 +131,9 @@ pub spec fn Machine.still_to_come(self) -> Int {
   claim result >= 0
 
   @jobs.sum(job => job.left + max(job.arrival - @now, 0))
+}
+
+pub spec fn Machine.offers(self, pick: Pick) -> Bool {
+  :run(place) = pick else return any job in @jobs { job.left > 0 }
+  place < @jobs.size and @jobs[place].left > 0
 }
