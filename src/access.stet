@@ -133,6 +133,10 @@ pub fn assigned_exercise(db: State, user: User, id: Str) -> Exercise {
 
 // ## Answers
 
+pub spec fn saved_picks(db: State, exercise_id: Str, student_id: Str) -> List<Pick> {
+  db.picks(private_rows.read_as(student_id), exercise_id)
+}
+
 // One student's picks in one exercise, in order.
 pub fn picks(db: State, user: User, exercise_id: Str, student_id: Str) -> List<Pick> {
   claim succeeds == (user.id == student_id or is_author_of(db, user, exercise_id))

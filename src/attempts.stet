@@ -6,12 +6,23 @@ import /share/problem { Pick, Problem }
 import ./access
 import ./state { State }
 import ./tutor/board { Board }
+import ./tutor/habit
 import ./tutor/machine { Machine }
 import ./tutor/marking
 
 pub data Attempt { class_id: Text, title: Text, due: Moment?, is_open: Bool, board: Board }
 
 export query mine(user: User, db: State, now: Now, id: Text) -> Attempt {
+  claim succeeds == access.is_assigned(db, user, id)
+  claim never uses habit.of_policy except [marking.replay, Board.new]
+  claim before marking.replay(_, replayed) { replayed == access.saved_picks(db, id, user.id) }
+  claim if succeeds and db.exercises.row(id) is some(set) {
+    result.board.shows(
+      set.problem,
+      marking.replay(set.problem, access.saved_picks(db, id, user.id)),
+    )
+  }
+
   exercise = access.assigned_exercise(db, user, id)
   picks = access.picks(db, user, id, user.id)
   Attempt {
@@ -25,6 +36,8 @@ export query mine(user: User, db: State, now: Now, id: Text) -> Attempt {
 
 // `step` is the one that she was looking at, so a screen that's behind can't answer a later one.
 export mutation answer(user: User, edit db: State, now: Now, id: Text, step: Int, pick: Pick) {
+  claim never uses habit.of_policy except [marking.replay]
+  claim before marking.replay(_, replayed) { replayed == access.saved_picks(old db, id, user.id) }
   claim if succeeds {
     db.answers.row((id, user.id, step)) == Private(user.id, pick)
   }

@@ -6,12 +6,15 @@ import ./access
 import ./tutor/board { Board }
 import ./tutor/diagnosis
 import ./tutor/generator
+import ./tutor/habit
 
 // A student with one of the `missed` confusions could still get full marks.
 pub data Preview { solution: Board, revealed: List<Confusion>, missed: List<Confusion> }
 
 // This solves any problem, so a student mustn't be able to call it.
 export query preview(user: User, given: Problem) -> Preview {
+  claim before habit.of_policy(_) { access.check_instructor(user) returned _ }
+
   access.check_instructor(user)
   revealed = diagnosis.revealed_by(given)
   missed = diagnosis.suspects(given.policy).filter(suspect => not revealed.has(suspect))

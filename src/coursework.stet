@@ -6,6 +6,7 @@ import ./access
 import ./classes { JoinedClass }
 import ./state { State }
 import ./tutor/diagnosis { Finding }
+import ./tutor/habit
 import ./tutor/marking { Mark }
 
 pub data Assignment {
@@ -21,6 +22,21 @@ pub data Assignment {
 pub data Coursework { class: JoinedClass, assignments: List<Assignment>, findings: List<Finding> }
 
 export query mine(user: User, db: State, now: Now, class_id: Text) -> Coursework {
+  claim never uses habit.of_policy except [marking.replay, diagnosis.blame]
+  claim before marking.replay(given, replayed) {
+    any id: Text {
+      db.exercises.row(id)?.problem == given and replayed == access.saved_picks(db, id, user.id)
+    }
+  }
+
+  claim if succeeds {
+    every shown in result.assignments {
+      access.is_assigned(db, user, shown.id)
+        and db.exercises.row(shown.id)?.problem == shown.problem
+        and marking.is_mark_of(shown.mark, shown.problem, access.saved_picks(db, shown.id, user.id))
+    }
+  }
+
   class = JoinedClass(db, class_id, access.joined_class(db, user, class_id))
   var assignments = List<Assignment>(), blamed = List<Confusion>()
   for (id, exercise) in access.assigned_exercises(db, user, class_id) {

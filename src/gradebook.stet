@@ -5,6 +5,7 @@ import ./access
 import ./account
 import ./state { State }
 import ./tutor/grading { CommonConfusion, Grade, Paper }
+import ./tutor/habit
 
 pub data Heading { id: Text, title: Text }
 
@@ -18,6 +19,8 @@ pub data Gradebook {
 }
 
 export query of_class(user: User, db: State, class_id: Text) -> Gradebook {
+  claim before habit.of_policy(_) { access.is_instructor_of(db, user, class_id) }
+
   published = access.taught_exercises(db, user, class_id).filter(((_, it)) => it.stage != :draft)
   var students = List<StudentGrades>(), blamed = List<(Text, List<Confusion>)>()
   for (student_id, enrollment) in access.roster(db, user, class_id) {

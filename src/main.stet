@@ -13,13 +13,34 @@ import server/http
 import server/private_rows
 import server/saved_state
 import ./access
+import ./attempts
+import ./authoring
+import ./coursework
+import ./examples
+import ./gradebook
 import ./people
+import ./practice
+import ./results
 import ./routes
 import ./state { database }
+import ./tutor/generator
+import ./tutor/habit
 
 // No other code can look inside a saved answer or a round of practice. The rules only do
 // so to check a change, and send nothing.
 claim never uses private_rows.read_as except [access.picks, access.own_round, state.State.rules]
+
+// Every solution starts from habit.of_policy, so a route can't send one until it's listed here.
+claim never uses habit.of_policy except [
+  // Each of these claims that it only judges picks that the student has saved.
+  attempts.mine, attempts.answer, coursework.mine, practice.current, practice.answer,
+
+  // Each of these claims that it only solves anything for an instructor.
+  authoring.preview, gradebook.of_class, results.of_exercise, results.of_student,
+
+  // These solve a fixed example, or keep the solution to themselves.
+  examples.list, generator.revealing_problem, state.State.rules,
+]
 
 fn main() {
   system.private_file_modes()  // so that this machine's other users can't read what it saves

@@ -8,11 +8,20 @@ import ./attempts
 import ./state { Round, State }
 import ./tutor/board { Board }
 import ./tutor/generator
+import ./tutor/habit
 import ./tutor/marking
 
 pub data Practice { number: Int, board: Board }
 
 export query current(user: User, db: State) -> Practice? {
+  claim never uses habit.of_policy except [marking.replay, Board.new]
+  claim before marking.replay(_, replayed) { access.own_round(db, user)?.picks == replayed }
+  claim if access.own_round(db, user) is some(saved) {
+    succeeds
+      and result is some(shown)
+      and shown.board.shows(saved.problem, marking.replay(saved.problem, saved.picks))
+  }
+
   round = try access.own_round(db, user)
   Practice {
     number: round.number,
@@ -35,6 +44,9 @@ NewRound is backend.Change {
 }
 
 export mutation answer(user: User, edit db: State, number: Int, step: Int, pick: Pick) {
+  claim never uses habit.of_policy except [marking.replay]
+  claim before marking.replay(_, replayed) { access.own_round(old db, user)?.picks == replayed }
+
   var round =
     access.own_round(db, user) else fail calls.invalid("Choose a policy to practice first.")
   if round.number != number {

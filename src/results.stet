@@ -7,6 +7,7 @@ import ./state { State }
 import ./tutor/board { Board }
 import ./tutor/diagnosis
 import ./tutor/grading { CommonConfusion, Grade, HardDecision, Paper }
+import ./tutor/habit
 import ./tutor/marking { Step }
 
 pub data StudentResult { id: Text, name: Text, grade: Grade, main_confusion: Confusion? }
@@ -23,6 +24,8 @@ pub data Results {
 }
 
 export query of_exercise(user: User, db: State, id: Text) -> Results {
+  claim before habit.of_policy(_) { access.is_author_of(db, user, id) }
+
   exercise = access.taught_exercise(db, user, id)
   var students = List<StudentResult>()
   var blamed = List<(Text, List<Confusion>)>()
@@ -50,6 +53,8 @@ export query of_exercise(user: User, db: State, id: Text) -> Results {
 pub data Review { title: Text, student: Text, board: Board }
 
 export query of_student(user: User, db: State, id: Text, student_id: Text) -> Review {
+  claim before habit.of_policy(_) { access.is_author_of(db, user, id) }
+
   exercise = access.taught_exercise(db, user, id)
   student = access.student_name(db, user, exercise.class_id, student_id)
   replayed = marking.replay(exercise.problem, access.picks(db, user, id, student_id))

@@ -3,6 +3,9 @@
 import /share/confusion { Confusion }
 import /share/problem { Pick, Problem }
 import ./diagnosis { Finding }
+import ./evidence
+import ./habit
+import ./machine { Machine }
 import ./marking { Mark, Replay }
 import ./wording
 
@@ -31,6 +34,13 @@ pub data Board {
 }
 
 pub fn Board.new(given: Problem, replayed: Replay) -> Board {
+  claim result.shows(given, replayed)
+
+  // The policy is only asked about steps that have been answered.
+  claim never uses habit.of_policy except [diagnosis.causes, Decision.new]
+  claim before diagnosis.causes(_, judged) { judged == replayed.steps }
+  claim before Decision.new(step, _) { replayed.steps.has(step) }
+
   Replay { steps, cpu } = replayed
   causes = diagnosis.causes(given.policy, steps)
   decisions = List.filled_by(steps.size, i => Decision(steps[i], causes[i]))
@@ -55,6 +65,32 @@ pub fn Board.new(given: Problem, replayed: Replay) -> Board {
     mark: replayed.mark(),
     findings,
   }
+}
+
+// It has each answered step and no other, and its clock stops at the next question.
+pub spec fn Board.shows(self, given: Problem, replayed: Replay) -> Bool {
+  Replay { steps, cpu } = replayed
+  @problem == given
+    and @now == cpu.now
+    and @mark == replayed.mark()
+    and diagnosis.is_tally_of(@findings, diagnosis.blame(given.policy, steps))
+    and (if @question is some(question) { question.only_describes(cpu) } else { cpu.is_done() })
+    and @decisions.size == steps.size
+    and every i, decision in @decisions { decision.shows(steps[i]) }
+}
+
+spec fn Decision.shows(self, step: marking.Step) -> Bool {
+  (@start, @until, @pick, @ran) == (step.before.now, step.until, step.pick, step.ran)
+    and every cause in @causes { evidence.fits(cause, step) }
+}
+
+spec fn Question.only_describes(self, cpu: Machine) -> Bool {
+  Question { events, choices, running, work_left } = self  // A new field has to be listed here.
+  not cpu.is_done()
+    and events == wording.events(cpu)
+    and choices == cpu.choices()
+    and (running is none or running == cpu.last_ran)
+    and work_left == cpu.jobs.map(job => job.left)
 }
 
 pub fn solved(given: Problem) -> Board { Board(given, marking.solution(given)) }

@@ -60,6 +60,11 @@ pub fn Machine.running(self) -> Size? {
 pub fn Machine.choices(self) -> List<Pick> {
   claim every pick: Pick { result.has(pick) == @offers(pick) }
 
+  // They're in order of letter, with idling last, so their order is no hint.
+  claim every i in 1..result.size {
+    result[i - 1] is :run(earlier) and (if result[i] is :run(later) { earlier < later })
+  }
+
   if @is_done() { return [] }
   prove every place in 0..@jobs.size { @places()[place] == place }
   @places().filter(place => @jobs[place].left > 0).map(place => Pick.run(place)) + [Pick.idle]
