@@ -1,3 +1,5 @@
+import /share/problem { Policy }
+import ./marking { Small, SmallPairs, small_problem }
 import ./policies { picks_of, problem_of }
 
 fn story(given: Problem) -> List<Text> {
@@ -31,6 +33,37 @@ test "a question looks the same whatever its answer is" {
   (by_arrival, by_work) = (problem_of(:first_come, pairs), problem_of(:shortest_job, pairs))
   expect Board(by_arrival, marking.replay(by_arrival, picks_of("AAA"))).question
     == Board(by_work, marking.replay(by_work, picks_of("AAA"))).question
+}
+
+// All of a board but its policy, and what it says about the steps that have been answered.
+fn unexplained(given: Problem, replayed: Replay) -> Board {
+  var board = Board(given, replayed)
+  board.problem.policy = :first_come
+  for edit decision in board.decisions { (decision.events, decision.reason) = ("", "") }
+
+  // A turn's end is an event, and says nothing of who is next.
+  if edit board.question is some(question) {
+    question.events = question.events.replace("'s turn is over", " is running")
+  }
+
+  board
+}
+
+test "two policies have the same board for as long as their timelines agree" (
+  policy: Policy,
+  other_policy: Policy,
+  quantum: Small,
+  pairs: SmallPairs,
+) {
+  (given, other) =
+    (small_problem(policy, pairs, quantum), small_problem(other_policy, pairs, quantum))
+  picks = marking.solution(given).steps.map(step => step.ran)
+  for answered in 0..=picks.size {
+    (replayed, other_replayed) =
+      (marking.replay(given, picks[..answered]), marking.replay(other, picks[..answered]))
+    if other_replayed.slips() > 0 or other_replayed.cpu.now != replayed.cpu.now { return }
+    expect unexplained(given, replayed) == unexplained(other, other_replayed)
+  }
 }
 
 test "every solution ends where its board said it would" (given: Problem) {

@@ -36,8 +36,12 @@ test "the longest problem there can be is played to its end" {
 // ## Against a slow model
 
 // Small numbers make ties and idle gaps likely.
-type Small = Int where 1 <= it <= 7
-type SmallPairs = List<(Small, Small)> where 2 <= it.size <= 6
+pub type Small = Int where 1 <= it <= 7
+pub type SmallPairs = List<(Small, Small)> where 2 <= it.size <= 6
+
+pub fn small_problem(policy: Policy, pairs: SmallPairs, quantum: Small) -> Problem {
+  problem_of(policy, pairs.map(((arrival, work)) => (arrival - 1, Int(work))), quantum)
+}
 
 test "whatever is picked, the timeline is one that the policy could have made" (
   policy: Policy,
@@ -45,7 +49,7 @@ test "whatever is picked, the timeline is one that the policy could have made" (
   pairs: SmallPairs,
   seed: u16,
 ) {
-  given = problem_of(policy, pairs.map(((arrival, work)) => (arrival - 1, Int(work))), quantum)
+  given = small_problem(policy, pairs, quantum)
   played = play_out(given, cpu => cpu.choices()[(Int(seed) / (cpu.now + 1)) % cpu.choices().size])
   units = played.steps.flat_map(step => List.filled(step.until - step.before.now, step.ran))
   expect played.steps.map(step => step.before.now) == check_unit_by_unit(given, units)
