@@ -44,8 +44,15 @@ pub fn taught_class(db: State, user: User, id: Str) -> Class {
 
 // The students in a class, by id.
 pub fn roster(db: State, user: User, class_id: Str) -> List<(Text, Enrollment)> {
+  claim succeeds == is_instructor_of(db, user, class_id)
+  claim if succeeds {
+    every id: Text {
+      (any entry in result { entry.0 == id }) == (db.enrollments.row((class_id, id)) is not none)
+    }
+  }
+
   _ = taught_class(db, user, class_id)
-  db.enrollments.all().under(class_id).map(row => (row.key().1, row.value()))
+  db.enrollments.all().under(class_id).to_list().map(((key, enrollment)) => (key.1, enrollment))
 }
 
 pub fn student_name(db: State, user: User, class_id: Str, student_id: Str) -> Text {
@@ -59,6 +66,13 @@ pub fn student_name(db: State, user: User, class_id: Str, student_id: Str) -> Te
 
 // A class's exercises, including its drafts, with the oldest first.
 pub fn taught_exercises(db: State, user: User, class_id: Str) -> List<(Text, Exercise)> {
+  claim succeeds == is_instructor_of(db, user, class_id)
+  claim if succeeds {
+    (every entry in result { db.exercises.row(entry.0) == entry.1 }) and every id: Text {
+      (any entry in result { entry.0 == id }) == (db.exercises.row(id)?.class_id == class_id)
+    }
+  }
+
   _ = taught_class(db, user, class_id)
   db.exercises.all_with_key(it => it.class, class_id).to_list()
 }

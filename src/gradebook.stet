@@ -1,9 +1,9 @@
 // A whole class's marks and confusions, for its instructor.
 import server/backend { User }
 import /share/confusion { Confusion }
-import ./access
+import ./access { saved_picks }
 import ./account
-import ./state { State }
+import ./state { Exercise, State }
 import ./tutor/grading { CommonConfusion, Grade, Paper }
 import ./tutor/habit
 
@@ -20,12 +20,54 @@ pub data Gradebook {
 
 export query of_class(user: User, db: State, class_id: Text) -> Gradebook {
   claim before habit.of_policy(_) { access.is_instructor_of(db, user, class_id) }
+  claim succeeds == access.is_instructor_of(db, user, class_id)
+
+  // It has the class's students and its published exercises, and no others.
+  claim if succeeds {
+    every id: Text {
+      (any student in result.students { student.id == id })
+        == (db.enrollments.row((class_id, id)) is not none)
+    }
+  }
+
+  claim if succeeds {
+    every id: Text {
+      (any heading in result.exercises { heading.id == id })
+        == (db.exercises.row(id) is some(set) and set.class_id == class_id and set.stage != :draft)
+    }
+  }
+
+  // Each grade is that of her own saved picks, in the exercise that heads its column.
+  claim if succeeds {
+    every student in result.students {
+      grading.is_percent_of(student.total, student.grades)
+        and student.grades.size == result.exercises.size
+        and every column, heading in result.exercises {
+          db.exercises.row(heading.id) is some(set)
+            and grading.is_grade_of(
+              student.grades[column],
+              set.problem,
+              saved_picks(db, heading.id, student.id),
+            )
+        }
+    }
+  }
 
   published = access.taught_exercises(db, user, class_id).filter(((_, it)) => it.stage != :draft)
+  roster = access.roster(db, user, class_id)
   var students = List<StudentGrades>(), blamed = List<(Text, List<Confusion>)>()
-  for (student_id, enrollment) in access.roster(db, user, class_id) {
+  for done, (student_id, enrollment) in roster {
+    invariant students.size == done and every i, student in students { student.id == roster[i].0 }
+    invariant every student in students {
+      grading.is_percent_of(student.total, student.grades)
+        and student.grades.size == published.size
+        and every column, (id, set) in published {
+          grading.is_grade_of(student.grades[column], set.problem, saved_picks(db, id, student.id))
+        }
+    }
+
     name = account.name_of(db, student_id)
-    papers = published.map(((id, it)) => Paper(it.problem, access.picks(db, user, id, student_id)))
+    papers = papers_of(db, user, student_id, published)
     grades = papers.map(paper => paper.grade)
     students.push(StudentGrades {
       id: student_id,
@@ -43,4 +85,19 @@ export query of_class(user: User, db: State, class_id: Text) -> Gradebook {
     students,
     confusions: grading.common_confusions(blamed),
   }
+}
+
+fn papers_of(db: State, user: User, student_id: Str, published: [(Text, Exercise)]) -> List<Paper> {
+  claim if succeeds {
+    result.size == published.size and every column, (id, set) in published {
+      grading.is_grade_of(result[column].grade, set.problem, saved_picks(db, id, student_id))
+    }
+  }
+
+  var papers = List<Paper>()
+  for (id, set) in published {
+    papers.push(Paper(set.problem, access.picks(db, user, id, student_id)))
+  }
+
+  papers
 }

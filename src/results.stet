@@ -25,6 +25,19 @@ pub data Results {
 
 export query of_exercise(user: User, db: State, id: Text) -> Results {
   claim before habit.of_policy(_) { access.is_author_of(db, user, id) }
+  claim succeeds == access.is_author_of(db, user, id)
+  claim if succeeds and db.exercises.row(id) is some(set) {
+    every student in result.students {
+      grading.is_grade_of(student.grade, set.problem, access.saved_picks(db, id, student.id))
+    }
+  }
+
+  claim if succeeds {
+    grading.is_percent_of(
+      result.average,
+      result.students.map(it => it.grade).filter(grade => grade.mark.is_done),
+    )
+  }
 
   exercise = access.taught_exercise(db, user, id)
   var students = List<StudentResult>()
