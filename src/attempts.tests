@@ -49,6 +49,28 @@ test "sending every choice at once saves just one" {
   })
 }
 
+test "if an answer races the exercise's deletion, just one of them wins" {
+  play(() => {
+    room = Classroom()
+    (ann, id) = (room.enroll("ann"), room.publish("Warm-up"))
+    shown = room.exercise(id)
+    simulate(only: [], () => {
+      replies = tasks.map_index(2, i => if i == 0 {
+        ann.post_call(Server.attempts.answer(id, 0, :idle))
+      } else {
+        room.ida.post_call(Server.exercises.delete(Seen.of(shown)))
+      })
+
+      statuses = replies.map(reply => reply.status())
+      if room.ida.send(Server.exercises.list(room.id)).is_empty() {
+        expect statuses == [404, 200]
+      } else {
+        expect statuses == [200, 400] and saved_picks(ann, id) == [:idle]
+      }
+    })
+  })
+}
+
 test "an answer is saved once through crashes, and still stands after a restart" {
   play(() => {
     room = Classroom()

@@ -52,6 +52,10 @@ fn is_allowed(user_id: Str, make_edit: fn(edit State)) -> Bool {
     else => Role.student
   }
 
+  is_allowed_as(role, user_id, make_edit)
+}
+
+fn is_allowed_as(role: Role, user_id: Str, make_edit: fn(edit State)) -> Bool {
   before = sample_state()
   var after = copy before, tx = saved_state.fake_tx(user_id, Moment.epoch(), role.rank())
   make_edit(edit after)
@@ -83,6 +87,12 @@ test "only a class's instructor sets its exercises" {
   expect is_allowed("ida", db => db.exercises.put("new", exercise_at(:draft)))
   expect not is_allowed(each("ann", "ivo"), db => db.exercises.put("new", exercise_at(:draft)))
   expect not is_allowed("ivo", db => db.exercises.remove("draft"))
+}
+
+test "a demoted instructor can change nothing in her old class" {
+  expect not is_allowed_as(:student, "ida", db => db.classes.put("os", class_of("ida")))
+  expect not is_allowed_as(:student, "ida", db => db.enrollments.remove(("os", "ann")))
+  expect not is_allowed_as(:student, "ida", db => db.exercises.put("open", exercise_at(:closed)))
 }
 
 test "a published problem never changes" {
