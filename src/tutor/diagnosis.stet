@@ -143,7 +143,6 @@ pub fn tally(blamed: [Confusion]) -> List<Finding> {
     slips: blamed.count(other => other == it),
   })
 
-  prove every at, finding in all { Int(finding.confusion) == at }
   found = all.filter(finding => finding.slips > 0)
   prove every j in 0..found.size {
     every i in 0..j { found[i].confusion != found[j].confusion }

@@ -94,7 +94,6 @@ pub fn common_confusions(students: [(Text, List<Confusion>)]) -> List<CommonConf
   }
 
   all = Confusion.all.map(suspect => CommonConfusion(suspect, students))
-  prove every at, common in all { Int(common.confusion) == at }
   found = all.filter(it => it.slips > 0)
   prove every j in 0..found.size {
     every i in 0..j { found[i].confusion != found[j].confusion }

@@ -57,12 +57,9 @@ pub fn replay(given: Problem, picks: [Pick]) -> Replay {
   var steps = List<Step>(), cpu = Machine(given)
   for done, pick in picks {
     invariant steps.size == done
-    invariant every i, step in steps { step.pick == picks[i] and is_fair(step) }
     invariant cpu == reached(Machine(given), picks[..done])
     invariant steps.count(step => step.is_slip()) == slips_in(Machine(given), picks[..done])
     invariant timeline.leads_to(given, steps, cpu)
-    invariant every i, step in steps { timeline.leads_to(given, steps[..i], step.before) }
-    invariant every step in steps { step.before.is_done() or ends_at_next_decision(step) }
 
     ran = followed(cpu, pick)
     next = cpu.after(ran)

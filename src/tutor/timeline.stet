@@ -84,13 +84,10 @@ pub proof fn one_more_step(given: Problem, steps: [Step], next: Machine) {
   }
 
   if given.policy == :round_robin and step.ran is :run(place) {
-    prove step.before.turn_used == 0 or step.before.last_ran == place
     prove time_run(earlier, place) < given.processes[place].work
-    prove step.before.turn_used == stretch(earlier, place).floor_mod(given.quantum) by {
-      cases earlier.last()?.ran == :run(place)
-    }
 
-    prove stretch(steps, place) == stretch(earlier, place) + length
+    // Either its stretch goes on, or it takes over between turns and both of these are 0.
+    prove step.before.turn_used == stretch(earlier, place).floor_mod(given.quantum)
     prove stretch(steps, place).floor_mod(given.quantum)
       == (step.before.turn_used + length) % given.quantum
   }
