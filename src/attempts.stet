@@ -38,6 +38,16 @@ export query mine(user: User, db: State, now: Now, id: Text) -> Attempt {
 export mutation answer(user: User, edit db: State, now: Now, id: Text, step: Int, pick: Pick) {
   claim never uses habit.of_policy except [marking.replay]
   claim before marking.replay(_, replayed) { replayed == access.saved_picks(old db, id, user.id) }
+
+  // It takes any choice on offer for her next step, right or wrong, and saves that one.
+  claim if access.is_assigned(old db, user, id) and (old db).exercises.row(id) is some(set) {
+    if set.stage_at(now) == :open {
+      earlier = access.saved_picks(old db, id, user.id)
+      succeeds
+        == (step == earlier.size and marking.reached(Machine(set.problem), earlier).offers(pick))
+    }
+  }
+
   claim if succeeds {
     db.answers.row((id, user.id, step)) == Private(user.id, pick)
   }

@@ -46,6 +46,9 @@ NewRound is backend.Change {
 export mutation answer(user: User, edit db: State, number: Int, step: Int, pick: Pick) {
   claim never uses habit.of_policy except [marking.replay]
   claim before marking.replay(_, replayed) { access.own_round(old db, user)?.picks == replayed }
+  claim if succeeds {
+    access.own_round(db, user) is some(saved) and saved.picks.get(step) == pick
+  }
 
   var round =
     access.own_round(db, user) else fail calls.invalid("Choose a policy to practice first.")

@@ -67,6 +67,10 @@ pub data Review { title: Text, student: Text, board: Board }
 
 export query of_student(user: User, db: State, id: Text, student_id: Text) -> Review {
   claim before habit.of_policy(_) { access.is_author_of(db, user, id) }
+  claim if succeeds and db.exercises.row(id) is some(set) {
+    picks = access.saved_picks(db, id, student_id)
+    result.board.shows(set.problem, marking.replay(set.problem, picks))
+  }
 
   exercise = access.taught_exercise(db, user, id)
   student = access.student_name(db, user, exercise.class_id, student_id)
