@@ -4,6 +4,8 @@
 - **In round robin, who goes first if a process arrives just as another's turn ends?** Textbooks differ, and the brief says to accept any choice that the policy allows. So it's a tie, and either order is right.
 - **Is everyone's mark out of the same number?** Not always. The timeline follows the student's side of a tie, and that can change how many decisions are left.
 - **Should a closed exercise show its whole solution?** It doesn't. An instructor can reopen it, and a student could then answer steps that she had been shown.
+- **May an exercise repeat a problem that a student can see solved elsewhere?** It may. Nothing stops an instructor from setting a worked example's processes, or the same problem twice, and a student can then look up its solution.
+- **Should a student who is promoted still be able to answer?** She can, since she stays in her class. But the editor will now solve its exercises for her, so her instructor may want to remove her.
 
 ## Rules that must always hold
 
@@ -22,6 +24,7 @@ Marking:
 Answering:
 - A student isn't shown a step's solution until she has answered it.
 - Steps are answered in order. An answer is never changed or removed, so no step is answered twice.
+- An answer is one of its step's choices, and there's none after the last step. Practice follows the same rules, until a new round replaces it.
 - Only a student of the class can answer, only for herself, and only while the exercise is open.
 - A published exercise's processes and policy never change, and one that has been answered is never deleted.
 
@@ -31,7 +34,7 @@ Answering:
 - A slip is put down to the confusion that explains the most slips in that attempt, and then to the one that agrees with the most picks. So a later slip can change the diagnosis of an earlier one. A slip that fits none isn't blamed on any.
 - An exercise has 2 to 6 processes, which arrive from 0 to 30 and need 1 to 30 units. A quantum is 1 to 10.
 - An exercise closes when it's due, or when its instructor closes it. A due date can't be set in the past, and reopening drops one that has passed.
-- An instructor sees an unfinished attempt's mark out of all its steps. A student's total is her share of the marks in every published exercise, and an exercise's average is over those who finished.
+- An instructor sees an unfinished attempt's mark out of all its steps. A student's total is her share of the marks in every published exercise, and an exercise's average is over those who finished. Both are rounded to the nearest percent, with halves going up.
 - An instructor sees her students' email addresses.
 - Removing a student replaces the class's code, and takes her out of its results. Her answers are kept, and count again if she rejoins.
 - An instructor can't join a class, since the editor solves any problem. A student who is promoted stays in hers. An instructor who is demoted can't open her classes until she's promoted again.

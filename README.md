@@ -14,24 +14,49 @@ Open http://127.0.0.1:8081, sign in, and create a class. Students create their o
     stet prove --thorough && stet test --thorough --scripts    # checks everything
 
 ## What's proved
-- In a given state of the machine, a pick is accepted exactly when the policy's textbook wording allows it, ties included, and there's always such a pick. An accepted pick never starts a process that hasn't arrived or has finished, and never idles while one is ready.
-- Every step of a timeline follows an accepted pick. A slip costs exactly one mark, compared with picking the correction, and leaves the machine in the same state.
-- A confusion is only blamed for a wrong pick that its definition would have made.
-- No mutation can change or remove an answer, save one out of order, or save one for someone else, for someone outside the class, or in an exercise that isn't open.
-- No mutation can change a published problem, delete an exercise that has answers, or let anyone but a class's instructor change the class or its exercises.
-- Only one function can read saved answers, and it refuses everyone but their student and the class's instructor. Another reads practice, for its owner alone.
+The proofs are about calls that return, and they trust Stet's store and its sign-in.
 
-These are about calls that return, and they trust Stet's store.
+**Scheduling**
+- A pick is right exactly when the policy's textbook wording allows it, ties included, and there's always such a pick. The work left, the waits and the round-robin turn that it's judged on are those that the timeline so far shows.
+- A right pick never starts a process that hasn't arrived or has finished, and never idles while one is ready.
+- Each step takes the clock to the next decision that NOTES.md lists, and no further. No process gets more than its work, and an attempt is finished just when each has had all of it. Every timeline ends.
+- The timeline follows a right pick. After a slip at a tie, the running process carries on if it may, and otherwise the earliest letter runs.
+
+**Marks**
+- A grade is the number of right picks, out of the steps answered plus those that the corrections would still take. Full marks go to just the finished attempts with no slip.
+- A slip costs exactly one mark, compared with picking the correction. It changes neither the rest of the timeline nor what the grade is out of.
+- Each grade that the server sends for the gradebook or an exercise's results is that of its student's saved picks. Totals and averages are right to the nearest percent, with halves rounded up.
+- The gradebook has just the class's students and its published exercises. That a student's coursework and an exercise's results leave nothing out is only tested, and so is putting the grades on the screen and in the CSV file.
+
+**Confusions**
+- A slip's causes are just those of its policy's confusions that would have made it, as src/tutor/evidence.stet defines them. If it has any, it's blamed once, on one that's as likely as the rest. A right pick is never blamed.
+- A policy's confusions include the other three policies, picking too early and needless idling. The rest of each list is only tested, and so is the choice between two that are equally likely.
+- Given what each slip was blamed on, a list of confusions has each once, in order, with the right count and the right students. Gathering those slips from several exercises or students is only tested.
+
+**Answers**
+- In an open exercise of her class, a student's answer is accepted just if it's for her next step and is one of the choices. It's saved as she sent it.
+- No mutation can change or remove an answer. Nor can one save an answer out of order, past the last step, with a pick that wasn't on offer, for someone else, for someone outside the class, or in an exercise that isn't open.
+- No mutation can change a round of practice, except for its owner to add one pick that's on offer, or to start a new round with none.
+- No mutation can change a published problem, delete an exercise that has answers, or let anyone but a class's instructor change the class or its exercises.
+
+These rules cover each change. Rows that were saved earlier aren't checked again.
+
+**Who sees what**
+- For a student's attempt, coursework or practice, the server only consults the policy about steps that she has answered, whether it replies or refuses, and whether the exercise is open or closed. Her board has those steps, stops its clock at the next, and lists the choices by letter.
+- Any other route that solves a problem only does so for an instructor, apart from the fixed worked examples and making up a problem. A new route can't use the tutor's solutions until src/main.stet lists it. A hint that's worked out without the tutor, such as in a question's wording, is only tested for.
+- Routes read saved answers through one function, which refuses everyone but their student and the class's instructor, while she still is one. Another reads practice, for its owner alone. Other code on the server could still count answers or test a guess at one, so it's only tested that no reply does.
+
+## What's checked at run time
+Every rule about saved data is checked again on each change, which saves nothing if it breaks one. That only an admin can set someone else's name is checked in that way alone.
 
 ## What's only tested
-- Moving the machine from one decision to the next, against hand-worked timelines and a unit-by-unit model.
-- What each confusion would pick, which one is likeliest, and the explanations.
-- That a step's solution isn't sent before it's answered, and that a practice step is answered once.
+Besides the parts named above:
+- The explanations, the length of a board's time axis, the hardest decisions, a student's main confusion, and which confusions an exercise can reveal.
 - That no reply gives away a draft, another class or the fact that someone has answered.
-- Averages, totals, accounts and all of the page, including stale screens, races, lost replies and restarts.
+- Joining a class, accounts and all of the page, including stale screens, races, lost replies and restarts.
 
 ## Finding your way
-NOTES.md has the rules. src/tutor/ is the scheduling, marking and diagnosis, as pure functions. src/state.stet has the saved data and its rules, src/access.stet says who sees what, and the rest of src/ is what the screens in site/src/ call.
+NOTES.md has the rules. src/tutor/ is the scheduling, marking and diagnosis, as pure functions. Its timeline.stet and evidence.stet are only for proofs. src/state.stet has the saved data and its rules, src/access.stet says who sees what, and the rest of src/ is what the screens in site/src/ call.
 
 The page uses Stet's look, data tables, tabs, menus, dialogs, toasts, tooltips and shortcuts. It leaves out two parts that might fit. The editor's dozen numbers are plain fields and not data_table's grid, so that they're one draft with the rest of the form. The timeline isn't zoomable, so that all of it stays in view as it grows, and a bar's tooltip has its times.
 

@@ -26,8 +26,8 @@ import ./state { database }
 import ./tutor/generator
 import ./tutor/habit
 
-// No other code can look inside a saved answer or a round of practice. The rules only do
-// so to check a change, and send nothing.
+// No other code can look inside a saved answer or a round of practice. The rules only do so to
+// check a change, and send nothing.
 claim never uses private_rows.read_as except [access.picks, access.own_round, state.State.rules]
 
 // Every solution starts from habit.of_policy, so a route can't send one until it's listed here.
