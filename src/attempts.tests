@@ -2,12 +2,13 @@ import calls { Seen }
 import tasks
 import test_tabs { BrowserTab, css }
 import server/scenarios { TestClient, anonymous, kill, start, wait }
-import ./account { joined }
+import ./account { joined, signed_in }
 import ./classroom { Classroom, answer_all }
 import ./main { play }
 import ./tutor/policies { picks_of }
 import ./classes
 import ./exercises
+import ./people
 
 with scenarios
 
@@ -121,6 +122,17 @@ test "nobody outside the class can answer, and nobody can open a draft" {
     }
 
     expect anonymous().send(Server.attempts.answer(id, 0, :idle)) fails e and e.kind is :signed_out
+  })
+}
+
+test "a student who is promoted can't answer, since the editor would solve it for her" {
+  play(() => {
+    (room, admin) = (Classroom(), signed_in("admin"))
+    (ann, id) = (room.enroll("ann"), room.publish("Warm-up"))
+    answer_all(ann, id, "B")
+    admin.send(Server.people.set_role(room.student_id("ann"), :instructor))
+    expect ann.send(Server.attempts.answer(id, 1, :run(0))) fails e and e.kind is :forbidden
+    expect saved_picks(ann, id) == picks_of("B")
   })
 }
 

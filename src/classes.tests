@@ -69,6 +69,17 @@ test "a student who's removed can't come back with the code that she knows" {
   })
 }
 
+test "a demoted instructor can join a class, but not one whose solutions she has seen" {
+  play(() => {
+    (room, admin) = (Classroom(), signed_in("admin"))
+    (own_code, other_id) = (room.code(), admin.send(Server.classes.create("Networks")))
+    admin.send(Server.people.set_role(people.id_of(admin, "ida"), :student))
+    expect room.ida.send(Server.classes.join(own_code)) fails e and e.kind is :forbidden
+    other_code = admin.send(Server.classes.taught(other_id)).code
+    expect room.ida.send(Server.classes.join(other_code)) == other_id
+  })
+}
+
 test "a student can't create a class" {
   play(() => {
     expect joined("ann").send(Server.classes.create("Mine")) fails e
