@@ -196,6 +196,20 @@ pub State is saved_state.Stored {
       tx.keeps_rule("a student answers for herself, in her class, while it's open", may_answer)
     proved require kept_answering
 
+    only_students_join = enrollments.all_changes(before.enrollments, (key, _, enrollment) => {
+      enrollment is none or not before.opens_solutions_to(key.0, tx)
+    })
+
+    only_students_answer = answers.all_changes(before.answers, (key, _, _) => {
+      before.exercises.get(key.0) is some(set) and not before.opens_solutions_to(set.class_id, tx)
+    })
+
+    kept_solutions = tx.keeps_rule(
+      "someone with an instructor's view of the solutions doesn't join or answer",
+      only_students_join and only_students_answer,
+    )
+    proved require kept_solutions
+
     were_offered = answers.all_changes(before.answers, (key, _, answer) => {
       (exercise_id, student_id, _) = key
       (some(exercise), some(stored)) = (before.exercises.get(exercise_id), answer) else return false
@@ -244,4 +258,9 @@ fn Round.follows(self, was: Round) -> Bool {
 
 fn State.is_taught_by(self, class_id: Str, tx: saved_state.Tx) -> Bool {
   tx.role >= Role.instructor.rank() and @classes.get(class_id)?.instructor_id == tx.user_id
+}
+
+// Any instructor's editor solves any problem, and one who is demoted has seen her own solutions.
+fn State.opens_solutions_to(self, class_id: Str, tx: saved_state.Tx) -> Bool {
+  tx.role >= Role.instructor.rank() or @classes.get(class_id)?.instructor_id == tx.user_id
 }

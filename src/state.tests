@@ -8,11 +8,12 @@ const enrollment = Enrollment { joined: Moment.epoch(), email: "someone@example.
 // Ida teaches the class "os", and Ann is in it. It has an exercise at each stage, and one that
 // has just fallen due. Ann has answered one step of the open one. Cy has got to its last step,
 // where only B has work left, and Di has finished it. Each is as far through the same problem in
-// practice.
+// practice. Ida is enrolled too, as she could be in data that an earlier release saved.
 fn sample_state() -> State {
   var sample = State {}
   sample.classes.insert("os", class_of("ida", "OLD"))
   sample.enrollments.insert(("os", "ann"), enrollment)
+  sample.enrollments.insert(("os", "ida"), enrollment)
   for stage in Stage.all { sample.exercises.insert(stage.name, exercise_at(stage)) }
   sample.exercises.insert("due", Exercise { ..exercise_at(:open), due: Moment.epoch() })
   answer(edit sample, "open", "ann", 0)
@@ -130,6 +131,14 @@ test "a student answers for herself, in her class, while it's open" {
     "ann",
     db => answer(edit db, each("draft", "closed", "due", "gone"), "ann", 0),
   )
+}
+
+test "someone with an instructor's view of the solutions doesn't join or answer" {
+  (role, rejoined) = (each(Role.instructor, Role.admin), Enrollment { ..enrollment, email: "new" })
+  expect not is_allowed_as(role, "bo", db => db.enrollments.put(("os", "bo"), enrollment))
+  expect not is_allowed_as(role, "ann", db => answer(edit db, "open", "ann", 1))
+  expect not is_allowed_as(:student, "ida", db => db.enrollments.put(("os", "ida"), rejoined))
+  expect not is_allowed_as(:student, "ida", db => answer(edit db, "open", "ida", 0))
 }
 
 test "an answer is one of its step's choices" {
