@@ -5,7 +5,7 @@
 - **Is everyone's mark out of the same number?** Not always. The timeline follows the student's side of a tie, and that can change how many decisions are left.
 - **Should a closed exercise show its whole solution?** It doesn't. An instructor can reopen it, and a student could then answer steps that she had been shown.
 - **May an exercise repeat a problem that a student can see solved elsewhere?** It may. Nothing stops an instructor from setting a worked example's processes, or the same problem twice, and a student can then look up its solution.
-- **Should a student who is promoted still be able to answer?** She can, since she stays in her class. But the editor will now solve its exercises for her, so her instructor may want to remove her.
+- **Should a student who was promoted answer again once she's demoted?** She can, though the editor would have solved her exercises in between. Stopping that means saving who has ever been an instructor, and a promotion by mistake would then end her course.
 
 ## Rules that must always hold
 
@@ -26,6 +26,7 @@ Answering:
 - Steps are answered in order. An answer is never changed or removed, so no step is answered twice.
 - An answer is one of its step's choices, and there's none after the last step. Practice follows the same rules, until a new round replaces it.
 - Only a student of the class can answer, only for herself, and only while the exercise is open.
+- An instructor can't join a class or answer in one, since the editor solves any problem. Nor can a class's own instructor once she's demoted.
 - A published exercise's processes and policy never change, and one that has been answered is never deleted.
 
 ## Other rules
@@ -37,6 +38,6 @@ Answering:
 - An instructor sees an unfinished attempt's mark out of all its steps. A student's total is her share of the marks in every published exercise, and an exercise's average is over those who finished. Both are rounded to the nearest percent, with halves going up.
 - An instructor sees her students' email addresses.
 - Removing a student replaces the class's code, and takes her out of its results. Her answers are kept, and count again if she rejoins.
-- An instructor can't join a class, since the editor solves any problem. A student who is promoted stays in hers. An instructor who is demoted can't open her classes until she's promoted again.
+- A student who is promoted stays in her classes, keeps her marks and can review her attempts. An instructor who is demoted can't open her classes until she's promoted again.
 - A class can be renamed, but not deleted.
 - Starting a practice problem discards the one before.

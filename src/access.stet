@@ -98,14 +98,19 @@ pub spec fn is_assigned(db: State, user: User, exercise_id: Str) -> Bool {
     and db.enrollments.row((exercise.class_id, user.id)) is not none
 }
 
+// Any instructor's editor solves any problem, and one who is demoted has seen her own solutions.
+pub fn has_solutions(db: State, user: User, class_id: Str) -> Bool {
+  user.role >= Role.instructor.rank() or db.classes.get(class_id)?.instructor_id == user.id
+}
+
 // Returns the id of the class that this code lets the user into.
 pub fn class_to_join(db: State, user: User, code: Str) -> Text {
-  if user.role >= Role.instructor.rank() {
-    fail calls.forbidden("An instructor can see any solution, so they can't join a class.")
-  }
-
   (id, _) = db.classes.find(it => it.code, code)
     else fail calls.invalid("No class has that code. Check it with your instructor.", field: "code")
+  if has_solutions(db, user, id) {
+    fail calls.forbidden("You have an instructor's view of the solutions, so you can't join.")
+  }
+
   id
 }
 

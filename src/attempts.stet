@@ -4,13 +4,22 @@ import server/backend { Now, User }
 import server/private_rows { Private }
 import /share/problem { Pick, Problem }
 import ./access
+import ./roles { Role }
 import ./state { State }
 import ./tutor/board { Board }
 import ./tutor/habit
 import ./tutor/machine { Machine }
 import ./tutor/marking
 
-pub data Attempt { class_id: Text, title: Text, due: Moment?, is_open: Bool, board: Board }
+// `has_solutions` is true for someone who can't answer, since she has an instructor's view of them.
+pub data Attempt {
+  class_id: Text,
+  title: Text,
+  due: Moment?,
+  is_open: Bool,
+  has_solutions: Bool,
+  board: Board,
+}
 
 export query mine(user: User, db: State, now: Now, id: Text) -> Attempt {
   claim succeeds == access.is_assigned(db, user, id)
@@ -30,6 +39,7 @@ export query mine(user: User, db: State, now: Now, id: Text) -> Attempt {
     title: exercise.title,
     due: exercise.due,
     is_open: exercise.stage_at(now) == :open,
+    has_solutions: access.has_solutions(db, user, exercise.class_id),
     board: Board(exercise.problem, marking.replay(exercise.problem, picks)),
   }
 }
@@ -41,7 +51,9 @@ export mutation answer(user: User, edit db: State, now: Now, id: Text, step: Int
 
   // It takes any choice on offer for her next step, right or wrong, and saves that one.
   claim if access.is_assigned(old db, user, id) and (old db).exercises.row(id) is some(set) {
-    if set.stage_at(now) == :open {
+    is_student = user.role < Role.instructor.rank()
+      and (old db).classes.row(set.class_id)?.instructor_id != user.id
+    if is_student and set.stage_at(now) == :open {
       earlier = access.saved_picks(old db, id, user.id)
       succeeds
         == (step == earlier.size and marking.reached(Machine(set.problem), earlier).offers(pick))
@@ -55,6 +67,10 @@ export mutation answer(user: User, edit db: State, now: Now, id: Text, step: Int
   exercise = access.assigned_exercise(db, user, id)
   if exercise.stage_at(now) != :open {
     fail calls.invalid("This exercise has closed, so it takes no more answers.")
+  }
+
+  if access.has_solutions(db, user, exercise.class_id) {
+    fail calls.forbidden("You have an instructor's view of the solutions, so you can't answer.")
   }
 
   check_answer(exercise.problem, access.picks(db, user, id, user.id), step, pick)

@@ -245,3 +245,17 @@ test "closing an exercise takes its choices off an open screen" with test_tabs {
     expect tab.is_visible("This exercise has closed.") and tab.count(css(".choice")) == 0
   })
 }
+
+test "a promotion takes the choices off her screen, until she's a student again" with test_tabs {
+  play(() => {
+    (room, admin) = (Classroom(), signed_in("admin"))
+    tab = room.enroll("ann").open_tab("/exercises/{room.publish("Warm-up")}")
+    admin.send(Server.people.set_role(room.student_id("ann"), :instructor))
+    wait(3s)
+    expect tab.has_text(css("hgroup"), "so you can't answer") and tab.count(css(".choice")) == 0
+    admin.send(Server.people.set_role(room.student_id("ann"), :student))
+    wait(3s)
+    tab.click("Run A")
+    expect tab.is_visible("1 / 1 so far")
+  })
+}
