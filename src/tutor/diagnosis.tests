@@ -1,3 +1,4 @@
+import ./marking { Mark }
 import ./policies { picks_of, problem_of }
 
 fn blamed(policy: Policy, pairs: [(Int, Int)], letters: Str) -> List<Confusion> {
@@ -55,4 +56,12 @@ test "a problem only reveals the confusions that would go wrong on it" {
   expect revealed_by(in_order_of_size)
     == [:longest_first, :round_robin, :newest_first, :too_early, :needless_idle]
   expect revealed_by(problem_of(:shortest_job, three)) == suspects(:shortest_job)
+}
+
+test "a problem doesn't reveal a confusion that the other side of a tie gets past" {
+  // Someone who runs the shortest job takes B first, and A is then alone until it finishes.
+  given = problem_of(:round_robin, [(0, 4), (0, 1)])
+  expect marking.replay(given, picks_of("BA")).mark()
+    == Mark { right: 2, answered: 2, is_done: true }
+  expect not revealed_by(given).has(:shortest_job)
 }
