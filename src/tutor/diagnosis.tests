@@ -1,4 +1,4 @@
-import ./marking { Mark }
+import ./marking { Mark, Small, SmallPairs, small_problem }
 import ./policies { picks_of, problem_of }
 
 fn blamed(policy: Policy, pairs: [(Int, Int)], letters: Str) -> List<Confusion> {
@@ -64,4 +64,30 @@ test "a problem doesn't reveal a confusion that the other side of a tie gets pas
   expect marking.replay(given, picks_of("BA")).mark()
     == Mark { right: 2, answered: 2, is_done: true }
   expect not revealed_by(given).has(:shortest_job)
+}
+
+// Each attempt that begins with these picks and gets full marks.
+fn perfect_attempts(given: Problem, picks: [Pick]) -> List<List<Step>> {
+  replayed = marking.replay(given, picks)
+  if replayed.slips() > 0 { return [] }
+  if replayed.cpu.is_done() { return [replayed.steps] }
+  replayed.cpu.choices().flat_map(pick => perfect_attempts(given, picks + [pick]))
+}
+
+// A confusion may have no pick of its own, as picking too early hasn't once all have arrived.
+fn rules_out(step: Step, suspect: Confusion) -> Bool {
+  typical = step.before.choices().filter(pick => would_pick(suspect, step.before, pick))
+  not typical.is_empty() and not typical.has(step.pick)
+}
+
+test "a problem reveals a confusion just if nobody who has it can get full marks" (
+  policy: Policy,
+  quantum: Small,
+  pairs: SmallPairs,
+) {
+  given = small_problem(policy, pairs, quantum)
+  perfect = perfect_attempts(given, [])
+  expect revealed_by(given) == suspects(policy).filter(suspect => {
+    perfect.all(steps => steps.any(step => rules_out(step, suspect)))
+  })
 }
