@@ -33,6 +33,7 @@ Answering:
 - There's a decision at time 0, at every arrival, when a process finishes, and when a turn ends while another process is waiting. Staying idle is one of the choices.
 - When a slip is corrected at a tie, the running process carries on if it may. Otherwise the earliest letter runs.
 - A slip is put down to the confusion that explains the most slips in that attempt, and then to the one that agrees with the most picks. So a later slip can change the diagnosis of an earlier one. A slip that fits none isn't blamed on any.
+- The editor says that an exercise reveals a confusion only if nobody who has it can get full marks, whichever way the ties go.
 - An exercise has 2 to 6 processes, which arrive from 0 to 30 and need 1 to 30 units. A quantum is 1 to 10.
 - An exercise closes when it's due, or when its instructor closes it. A due date can't be set in the past, and reopening drops one that has passed.
 - An instructor sees an unfinished attempt's mark out of all its steps. A student's total is her share of the marks in every published exercise, and an exercise's average is over those who finished. Both are rounded to the nearest percent, with halves going up.

@@ -165,13 +165,22 @@ pub spec fn is_tally_of(findings: [Finding], blamed: [Confusion]) -> Bool {
     }
 }
 
-// The confusions that are sure to cost a mark on the way through this problem's solution.
+// The confusions that are sure to cost a mark in this problem, whichever way its ties go.
 pub fn revealed_by(given: Problem) -> List<Confusion> {
-  steps = marking.solution(given).steps
-  suspects(given.policy).filter(suspect => steps.any(step => is_trap(suspect, step.before)))
+  suspects(given.policy).filter(suspect => not can_finish_with(suspect, Machine(given)))
 }
 
-fn is_trap(suspect: Confusion, cpu: Machine) -> Bool {
+// Whether someone with this confusion could get from here to the end without a slip.
+fn can_finish_with(suspect: Confusion, cpu: Machine) -> Bool {
+  claim terminates
+  decreases cpu.still_to_come()
+
+  if cpu.is_done() { return true }
   tempting = cpu.choices().filter(pick => would_pick(suspect, cpu, pick))
-  not tempting.is_empty() and not tempting.any(pick => policies.allows(cpu, pick))
+
+  // Where the confusion suggests nothing, she follows the policy.
+  picks = if tempting.is_empty() { cpu.choices() } else { tempting }
+
+  // allow(deep-input): there's one call for each decision, and a timeline lasts at most 210 units.
+  picks.any(pick => policies.allows(cpu, pick) and can_finish_with(suspect, cpu.after(pick)))
 }
