@@ -47,3 +47,9 @@ test percent {
   [(1, 8)]         => 13
   [(2, 2), (0, 8)] => 20
 }
+
+test "students who took different sides of a tie can still face the same hard decision" {
+  given = problem_of(:shortest_job, [(0, 2), (0, 2), (4, 5), (4, 3)])
+  steps = ["ABCC", "BACC", "BADC"].flat_map(letters => Paper(given, picks_of(letters)).steps)
+  expect hardest_decisions(steps, 3).map(it => (it.time, it.missed, it.faced)) == [(4, 2, 3)]
+}
