@@ -1,4 +1,6 @@
 import /share/problem { Policy }
+import ./board { Board }
+import ./marking { Small, SmallPairs, play_out, small_problem }
 import ./policies { picks_of, problem_of }
 
 fn graded(policy: Policy, pairs: [(Int, Int)], letters: Str) -> Text {
@@ -52,4 +54,32 @@ test "students who took different sides of a tie can still face the same hard de
   given = problem_of(:shortest_job, [(0, 2), (0, 2), (4, 5), (4, 3)])
   steps = ["ABCC", "BACC", "BADC"].flat_map(letters => Paper(given, picks_of(letters)).steps)
   expect hardest_decisions(steps, 3).map(it => (it.time, it.missed, it.faced)) == [(4, 2, 3)]
+}
+
+test "the hardest decisions count each student who was given that reason at that time" (
+  policy: Policy,
+  quantum: Small,
+  pairs: SmallPairs,
+  seeds: [u16; 6],
+) {
+  given = small_problem(policy, pairs, quantum)
+  attempts = seeds.map(seed => {
+    play_out(given, cpu => cpu.choices()[(Int(seed) / (cpu.now + 1)) % cpu.choices().size])
+  })
+
+  told = attempts.flat_map(attempt => Board(given, attempt).decisions)
+  steps = attempts.flat_map(attempt => copy attempt.steps)
+  all = hardest_decisions(steps, steps.size)
+  for hard in all {
+    faced = told.filter(it => it.start == hard.time and it.reason == hard.reason)
+    slips = faced.filter(it => it.pick != it.ran).map(it => it.pick)
+    expect (hard.missed, hard.faced) == (slips.size, faced.size)
+    most = slips.count(it => it == hard.commonest_slip)
+    expect slips.all(slip => slips.count(it => it == slip) <= most)
+  }
+
+  // Each slip is in one row, and those that are shown have the most.
+  expect all.sum(it => it.missed) == told.count(it => it.pick != it.ran)
+  expect hardest_decisions(steps, 3).map(it => it.missed)
+    == all.map(it => it.missed).sorted().reversed()[..min(3, all.size)]
 }
