@@ -37,6 +37,7 @@ Answering:
 - An exercise has 2 to 6 processes, which arrive from 0 to 30 and need 1 to 30 units. A quantum is 1 to 10.
 - An exercise closes when it's due, or when its instructor closes it. A due date can't be set in the past, and reopening drops one that has passed.
 - An instructor sees an unfinished attempt's mark out of all its steps. A student's total is her share of the marks in every published exercise, and an exercise's average is over those who finished. Both are rounded to the nearest percent, with halves going up.
+- Among an exercise's hardest decisions, two students faced the same one if it came at the same time and had the same reason. Its row says what had just happened for one of those who slipped.
 - An instructor sees her students' email addresses.
 - Removing a student replaces the class's code, and takes her out of its results. Her answers are kept, and count again if she rejoins.
 - A student who is promoted stays in her classes, keeps her marks and can review her attempts. An instructor who is demoted can't open her classes until she's promoted again.

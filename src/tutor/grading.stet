@@ -133,14 +133,17 @@ pub data HardDecision {
   commonest_slip: Pick,
 }
 
-// Ties let timelines part, so two students only faced the same decision if their machines agree.
+// Ties let timelines part and meet again. So two students faced the same decision if it came at the
+// same time and had the same reason, which names the right picks and any figures that decide them.
 pub fn hardest_decisions(steps: [Step], limit: Size) -> List<HardDecision> {
-  var picks_at = Map<Machine, List<Pick>>()
-  for step in steps { picks_at.get_or_insert(step.before, []).push(step.pick) }
+  var alike = Map<(Int, Text), List<Step>>()
+  for step in steps {
+    alike.get_or_insert((step.before.now, wording.reason(step.before, step.ran)), []).push(step)
+  }
 
   var hardest = List<HardDecision>()
-  for cpu, picks in picks_at {
-    if difficulty(cpu, picks) is some(found) { hardest.push(found) }
+  for _, faced in alike {
+    if difficulty(faced) is some(found) { hardest.push(found) }
   }
 
   hardest.sort_by(it => (-it.missed, it.time))
@@ -149,15 +152,15 @@ pub fn hardest_decisions(steps: [Step], limit: Size) -> List<HardDecision> {
 }
 
 // Returns none if every pick was right.
-fn difficulty(cpu: Machine, picks: [Pick]) -> HardDecision? {
-  slips = picks.filter(pick => not policies.allows(cpu, pick))
-  commonest_slip = try slips.max_by(slip => slips.count(other => other == slip))
+fn difficulty(faced: [Step]) -> HardDecision? {
+  slips = faced.filter(step => step.is_slip())
+  typical = try slips.max_by(slip => slips.count(other => other.pick == slip.pick))
   HardDecision {
-    time: cpu.now,
-    events: wording.events(cpu),
-    reason: wording.reason(cpu, policies.correction(cpu)),
-    faced: picks.size,
+    time: typical.before.now,
+    events: wording.events(typical.before),
+    reason: wording.reason(typical.before, typical.ran),
+    faced: faced.size,
     missed: slips.size,
-    commonest_slip,
+    commonest_slip: typical.pick,
   }
 }
