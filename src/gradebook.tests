@@ -1,6 +1,8 @@
+import calls { Edit }
 import csv
 import test_tabs { css }
 import server/scenarios
+import ./account
 import ./classroom { Classroom, answer_all }
 import ./main { play }
 import ./tutor/policies { problem_of }
@@ -37,5 +39,20 @@ test "the gradebook has every published exercise, on the screen and in its file"
     tab.click(css("details:first-child summary"))
     expect tab.is_visible("ann, bo")
     expect ann.send(Server.gradebook.of_class(room.id)) fails e and e.kind is :not_found
+  })
+}
+
+test "a student who takes another's name can be told from her in the marks"
+    with scenarios, test_tabs {
+  play(() => {
+    room = Classroom()
+    (ann, bo, id) = (room.enroll("ann"), room.enroll("bo"), room.publish("One"))
+    answer_all(ann, id, "AAACB")
+    answer_all(bo, id, "-----")
+    _ = bo.send(Server.account.rename(Edit.of("bo", "ann")))
+
+    tab = room.ida.open_tab("/teach/{room.id}?tab=marks")
+    expect tab.has_text(css("tbody tr", showing: "5 / 5"), "ann@example.com")
+    expect tab.has_text(css("tbody tr", showing: "0 / 5"), "bo@example.com")
   })
 }
