@@ -56,3 +56,27 @@ test "a student who takes another's name can be told from her in the marks"
     expect tab.has_text(css("tbody tr", showing: "0 / 5"), "bo@example.com")
   })
 }
+
+test "each screen that names a student to her instructor gives her address too"
+    with scenarios, test_tabs {
+  play(() => {
+    room = Classroom()
+    (zoe, id) = (room.enroll("zoe"), room.publish("One"))
+    answer_all(zoe, id, "B")
+    _ = zoe.send(Server.account.rename(Edit.of("zoe", "Quill")))
+    screens: List<Text> = [
+      "/teach/{room.id}?tab=students",
+      "/teach/{room.id}?tab=marks",
+      "/teach/{room.id}?tab=confusions",
+      "/exercises/{id}/results",
+      "/exercises/{id}/results/{room.student_id("Quill")}",
+    ]
+
+    for address in screens {
+      tab = room.ida.open_tab(address)
+      if tab.count(css(".confusions summary")) > 0 { tab.click(css(".confusions summary")) }
+      after_name = tab.texts(css("main"))[0].split_text("Quill").list()[1..]
+      expect not after_name.is_empty() and after_name.all(it => it.contains("zoe@example.com"))
+    }
+  })
+}
