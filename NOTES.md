@@ -38,7 +38,7 @@ Answering:
 - An exercise closes when it's due, or when its instructor closes it. A due date can't be set in the past, and reopening drops one that has passed.
 - An instructor sees an unfinished attempt's mark out of all its steps. A student's total is her share of the marks in every published exercise, and an exercise's average is over those who finished. Both are rounded to the nearest percent, with halves going up.
 - Among an exercise's hardest decisions, two students faced the same one if it came at the same time and had the same reason. Its row says what had just happened for one of those who slipped.
-- An instructor sees her students' email addresses.
+- An instructor sees each student's email address beside her name, since anyone can take any name.
 - Removing a student replaces the class's code, and takes her out of its results. Her answers are kept, and count again if she rejoins.
 - A student who is promoted stays in her classes, keeps her marks and can review her attempts. An instructor who is demoted can't open her classes until she's promoted again.
 - A class can be renamed, but not deleted.

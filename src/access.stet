@@ -52,16 +52,13 @@ pub fn roster(db: State, user: User, class_id: Str) -> List<(Text, Enrollment)> 
   }
 
   _ = taught_class(db, user, class_id)
-  db.enrollments.all().under(class_id).to_list().map(((key, enrollment)) => (key.1, enrollment))
+  db.enrollments.all().under(class_id).to_list().map(((key, it)) => (key.1, it))
 }
 
-pub fn student_name(db: State, user: User, class_id: Str, student_id: Str) -> Text {
+pub fn enrollment(db: State, user: User, class_id: Str, student_id: Str) -> Enrollment {
   _ = taught_class(db, user, class_id)
-  if db.enrollments.has((class_id, student_id)) and db.names.get(student_id) is some(name) {
-    return name
-  }
-
-  fail calls.not_found("That student isn't in this class.")
+  db.enrollments.get((class_id, student_id))
+    else fail calls.not_found("That student isn't in this class.")
 }
 
 // A class's exercises, including its drafts, with the oldest first.

@@ -77,7 +77,7 @@ export query of_class(user: User, db: State, class_id: Text) -> Gradebook {
       grades,
     })
 
-    blamed.push((name, papers.flat_map(paper => copy paper.blamed)))
+    blamed.push((enrollment.label(name), papers.flat_map(paper => copy paper.blamed)))
   }
 
   Gradebook {

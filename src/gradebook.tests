@@ -21,8 +21,10 @@ test "the gradebook has every published exercise, on the screen and in its file"
 
     tab = room.ida.open_tab("/teach/{room.id}")
     tab.click("Marks")
-    expect tab.texts(css("tbody tr > *")).join(" | ")
-      == "ann | 71% | 4 / 5 | 1 / 2 | bo | 14% | 1 / 5, unfinished | Not started"
+    expect tab.texts(css("tbody tr > *")).chunks(5).map(row => row.join(" | ")) == [
+      "ann | ann@example.com | 71% | 4 / 5 | 1 / 2",
+      "bo | bo@example.com | 14% | 1 / 5, unfinished | Not started",
+    ]
 
     tab.click("Download CSV")
     expect csv.rows(tab.downloads()[0].text(), ',').map(row => row.join("|")) == [
@@ -37,7 +39,7 @@ test "the gradebook has every published exercise, on the screen and in its file"
       "Uses shortest remaining time 1 student, 1 slip",
     ]
     tab.click(css("details:first-child summary"))
-    expect tab.is_visible("ann, bo")
+    expect tab.is_visible("ann (ann@example.com), bo (bo@example.com)")
     expect ann.send(Server.gradebook.of_class(room.id)) fails e and e.kind is :not_found
   })
 }

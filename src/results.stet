@@ -10,7 +10,13 @@ import ./tutor/grading { CommonConfusion, Grade, HardDecision, Paper }
 import ./tutor/habit
 import ./tutor/marking { Step }
 
-pub data StudentResult { id: Text, name: Text, grade: Grade, main_confusion: Confusion? }
+pub data StudentResult {
+  id: Text,
+  name: Text,
+  email: Text,
+  grade: Grade,
+  main_confusion: Confusion?,
+}
 
 // `average` is a percentage, over the attempts that are finished.
 pub data Results {
@@ -43,12 +49,19 @@ export query of_exercise(user: User, db: State, id: Text) -> Results {
   var students = List<StudentResult>()
   var blamed = List<(Text, List<Confusion>)>()
   var steps = List<Step>()
-  for (student_id, _) in access.roster(db, user, exercise.class_id) {
+  for (student_id, enrollment) in access.roster(db, user, exercise.class_id) {
     name = account.name_of(db, student_id)
     paper = Paper(exercise.problem, access.picks(db, user, id, student_id))
     main_confusion = diagnosis.tally(paper.blamed).first()?.confusion
-    students.push(StudentResult { id: student_id, name, grade: paper.grade, main_confusion })
-    blamed.push((name, paper.blamed))
+    students.push(StudentResult {
+      id: student_id,
+      name,
+      email: enrollment.email,
+      grade: paper.grade,
+      main_confusion,
+    })
+
+    blamed.push((enrollment.label(name), paper.blamed))
     steps += paper.steps
   }
 
@@ -63,7 +76,7 @@ export query of_exercise(user: User, db: State, id: Text) -> Results {
   }
 }
 
-pub data Review { title: Text, student: Text, board: Board }
+pub data Review { title: Text, student: Text, email: Text, board: Board }
 
 export query of_student(user: User, db: State, id: Text, student_id: Text) -> Review {
   claim before habit.of_policy(_) { access.is_author_of(db, user, id) }
@@ -73,7 +86,12 @@ export query of_student(user: User, db: State, id: Text, student_id: Text) -> Re
   }
 
   exercise = access.taught_exercise(db, user, id)
-  student = access.student_name(db, user, exercise.class_id, student_id)
+  enrollment = access.enrollment(db, user, exercise.class_id, student_id)
   replayed = marking.replay(exercise.problem, access.picks(db, user, id, student_id))
-  Review { title: exercise.title, student, board: Board(exercise.problem, replayed) }
+  Review {
+    title: exercise.title,
+    student: account.name_of(db, student_id),
+    email: enrollment.email,
+    board: Board(exercise.problem, replayed),
+  }
 }

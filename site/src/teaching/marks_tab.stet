@@ -28,18 +28,21 @@ pub view MarksTab(class_id: Str) {
 }
 
 // `place` is the student's in the gradebook.
-data Row { place: Size, id: Text, name: Text, total: Int? }
+data Row { place: Size, id: Text, name: Text, email: Text, total: Int? }
 Row is fields.Fields
 
 fn Row.new(book: Gradebook, place: Size) -> Row {
   student = book.students[place]
-  Row { place, id: student.id, name: student.name, total: student.total }
+  Row { place, id: student.id, name: student.name, email: student.email, total: student.total }
 }
 
 view MarksTable(book: Gradebook) {
   live rows = List.filled_by(book.students.size, place => Row(book, place))
-  live columns = [data_table.column("name", "Student"), data_table.column("total", "Total")]
-    + book.exercises.map(it => data_table.column(it.id, it.title, has_data: false))
+  live columns = [
+    data_table.column("name", "Student"),
+    data_table.column("email", "Email"),
+    data_table.column("total", "Total"),
+  ] + book.exercises.map(it => data_table.column(it.id, it.title, has_data: false))
   live table = data_table.table(@rows, row => row.id, @columns, default_sort: "name")
 
   <data_table.DataTable
@@ -56,6 +59,7 @@ view MarksTable(book: Gradebook) {
     view cell(row, field) {
       match field {
         "name" => "{row.name}"
+        "email" => "{row.email}"
         "total" => if row.total is some(percent) { <b>"{percent}%"</b> }
         else => <GradeLink book={book} row={row} exercise_id={field}/>
       }

@@ -63,7 +63,7 @@ view HardestDecisions(hardest: [HardDecision]) {
 }
 
 // `share` is only for sorting, and `place` is the student's in the list.
-data Row { place: Size, id: Text, name: Text, share: F64, confusion: Text }
+data Row { place: Size, id: Text, name: Text, email: Text, share: F64, confusion: Text }
 Row is fields.Fields
 
 fn Row.new(place: Size, student: StudentResult) -> Row {
@@ -71,6 +71,7 @@ fn Row.new(place: Size, student: StudentResult) -> Row {
     place,
     id: student.id,
     name: student.name,
+    email: student.email,
     share: F64(student.grade.mark.right) / F64(student.grade.out_of),
     confusion: student.main_confusion?.title else "",
   }
@@ -80,6 +81,7 @@ view StudentTable(exercise_id: Str, students: [StudentResult]) {
   live rows = List.filled_by(students.size, place => Row(place, students[place]))
   live columns = [
     data_table.column("name", "Student"),
+    data_table.column("email", "Email"),
     data_table.column("confusion", "Main confusion"),
     data_table.column("share", "Mark", searchable: false),
   ]
@@ -91,6 +93,7 @@ view StudentTable(exercise_id: Str, students: [StudentResult]) {
         "name" => <a class="row-link" href="/exercises/{exercise_id}/results/{row.id}">
           {row.name}
         </a>
+        "email" => "{row.email}"
         "confusion" => "{row.confusion}"
         else => if students.get(row.place) is some(student) { <GradeChip grade={student.grade}/> }
       }
@@ -105,5 +108,6 @@ view ReviewScreen(id: Text, student_id: Text) at "/exercises/{id}/results/{stude
   <Workbench board={@review.board} may_answer={false} on.answer={}>
     <BackLink href="/exercises/{id}/results" label={@review.title}/>
     <h1>{@review.student}</h1>
+    <p>{@review.email}</p>
   </Workbench>
 }
