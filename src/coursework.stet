@@ -29,6 +29,13 @@ export query mine(user: User, db: State, now: Now, class_id: Text) -> Coursework
     }
   }
 
+  claim before diagnosis.blame(_, judged) {
+    any id: Text {
+      db.exercises.row(id) is some(set)
+        and judged == marking.replay(set.problem, access.saved_picks(db, id, user.id)).steps
+    }
+  }
+
   claim if succeeds {
     every shown in result.assignments {
       access.is_assigned(db, user, shown.id)

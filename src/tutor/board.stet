@@ -41,6 +41,9 @@ pub fn Board.new(given: Problem, replayed: Replay) -> Board {
   claim before diagnosis.causes(_, judged) { judged == replayed.steps }
   claim before Decision.new(step, _) { replayed.steps.has(step) }
 
+  // Nor can what explains those steps run the machine on, to ask about a later one.
+  claim never uses Machine.after
+
   Replay { steps, cpu } = replayed
   causes = diagnosis.causes(given.policy, steps)
   decisions = List.filled_by(steps.size, i => Decision(steps[i], causes[i]))
