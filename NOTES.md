@@ -27,7 +27,7 @@ Answering:
 - An answer is one of its step's choices, and there's none after the last step. Practice follows the same rules, until a new round replaces it.
 - Only a student of the class can answer, only for herself, and only while the exercise is open.
 - An instructor can't join a class or answer in one, since the editor solves any problem. Nor can a class's own instructor once she's demoted.
-- A published exercise's processes and policy never change, and one that has been answered is never deleted.
+- A published exercise's processes, policy and class never change, and one that has been answered is never deleted.
 
 ## Other rules
 - There's a decision at time 0, at every arrival, when a process finishes, and when a turn ends while another process is waiting. Staying idle is one of the choices.

@@ -38,7 +38,7 @@ The proofs are about calls that return, and they trust Stet's store and its sign
 - No mutation can change or remove an answer. Nor can one save an answer out of order, past the last step, with a pick that wasn't on offer, for someone else, for someone outside the class, or in an exercise that isn't open.
 - No mutation lets an instructor join a class or answer in one, or lets a demoted instructor do so in her own.
 - No mutation can change a round of practice, except for its owner to add one pick that's on offer, or to start a new round with none.
-- No mutation can change a published problem, delete an exercise that has answers, or let anyone but a class's instructor change the class or its exercises.
+- No mutation can change a published problem or move it to another class, delete an exercise that has answers, or let anyone but a class's instructor change the class or its exercises.
 
 These rules cover each change. Rows that were saved earlier aren't checked again.
 

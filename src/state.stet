@@ -161,10 +161,13 @@ pub State is saved_state.Stored {
 
     problems_are_fixed = exercises.all_changes(before.exercises, (_, old_row, new_row) => {
       (some(was), some(exercise)) = (old_row, new_row) else return true
-      was.stage == :draft or (exercise.stage != :draft and exercise.problem == was.problem)
+      if was.stage == :draft { return true }
+      exercise.stage != :draft
+        and (exercise.problem, exercise.class_id) == (was.problem, was.class_id)
     })
 
-    kept_problems = tx.keeps_rule("a published problem never changes", problems_are_fixed)
+    kept_problems =
+      tx.keeps_rule("a published exercise keeps its problem and its class", problems_are_fixed)
     proved require kept_problems
 
     marks_stay = exercises.all_changes(before.exercises, (id, _, exercise) => {

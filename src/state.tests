@@ -8,10 +8,12 @@ const enrollment = Enrollment { joined: Moment.epoch(), email: "someone@example.
 // Ida teaches the class "os", and Ann is in it. It has an exercise at each stage, and one that
 // has just fallen due. Ann has answered one step of the open one. Cy has got to its last step,
 // where only B has work left, and Di has finished it. Each is as far through the same problem in
-// practice. Ida is enrolled too, as she could be in data that an earlier release saved.
+// practice. Ida is enrolled too, as she could be in data that an earlier release saved. Her other
+// class, "nets", is empty.
 fn sample_state() -> State {
   var sample = State {}
   sample.classes.insert("os", class_of("ida", "OLD"))
+  sample.classes.insert("nets", class_of("ida", "NETS"))
   sample.enrollments.insert(("os", "ann"), enrollment)
   sample.enrollments.insert(("os", "ida"), enrollment)
   for stage in Stage.all { sample.exercises.insert(stage.name, exercise_at(stage)) }
@@ -103,6 +105,15 @@ test "a published problem never changes" {
     db => db.exercises.put(each("open", "closed"), exercise_at(:open, work: 9)),
   )
   expect not is_allowed("ida", db => db.exercises.put("open", exercise_at(:draft)))
+}
+
+test "a published exercise stays in its class, where its marks are" {
+  expect is_allowed("ida", db => move(edit db, "draft"))
+  expect not is_allowed("ida", db => move(edit db, each("open", "closed")))
+}
+
+fn move(edit db: State, exercise_id: Str) {
+  expect db.exercises.update(exercise_id, exercise => { exercise.class_id = "nets" })
 }
 
 test "an exercise that has been answered isn't deleted" {
