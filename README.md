@@ -24,13 +24,13 @@ The proofs are about calls that return, and they trust Stet's store and its sign
 
 **Marks**
 - A grade is the number of right picks, out of the steps answered plus those that the corrections would still take. Full marks go to just the finished attempts with no slip.
-- A slip costs exactly one mark, compared with picking the correction. It changes neither the rest of the timeline nor what the grade is out of.
+- A slip costs exactly one mark, compared with picking the correction. It changes neither the rest of the timeline nor what the grade is out of. The other side of a tie can change both, as NOTES.md says.
 - Each grade that the server sends for the gradebook or an exercise's results is that of its student's saved picks. Totals and averages are right to the nearest percent, with halves rounded up.
 - The gradebook has just the class's students and its published exercises. That a student's coursework and an exercise's results leave nothing out is only tested, and so is putting the grades on the screen and in the CSV file.
 
 **Confusions**
 - A slip's causes are just those of its policy's confusions that would have made it, as src/tutor/evidence.stet defines them. If it has any, it's blamed once, on one that's as likely as the rest. A right pick is never blamed.
-- A policy's confusions include the other three policies, picking too early and needless idling. The rest of each list is only tested, and so is the choice between two that are equally likely.
+- A policy's confusions include the other three policies, picking too early and needless idling. Round robin is taken to have turns of one unit there. The rest of each list is only tested, and so is the choice between two that are equally likely.
 - Given what each slip was blamed on, a list of confusions has each once, in order, with the right count and the right students. Gathering those slips from several exercises or students is only tested.
 
 **Answers**
@@ -44,7 +44,7 @@ These rules cover each change. Rows that were saved earlier aren't checked again
 
 **Who sees what**
 - For a student's attempt, coursework or practice, the server only consults the policy about steps that she has answered, whether it replies or refuses, and whether the exercise is open or closed. Her board has those steps, stops its clock at the next, and lists the choices by letter.
-- Any other route that solves a problem only does so for an instructor, apart from the fixed worked examples and making up a problem. A new route can't use the tutor's solutions until src/main.stet lists it. A hint that's worked out without the tutor, such as in a question's wording, is only tested for.
+- Any other route that solves a problem only does so for an instructor, apart from the fixed worked examples and making up a problem. A new route can't use the tutor's solutions until src/main.stet lists it. NOTES.md lists ways to see the same problem solved elsewhere. A hint that's worked out without the tutor, such as in a question's wording, is only tested for.
 - Routes read saved answers through one function, which refuses everyone but their student and the class's instructor, while she still is one. Another reads practice, for its owner alone. Other code on the server could still count answers or test a guess at one, so it's only tested that no reply does.
 
 ## What's checked at run time
@@ -54,7 +54,7 @@ Every rule about saved data is checked again on each change, which saves nothing
 Besides the parts named above:
 - The explanations, the length of a board's time axis, the hardest decisions, a student's main confusion, and which confusions an exercise can reveal.
 - That no reply gives away a draft, another class or the fact that someone has answered.
-- Joining a class, accounts and all of the page, including stale screens, races, lost replies and restarts.
+- A class's code, accounts and all of the page, including stale screens, races, lost replies and restarts.
 
 ## Finding your way
 NOTES.md has the rules. src/tutor/ is the scheduling, marking and diagnosis, as pure functions. Its timeline.stet and evidence.stet are only for proofs. src/state.stet has the saved data and its rules, src/access.stet says who sees what, and the rest of src/ is what the screens in site/src/ call.
