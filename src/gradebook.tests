@@ -2,9 +2,11 @@ import calls { Edit }
 import csv
 import test_tabs { css }
 import server/scenarios
+import /share/problem { Problem }
 import ./account
 import ./classroom { Classroom, answer_all }
 import ./main { play }
+import ./results
 import ./tutor/policies { problem_of }
 
 test "the gradebook has every published exercise, on the screen and in its file"
@@ -41,6 +43,31 @@ test "the gradebook has every published exercise, on the screen and in its file"
     tab.click(css("details:first-child summary"))
     expect tab.is_visible("ann (ann@example.com), bo (bo@example.com)")
     expect ann.send(Server.gradebook.of_class(room.id)) fails e and e.kind is :not_found
+  })
+}
+
+// It's worth 6, and a student who runs B first has only four steps to answer.
+fn turns() -> Problem {
+  problem_of(:round_robin, [(0, 4), (0, 1), (3, 1)], quantum: 1)
+}
+
+// In order of name.
+fn totals(room: Classroom) -> List<Int?> {
+  book = room.ida.send(Server.gradebook.of_class(room.id))
+  book.students.sorted_by(it => it.name[..]).map(it => it.total)
+}
+
+test "full marks add the same on either side of a tie, and a slip adds less" with scenarios {
+  play(() => {
+    room = Classroom()
+    id = room.publish("Turns", turns())
+    _ = room.publish("Shortest")
+    for (name, letters) in [("ann", "BACA"), ("bo", "ABAAC-"), ("cy", "ABAACA")] {
+      answer_all(room.enroll(name), id, letters)
+    }
+
+    expect totals(room) == [55, 45, 55]
+    expect room.ida.send(Server.results.of_exercise(id)).average == 94
   })
 }
 
