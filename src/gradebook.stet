@@ -53,6 +53,18 @@ export query of_class(user: User, db: State, class_id: Text) -> Gradebook {
     }
   }
 
+  // Nobody's total is below that of a student who did no better in any exercise. So full marks add
+  // the same for everyone, whichever way the ties went, and a slip never adds more.
+  claim if succeeds {
+    every one in result.students {
+      every other in result.students {
+        if grading.are_as_good(one.grades, other.grades) {
+          (one.total else 0) >= (other.total else 0)
+        }
+      }
+    }
+  }
+
   published = access.taught_exercises(db, user, class_id).filter(((_, it)) => it.stage != :draft)
   roster = access.roster(db, user, class_id)
   var students = List<StudentGrades>(), blamed = List<(Text, List<Confusion>)>()

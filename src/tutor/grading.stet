@@ -28,6 +28,13 @@ pub spec fn is_percent_of(shown: Int?, grades: [Grade]) -> Bool {
   -out_of < 2 * (percent * out_of - 100 * earned) <= out_of
 }
 
+// In each exercise, the first student got at least as large a share of her steps right.
+pub spec fn are_as_good(hers: [Grade], others: [Grade]) -> Bool {
+  hers.size == others.size and every i, grade in hers {
+    grade.mark.right * others[i].out_of >= others[i].mark.right * grade.out_of
+  }
+}
+
 // One attempt, marked and diagnosed.
 pub data Paper { steps: List<Step>, grade: Grade, blamed: List<Confusion> }
 
