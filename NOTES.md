@@ -2,7 +2,6 @@
 
 ## Open questions
 - **Who may join a class?** Anyone with its code and a mailbox. So a student can click through an exercise on a second account, such as ann+2@example.com, and copy its solution for full marks. Her instructor only sees an extra student. The alternatives are for the instructor to approve each student, or to turn off `anyone_may_join`, so that an admin invites everyone.
-- **Should everyone's mark be out of the same number?** It isn't always, since the timeline follows the student's side of a tie, and a slip can then raise a total. In round robin with a quantum of 1, where A and B arrive at 0 needing 4 and 1, and C at 3 needing 1, one student can get 4 / 4, and another who slips gets 5 / 6. If each has 0 / 10 elsewhere, their totals are 29% and 31%. The alternative is to take each slip off a fixed number of marks, which would change marks that have been given.
 - **May an exercise repeat a problem that a student can see solved elsewhere?** It may. An instructor can set a worked example's processes, or publish an unchanged duplicate, which may be meant as a retake. Suggest and practice also draw from the same problems, roughly 100,000 for each policy, so a script that keeps starting practice can reach a suggested exercise in minutes. The alternatives are to refuse or warn at publishing, and to give practice problems of its own.
 - **Should a student who was promoted answer again once she's demoted?** She can, though the editor would have solved her exercises in between. Stopping that means saving who has ever been an instructor, and a promotion by mistake would then end her course.
 - **In round robin, who goes first if a process arrives just as another's turn ends?** Textbooks differ, and the brief says to accept any choice that the policy allows. So it's a tie, and either order is right.
@@ -19,6 +18,7 @@ Who may see and do what:
 Marking:
 - Any choice that the policy allows is accepted, and the timeline goes on from that choice.
 - One slip costs one mark. The timeline goes on from a choice that the policy allows.
+- Full marks in an exercise add the same to every student's total, whichever way her ties went, and an attempt with a slip never adds more.
 - Nothing on a timeline runs before it has arrived or after it has finished, and the CPU is never idle while something is ready.
 - A confusion is only blamed for a wrong pick that it would have made.
 
@@ -37,7 +37,9 @@ Answering:
 - The editor says that an exercise reveals a confusion only if nobody who has it can get full marks, whichever way the ties go.
 - An exercise has 2 to 6 processes, which arrive from 0 to 30 and need 1 to 30 units. A quantum is 1 to 10.
 - An exercise closes when it's due, or when its instructor closes it. A due date can't be set in the past, and reopening drops one that has passed. Moving or clearing one that has passed reopens the exercise, unless its instructor closed it.
-- An instructor sees an unfinished attempt's mark out of all its steps. A student's total is her share of the marks in every published exercise, and an exercise's average is the share that those who finished earned of all their marks. Both are rounded to the nearest percent, with halves going up.
+- An attempt's mark is out of its own steps, whose number can depend on the side of a tie that she took. An instructor sees an unfinished attempt's mark out of all its steps.
+- An exercise has one worth for the whole class: the number of steps in the solution that the editor shows. A student earns that worth times her right picks, divided by what her attempt is out of, to the nearest hundredth of a mark. Her total is all that she has earned, as a percentage of the worth of every published exercise, to the nearest percent. In both roundings, halves go up.
+- An exercise's average is the share that those who finished got right of all their steps, to the nearest percent, with halves going up.
 - Among an exercise's hardest decisions, two students faced the same one if it came at the same time and had the same reason. Its row says what had just happened for one of those who slipped.
 - An instructor sees each student's email address beside her name, since anyone can take any name.
 - Removing a student replaces the class's code, and takes her out of its results. Her answers are kept, and count again if she rejoins.

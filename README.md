@@ -25,8 +25,10 @@ The proofs are about calls that return, and they trust Stet's store and its sign
 **Marks**
 - A grade is the number of right picks, out of the steps answered plus those that the corrections would still take. Full marks go to just the finished attempts with no slip.
 - A slip costs exactly one mark, compared with picking the correction. It changes neither the rest of the timeline nor what the grade is out of. The other side of a tie can change both, as NOTES.md says.
-- Each grade that the server sends for the gradebook or an exercise's results is that of its student's saved picks. Totals and averages are right to the nearest percent, with halves rounded up.
-- The gradebook has just the class's students and its published exercises. That a student's coursework and an exercise's results leave nothing out is only tested, and so is putting the grades on the screen and in the CSV file.
+- Each grade that the server sends for the gradebook or an exercise's results is that of its student's saved picks. An exercise's average is right to the nearest percent, with halves rounded up.
+- An exercise is worth as many marks as the editor's solution has steps, and each total is made from those worths and her grades, and rounded, as NOTES.md says.
+- Nobody's total is below that of a classmate who got no larger a share of her steps right in any exercise. So full marks add the same for everyone, whichever way the ties went, and an attempt with a slip never adds more.
+- The gradebook has just the class's students and its published exercises. That a student's coursework and an exercise's results leave nothing out is only tested, and so is putting the grades, worths and totals on the screen and in the CSV file.
 
 **Confusions**
 - A slip's causes are just those of its policy's confusions that would have made it, as src/tutor/evidence.stet defines them. If it has any, it's blamed once, on one that's as likely as the rest. A right pick is never blamed.

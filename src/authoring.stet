@@ -7,6 +7,8 @@ import ./tutor/board { Board }
 import ./tutor/diagnosis
 import ./tutor/generator
 import ./tutor/habit
+import ./tutor/machine { Machine }
+import ./tutor/marking
 
 // A student with one of the `missed` confusions could still get full marks.
 pub data Preview { solution: Board, revealed: List<Confusion>, missed: List<Confusion> }
@@ -14,6 +16,9 @@ pub data Preview { solution: Board, revealed: List<Confusion>, missed: List<Conf
 // This solves any problem, so a student mustn't be able to call it.
 export query preview(user: User, given: Problem) -> Preview {
   claim before habit.of_policy(_) { access.check_instructor(user) returned _ }
+  claim if succeeds {
+    result.solution.decisions.size == marking.decisions_from(Machine(given))
+  }
 
   access.check_instructor(user)
   revealed = diagnosis.revealed_by(given)

@@ -4,12 +4,15 @@ import /share/confusion { Confusion }
 import ./access { saved_picks }
 import ./account
 import ./state { Exercise, State }
-import ./tutor/grading { CommonConfusion, Grade, Paper }
+import ./tutor/grading { CommonConfusion, Grade, Paper, Worth }
 import ./tutor/habit
+import ./tutor/machine { Machine }
+import ./tutor/marking
 
-pub data Heading { id: Text, title: Text }
+pub data Heading { id: Text, title: Text, worth: Worth }
 
-// There's a grade for each exercise, and `total` is the percentage of all their marks.
+// There's a grade for each exercise, and `total` is the percentage of their worth that she has
+// earned.
 pub data StudentGrades { id: Text, name: Text, email: Text, grades: List<Grade>, total: Int? }
 
 pub data Gradebook {
@@ -37,10 +40,18 @@ export query of_class(user: User, db: State, class_id: Text) -> Gradebook {
     }
   }
 
+  // An exercise is worth as many marks as the editor's solution has steps.
+  claim if succeeds {
+    every heading in result.exercises {
+      db.exercises.row(heading.id) is some(set)
+        and heading.worth == marking.decisions_from(Machine(set.problem))
+    }
+  }
+
   // Each grade is that of her own saved picks, in the exercise that heads its column.
   claim if succeeds {
     every student in result.students {
-      grading.is_percent_of(student.total, student.grades)
+      grading.is_total_of(student.total, student.grades, result.exercises.map(it => it.worth))
         and student.grades.size == result.exercises.size
         and every column, heading in result.exercises {
           db.exercises.row(heading.id) is some(set)
@@ -66,12 +77,19 @@ export query of_class(user: User, db: State, class_id: Text) -> Gradebook {
   }
 
   published = access.taught_exercises(db, user, class_id).filter(((_, it)) => it.stage != :draft)
+  exercises = published.map(((id, set)) => Heading {
+    id,
+    title: set.title,
+    worth: grading.worth_of(set.problem),
+  })
+
+  worths = exercises.map(heading => heading.worth)
   roster = access.roster(db, user, class_id)
   var students = List<StudentGrades>(), blamed = List<(Text, List<Confusion>)>()
   for done, (student_id, enrollment) in roster {
     invariant students.size == done and every i, student in students { student.id == roster[i].0 }
     invariant every student in students {
-      grading.is_percent_of(student.total, student.grades)
+      grading.is_total_of(student.total, student.grades, worths)
         and student.grades.size == published.size
         and every column, (id, set) in published {
           grading.is_grade_of(student.grades[column], set.problem, saved_picks(db, id, student.id))
@@ -85,18 +103,24 @@ export query of_class(user: User, db: State, class_id: Text) -> Gradebook {
       id: student_id,
       name,
       email: enrollment.email,
-      total: grading.percent_of(grades),
+      total: grading.total_of(grades, worths),
       grades,
     })
 
     blamed.push((enrollment.label(name), papers.flat_map(paper => copy paper.blamed)))
   }
 
-  Gradebook {
-    exercises: published.map(((id, exercise)) => Heading { id, title: exercise.title }),
-    students,
-    confusions: grading.common_confusions(blamed),
+  prove every one in students {
+    every other in students {
+      if grading.are_as_good(one.grades, other.grades) {
+        (one.total else 0) >= (other.total else 0)
+      }
+    }
+  } by {
+    grading.doing_as_well_totals_as_much(one.grades, one.total, other.grades, other.total, worths)
   }
+
+  Gradebook { exercises, students, confusions: grading.common_confusions(blamed) }
 }
 
 fn papers_of(db: State, user: User, student_id: Str, published: [(Text, Exercise)]) -> List<Paper> {

@@ -1,10 +1,11 @@
-import calls { Edit }
+import calls { Edit, Seen }
 import csv
 import test_tabs { css }
 import server/scenarios
 import /share/problem { Problem }
 import ./account
 import ./classroom { Classroom, answer_all }
+import ./exercises
 import ./main { play }
 import ./results
 import ./tutor/policies { problem_of }
@@ -68,6 +69,34 @@ test "full marks add the same on either side of a tie, and a slip adds less" wit
 
     expect totals(room) == [55, 45, 55]
     expect room.ida.send(Server.results.of_exercise(id)).average == 94
+  })
+}
+
+test "unfinished attempts earn part of an exercise's worth, and a draft counts once it's published"
+    with scenarios {
+  play(() => {
+    room = Classroom()
+    ann = room.enroll("ann")
+    expect totals(room) == [none]
+    (turns_id, shortest_id) = (room.publish("Turns", turns()), room.publish("Shortest"))
+    answer_all(ann, turns_id, "BACA")
+    for (name, in_turns, in_shortest) in [
+      ("bo", "ABAAC-", ""),
+      ("cy", "ABAACA", ""),
+      ("di", "BA", "AAACB"),
+      ("ed", "BAC-", "AAACB"),
+    ] {
+      student = room.enroll(name)
+      answer_all(student, turns_id, in_turns)
+      answer_all(student, shortest_id, in_shortest)
+    }
+
+    expect totals(room) == [55, 45, 55, 67, 86]
+    room.ida.send(Server.exercises.duplicate(shortest_id))
+    expect totals(room) == [55, 45, 55, 67, 86]
+    draft = room.ida.send(Server.exercises.list(room.id))[2]
+    room.ida.send(Server.exercises.publish(Seen.of(draft)))
+    expect totals(room) == [38, 31, 38, 46, 59]
   })
 }
 

@@ -28,11 +28,83 @@ pub spec fn is_percent_of(shown: Int?, grades: [Grade]) -> Bool {
   -out_of < 2 * (percent * out_of - 100 * earned) <= out_of
 }
 
+// What an exercise counts for in a total. A tie can change what one attempt is out of, so this is
+// taken from the solution that the editor shows, which is the same for the whole class.
+pub type Worth = Int where it > 0
+
+pub fn worth_of(given: Problem) -> Worth {
+  claim result == marking.decisions_from(Machine(given))
+
+  marking.solution(given).steps.size
+}
+
+// A student's total, given her grade in each exercise and what each is worth.
+pub fn total_of(grades: [Grade], worths: [Worth]) -> Int? {
+  require grades.size == worths.size and every grade in grades { grade.out_of > 0 }
+  claim is_total_of(result, grades, worths)
+  claim if result is some(percent) { 0 <= percent <= 100 }
+
+  if worths.is_empty() { return none }
+  var hundredths = 0
+  for i, grade in grades {
+    hundredths += (100 * worths[i] * grade.mark.right + grade.out_of / 2) / grade.out_of
+  }
+
+  (hundredths + worths.sum() / 2) / worths.sum()
+}
+
+// It's within half a percent, and an exact half is rounded up. With no exercises, it's none.
+pub spec fn is_total_of(shown: Int?, grades: [Grade], worths: [Worth]) -> Bool {
+  if grades.size != worths.size or any grade in grades { grade.out_of == 0 } { return false }
+  percent = shown else return worths.is_empty()
+  earned = range_list(0, grades.size).sum(i => grades[i].earns(worths[i]))
+  -worths.sum() < 2 * (percent * worths.sum() - earned) <= worths.sum()
+}
+
+// The hundredths of a mark that this grade earns. It's within half of one, and a half goes up.
+spec fn Grade.earns(self, worth: Worth) -> Int {
+  require @out_of > 0
+  claim -@out_of < 2 * (result * @out_of - 100 * worth * @mark.right) <= @out_of
+  claim 0 <= result <= 100 * worth
+  claim if @mark.right == @out_of { result == 100 * worth }
+
+  (100 * worth * @mark.right + @out_of / 2) / @out_of
+}
+
 // In each exercise, the first student got at least as large a share of her steps right.
 pub spec fn are_as_good(hers: [Grade], others: [Grade]) -> Bool {
   hers.size == others.size and every i, grade in hers {
     grade.mark.right * others[i].out_of >= others[i].mark.right * grade.out_of
   }
+}
+
+pub proof fn doing_as_well_totals_as_much(
+  hers: [Grade],
+  her_total: Int?,
+  others: [Grade],
+  other_total: Int?,
+  worths: [Worth],
+) {
+  require is_total_of(her_total, hers, worths) and is_total_of(other_total, others, worths)
+  claim if are_as_good(hers, others) { (her_total else 0) >= (other_total else 0) }
+
+  if are_as_good(hers, others) {
+    prove every i, worth in worths { hers[i].earns(worth) >= others[i].earns(worth) } by {
+      a_larger_share_earns_as_much(hers[i], others[i], worth)
+    }
+
+    sum_le(
+      range_list(0, worths.size),
+      i => others[i].earns(worths[i]),
+      i => hers[i].earns(worths[i]),
+    )
+  }
+}
+
+proof fn a_larger_share_earns_as_much(hers: Grade, other: Grade, worth: Worth) {
+  require hers.out_of > 0 and other.out_of > 0
+  require hers.mark.right * other.out_of >= other.mark.right * hers.out_of
+  claim hers.earns(worth) >= other.earns(worth)
 }
 
 // One attempt, marked and diagnosed.

@@ -34,12 +34,13 @@ test "the side of a tie can change how many steps there are" {
   expect graded(:round_robin, pairs, "B") == "1 / 2"
 }
 
+fn finished(right: Int, out_of: Int) -> Grade {
+  Grade { mark: Mark { right, answered: out_of, is_done: true }, out_of }
+}
+
 // Each pair is a mark and what it's out of.
 fn percent(pairs: [(Int, Int)]) -> Int? {
-  percent_of(pairs.map(((right, out_of)) => Grade {
-    mark: Mark { right, answered: out_of, is_done: true },
-    out_of,
-  }))
+  percent_of(pairs.map(((right, out_of)) => finished(right, out_of)))
 }
 
 test percent {
@@ -48,6 +49,14 @@ test percent {
   [(2, 3)]         => 67
   [(1, 8)]         => 13
   [(2, 2), (0, 8)] => 20
+}
+
+test "what an attempt earns is rounded to a hundredth of a mark, with halves going up" {
+  // Two thirds of 4 is 2.67, which is 44.5% of 6. Without that rounding, it would be 44.4%.
+  expect total_of([finished(2, 3), finished(0, 2)], [4, 2]) == 45
+
+  // An eighth of 5 is 0.625, and 0.63 is 10.5% of 6, where 0.62 would be 10.3%.
+  expect total_of([finished(1, 8), finished(0, 1)], [5, 1]) == 11
 }
 
 test "students who took different sides of a tie can still face the same hard decision" {

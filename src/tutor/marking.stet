@@ -99,6 +99,7 @@ pub fn Replay.steps_left(self) -> Int {
 
 pub fn solution(given: Problem) -> Replay {
   claim result.cpu.is_done() and result.slips() == 0
+  claim result.steps.size == decisions_from(Machine(given))
 
   replay(given, picks_to_finish(Machine(given)))
 }
