@@ -31,9 +31,9 @@ test "the gradebook has every published exercise, on the screen and in its file"
 
     tab.click("Download CSV")
     expect csv.rows(tab.downloads()[0].text(), ',').map(row => row.join("|")) == [
-      "Student|Email|Total %|One|One (out of)|Two|Two (out of)",
-      "ann|ann@example.com|71|4|5|1|2",
-      "bo|bo@example.com|14|1|5|0|2",
+      "Student|Email|Total %|One|One (out of)|One (worth)|Two|Two (out of)|Two (worth)",
+      "ann|ann@example.com|71|4|5|5|1|2|2",
+      "bo|bo@example.com|14|1|5|5|0|2|2",
     ]
 
     tab.click("Confusions")
@@ -97,6 +97,30 @@ test "unfinished attempts earn part of an exercise's worth, and a draft counts o
     draft = room.ida.send(Server.exercises.list(room.id))[2]
     room.ida.send(Server.exercises.publish(Seen.of(draft)))
     expect totals(room) == [38, 31, 38, 46, 59]
+  })
+}
+
+test "the marks and their file show an exercise's worth, whatever an attempt is out of"
+    with scenarios, test_tabs {
+  play(() => {
+    room = Classroom()
+    (di, ed) = (room.enroll("di"), room.enroll("ed"))
+    (turns_id, shortest_id) = (room.publish("Turns", turns()), room.publish("Shortest"))
+    answer_all(di, turns_id, "BA")
+    answer_all(ed, turns_id, "BAC-")
+    for student in [di, ed] { answer_all(student, shortest_id, "AAACB") }
+
+    tab = room.ida.open_tab("/teach/{room.id}?tab=marks")
+    expect tab.has_text(css("main"), "as a percentage of the worth of every published exercise")
+    expect tab.texts(css("tr > *")).chunks(5).map(row => row.join(" | ")) == [
+      "Student | Email | Total | Turns (worth 6) | Shortest (worth 5)",
+      "di | di@example.com | 67% | 2 / 5, unfinished | 5 / 5",
+      "ed | ed@example.com | 86% | 3 / 4 | 5 / 5",
+    ]
+
+    tab.click("Download CSV")
+    expect csv.rows(tab.downloads()[0].text(), ',')[1..].map(row => row.join("|"))
+      == ["di|di@example.com|67|2|5|6|5|5|5", "ed|ed@example.com|86|3|4|6|5|5|5"]
   })
 }
 

@@ -22,7 +22,7 @@ pub view MarksTab(class_id: Str) {
   live loaded = Server.gradebook.of_class(class_id)
 
   <p class="muted">
-    "The total covers every published exercise, so a step that isn't answered earns nothing."
+    "A student earns each exercise's worth times her share of right picks, and her total is all that she has earned as a percentage of the worth of every published exercise. A step that isn't answered earns nothing."
   </p>
   if @loaded is some(book) { <MarksTable book={book}/> }
 }
@@ -42,7 +42,9 @@ view MarksTable(book: Gradebook) {
     data_table.column("name", "Student"),
     data_table.column("email", "Email"),
     data_table.column("total", "Total"),
-  ] + book.exercises.map(it => data_table.column(it.id, it.title, has_data: false))
+  ] + book.exercises.map(it => {
+    data_table.column(it.id, "{it.title} (worth {it.worth})", has_data: false)
+  })
   live table = data_table.table(@rows, row => row.id, @columns, default_sort: "name")
 
   <data_table.DataTable
@@ -80,11 +82,15 @@ fn spreadsheet(book: Gradebook) -> Text {
   var sheet = csv.Writer.for_people(',', [:words])
   sheet.write_row(
     ["Student", "Email", "Total %"]
-      + book.exercises.flat_map(it => ["{it.title}", "{it.title} (out of)"])
+      + book.exercises.flat_map(it => ["{it.title}", "{it.title} (out of)", "{it.title} (worth)"])
   )
   for student in book.students.sorted_by(it => it.name[..]) {
-    marks = student.grades.flat_map(grade => ["{grade.mark.right}", "{grade.out_of}"])
-    sheet.write_row([student.name, student.email, student.total.map(it => "{it}") else ""] + marks)
+    var cells: List<Text> = [student.name, student.email, student.total.map(it => "{it}") else ""]
+    for column, grade in student.grades {
+      cells += ["{grade.mark.right}", "{grade.out_of}", "{book.exercises[column].worth}"]
+    }
+
+    sheet.write_row(cells)
   }
 
   // Excel needs this mark to read the file as UTF-8.
