@@ -1,7 +1,10 @@
 import test_tabs { css }
 import server/scenarios { wait }
 import ./account { joined }
+import ./authoring
 import ./main { play }
+import ./people { invited }
+import ./tutor/diagnosis
 
 with scenarios
 
@@ -38,5 +41,34 @@ test "an answer meant for an earlier problem or step is refused" {
     ann.send(Server.practice.answer(2, 0, :idle))
     expect ann.send(Server.practice.answer(2, 0, :run(0))) fails e
       and e.message.contains("already answered")
+  })
+}
+
+fn without_letters(given: Problem) -> List<(Int, Int)> {
+  given.processes.map(it => (Int(it.arrival), Int(it.work))).sorted()
+}
+
+test "no round has the processes of a suggestion, and each reveals all of its confusions" {
+  set_time_limit(5m)
+  play(() => {
+    ((ida, _), ann) = (invited("ida", :instructor), joined("ann"))
+    var suggested = Set<List<(Int, Int)>>(), repeats = 0
+    for policy in Policy.all {
+      for _ in 0..300 {
+        seed = u32(Random.below(1 << 32))
+        suggested.add(without_letters(ida.send(Server.authoring.suggest(policy, seed))))
+      }
+    }
+
+    for policy in Policy.all {
+      for _ in 0..1000 {
+        ann.send(Server.practice.start(policy))
+        dealt = (ann.send(Server.practice.current()) else never).board.problem
+        expect diagnosis.revealed_by(dealt) == diagnosis.suspects(policy)
+        if suggested.has(without_letters(dealt)) { repeats += 1 }
+      }
+    }
+
+    expect repeats == 0
   })
 }
