@@ -27,6 +27,9 @@ export query preview(user: User, given: Problem) -> Preview {
 }
 
 export query suggest(user: User, policy: Policy, seed: u32) -> Problem {
+  // The rules keep all such processes out of practice.
+  claim if succeeds { generator.can_suggest(result.processes) }
+
   access.check_instructor(user)
   generator.revealing_problem(policy, seed)
 }

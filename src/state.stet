@@ -6,6 +6,7 @@ import server/saved_state
 import server/store
 import /share/problem { Pick, Problem }
 import ./roles { Role }
+import ./tutor/generator
 import ./tutor/machine { Machine }
 import ./tutor/marking
 
@@ -244,6 +245,16 @@ pub State is saved_state.Stored {
     kept_rounds =
       tx.keeps_rule("practice gains one of its choices, or starts a new round", practice_goes_on)
     proved require kept_rounds
+
+    // A round that has picks is already under way, and keeps its problem.
+    deals_no_suggestion = practice.all_changes(before.practice, (id, _, new_row) => {
+      round = new_row?.read(private_rows.read_as(id)) else return false
+      not round.picks.is_empty() or not generator.can_suggest(round.problem.processes)
+    })
+
+    kept_suggestions =
+      tx.keeps_rule("practice doesn't deal processes that Suggest can make", deals_no_suggestion)
+    proved require kept_suggestions
   }
 }
 

@@ -4,12 +4,13 @@
 import ./tutor/policies { picks_of, problem_of }
 
 const enrollment = Enrollment { joined: Moment.epoch(), email: "someone@example.com" }
+const suggestion = [(0, 7), (1, 4), (3, 1), (8, 6)]
 
 // Ida teaches the class "os", and Ann is in it. It has an exercise at each stage, and one that
 // has just fallen due. Ann has answered one step of the open one. Cy has got to its last step,
 // where only B has work left, and Di has finished it. Each is as far through the same problem in
 // practice. Ida is enrolled too, as she could be in data that an earlier release saved. Her other
-// class, "nets", is empty.
+// class, "nets", is empty. An earlier release also dealt Ed a suggestion to practice on.
 fn sample_state() -> State {
   var sample = State {}
   sample.classes.insert("os", class_of("ida", "OLD"))
@@ -26,6 +27,7 @@ fn sample_state() -> State {
 
   practice(edit sample, "cy", "A-")
   practice(edit sample, "di", "A-B")
+  practice_on(edit sample, "ed", suggestion, "")
   sample
 }
 
@@ -44,6 +46,11 @@ fn answer(edit db: State, exercise_id: Str, student_id: Str, step: Int, pick: Pi
 
 fn practice(edit db: State, user_id: Str, letters: Str, number: Int = 2, work: Int = 3) {
   round = Round { number, problem: exercise_at(:open, work).problem, picks: picks_of(letters) }
+  db.practice.put(user_id, Private(user_id, round))
+}
+
+fn practice_on(edit db: State, user_id: Str, pairs: [(Int, Int)], letters: Str, number: Int = 1) {
+  round = Round { number, problem: problem_of(:first_come, pairs), picks: picks_of(letters) }
   db.practice.put(user_id, Private(user_id, round))
 }
 
@@ -180,4 +187,15 @@ test "a new round of practice has a higher number, and no picks" {
   expect not is_allowed("cy", db => practice(edit db, "cy", "", number: 1))
   expect not is_allowed("cy", db => practice(edit db, "cy", "A-B", number: 3))
   expect not is_allowed("ann", db => practice(edit db, "ann", "A"))
+}
+
+test "no new round has processes that Suggest can make, but one that's under way carries on" {
+  user_id = each("ann", "ed")
+  for pairs in [suggestion[..], suggestion.reversed()[..]] {
+    expect not is_allowed(user_id, db => practice_on(edit db, user_id, pairs, "", number: 2))
+  }
+
+  later = [(0, 7), (1, 4), (3, 1), (9, 6)]
+  expect is_allowed(user_id, db => practice_on(edit db, user_id, later, "", number: 2))
+  expect is_allowed("ed", db => practice_on(edit db, "ed", suggestion, "A"))
 }

@@ -7,6 +7,8 @@ const max_tries = 500
 
 // Draws small problems until one reveals all of the policy's confusions, or else gives the best.
 pub fn revealing_problem(policy: Policy, seed: Int) -> Problem {
+  claim can_suggest(result.processes)
+
   var rng = random.new(seed)
   var best = draw(policy, edit rng), best_count = 0
   for _ in 0..max_tries {
@@ -17,6 +19,13 @@ pub fn revealing_problem(policy: Policy, seed: Int) -> Problem {
   }
 
   best
+}
+
+// Whether Suggest could draw these arrivals and amounts of work, whatever their letters.
+pub fn can_suggest(processes: [Process]) -> Bool {
+  processes.size == 4
+    and processes.count(it => it.arrival == 0 and 3 <= it.work <= 7) == 1
+    and processes.count(it => 1 <= it.arrival <= 8 and it.work <= 6) == 3
 }
 
 fn draw(policy: Policy, edit rng: random.Rng) -> Problem {
