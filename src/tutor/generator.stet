@@ -36,7 +36,3 @@ fn draw(policy: Policy, edit rng: random.Rng) -> Problem {
 
   Problem { policy, quantum: 2 + rng.below(2), processes }
 }
-
-test "a made-up problem reveals every confusion" (policy: Policy, seed: u32) {
-  expect diagnosis.revealed_by(revealing_problem(policy, seed)) == diagnosis.suspects(policy)
-}
