@@ -2,7 +2,6 @@
 
 ## Open questions
 - **Who may join a class?** Anyone with its code and a mailbox. So a student can click through an exercise on a second account, such as ann+2@example.com, and copy its solution for full marks. Her instructor only sees an extra student. The alternatives are for the instructor to approve each student, or to turn off `anyone_may_join`, so that an admin invites everyone.
-- **May an exercise repeat a problem that a student can see solved elsewhere?** It may. An instructor can set a worked example's processes, or publish an unchanged duplicate, which may be meant as a retake. Suggest and practice also draw from the same problems, roughly 100,000 for each policy, so a script that keeps starting practice can reach a suggested exercise in minutes. The alternatives are to refuse or warn at publishing, and to give practice problems of its own.
 - **Should a student who was promoted answer again once she's demoted?** She can, though the editor would have solved her exercises in between. Stopping that means saving who has ever been an instructor, and a promotion by mistake would then end her course.
 - **In round robin, who goes first if a process arrives just as another's turn ends?** Textbooks differ, and the brief says to accept any choice that the policy allows. So it's a tie, and either order is right.
 - **Should a closed exercise show its whole solution?** It doesn't. An instructor can reopen it, and a student could then answer steps that she had been shown.
@@ -24,6 +23,7 @@ Marking:
 
 Answering:
 - A student isn't shown a step's solution until she has answered it.
+- Practice never deals arrivals and amounts of work that Suggest can make, in any order of the letters, and under any policy or quantum.
 - Steps are answered in order. An answer is never changed or removed, so no step is answered twice.
 - An answer is one of its step's choices, and there's none after the last step. Practice follows the same rules, until a new round replaces it.
 - Only a student of the class can answer, only for herself, and only while the exercise is open.
@@ -45,4 +45,5 @@ Answering:
 - Removing a student replaces the class's code, and takes her out of its results. Her answers are kept, and count again if she rejoins.
 - A student who is promoted stays in her classes, keeps her marks and can review her attempts. An instructor who is demoted can't open her classes until she's promoted again.
 - A class can be renamed, but not deleted.
-- Starting a practice problem discards the one before.
+- A made-up problem has four processes, and reveals all of its policy's confusions. In a suggestion, A arrives at 0 needing 3 to 7 units, and the others arrive from 1 to 8 needing 1 to 6. In practice, A needs 2 to 8 and the others arrive by 10, with at least one number that a suggestion can't have.
+- A round of practice carries on with the problem that it was dealt, until starting another discards it.

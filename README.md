@@ -5,6 +5,11 @@ A tutor for CPU scheduling, written in Stet. A student picks what runs at each d
 - **Students** join a class by its code, do its exercises, read a worked example of each policy, and practice in private on made-up problems.
 - **Instructors** write exercises beside a live solution that says which confusions they can reveal. They see the class's marks, common confusions and hardest decisions, open any attempt, and download the marks.
 
+## Before you count the marks
+The app can't keep a solution from a student who gets it in one of these ways.
+- **A second account or a classmate can give an exercise's solution away.** Anyone with a class's code may join it, click through an exercise, and be shown each step's solution.
+- **An instructor may set a problem that's solved elsewhere.** Nothing stops her from setting a worked example, a duplicate or any numbers that she types, even ones that practice can deal. Practice only stays clear of what Suggest makes, and changing a suggestion's numbers can undo that.
+
 ## Starting it
 
     ADMIN_EMAIL=you@example.com ADMIN_PASSWORD=a-long-password stet run --watch
@@ -46,7 +51,8 @@ These rules cover each change. Rows that were saved earlier aren't checked again
 
 **Who sees what**
 - For a student's attempt, coursework or practice, the server only consults the policy about steps that she has answered, whether it replies or refuses, and whether the exercise is open or closed. Her board has those steps, stops its clock at the next, and lists the choices by letter.
-- Any other route that solves a problem only does so for an instructor, apart from the fixed worked examples and making up a problem. A new route can't use the tutor's solutions until src/main.stet lists it. NOTES.md lists ways to see the same problem solved elsewhere. A hint that's worked out without the tutor, such as in a question's wording, is only tested for.
+- Any other route that solves a problem only does so for an instructor, apart from the fixed worked examples and making up a problem. A new route can't use the tutor's solutions until src/main.stet lists it. A hint that's worked out without the tutor, such as in a question's wording, is only tested for.
+- No mutation can start a round of practice with arrivals and amounts of work that Suggest can make, in any order of the letters, and under any policy or quantum.
 - Routes read saved answers through one function, which refuses everyone but their student and the class's instructor, while she still is one. Another reads practice, for its owner alone. Other code on the server could still count answers or test a guess at one, so it's only tested that no reply does.
 
 ## What's checked at run time
@@ -55,6 +61,7 @@ Every rule about saved data is checked again on each change, which saves nothing
 ## What's only tested
 Besides the parts named above:
 - The explanations, the length of a board's time axis, the hardest decisions, a student's main confusion, and which confusions an exercise can reveal.
+- That a made-up problem reveals all of its policy's confusions, that practice problems are about as small and as varied as suggestions, and that Suggest makes what it always has.
 - That no reply gives away a draft, another class or the fact that someone has answered.
 - A class's code, accounts and all of the page, including stale screens, races, lost replies and restarts.
 

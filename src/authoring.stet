@@ -31,5 +31,5 @@ export query suggest(user: User, policy: Policy, seed: u32) -> Problem {
   claim if succeeds { generator.can_suggest(result.processes) }
 
   access.check_instructor(user)
-  generator.revealing_problem(policy, seed)
+  generator.revealing_problem(:suggestion, policy, seed)
 }

@@ -31,10 +31,11 @@ export query current(user: User, db: State) -> Practice? {
 
 // The server makes up the problem. If a student could choose it, she could rehearse an exercise.
 export mutation start(_user: User, policy: Policy) -> After<NewRound, ()> {
-  After(NewRound { problem: generator.revealing_problem(policy, Random.below(1 << 48)) })
+  After(NewRound { problem: generator.revealing_problem(:practice, policy, Random.below(1 << 48)) })
 }
 
-data NewRound { problem: Problem }
+type NewRound { problem: Problem }
+  claim not generator.can_suggest(@problem.processes)
 
 NewRound is backend.Change {
   fn save(self, user: User, edit db: State, edit _tx: Tx) {
