@@ -32,6 +32,7 @@ Answering:
 
 ## Other rules
 - There's a decision at time 0, at every arrival, when a process finishes, and when a turn ends while another process is waiting. Staying idle is one of the choices.
+- After each pick, in an exercise or in practice, the page scrolls as far as it must to show the verdict, its reason and the confusion that's blamed. A double tap answers only one step.
 - When a slip is corrected at a tie, the running process carries on if it may. Otherwise the earliest letter runs.
 - A slip is put down to the confusion that explains the most slips in that attempt, and then to the one that agrees with the most picks. So a later slip can change the diagnosis of an earlier one. A slip that fits none isn't blamed on any.
 - The editor says that an exercise reveals a confusion only if nobody who has it can get full marks, whichever way the ties go.

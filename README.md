@@ -14,7 +14,7 @@ The app can't keep a solution from a student who gets it in one of these ways.
 
     ADMIN_EMAIL=you@example.com ADMIN_PASSWORD=a-long-password stet run --watch
 
-Open http://127.0.0.1:8081, sign in, and create a class. Students create their own accounts, with a mailed code that `stet run` prints. On the People screen, an admin invites instructors and gives roles. Any admin can demote or disable another. The server also starts with no settings, but then has no admin. `stet run --watch` and the tests need Node 22.15 or later, and one script needs Python 3.
+Open http://127.0.0.1:8081, sign in, and create a class. Students create their own accounts, with a mailed code that `stet run` prints. On the People screen, an admin invites instructors and gives roles. Any admin can demote or disable another. The server also starts with no settings, but then has no admin. `stet run --watch` and the tests need Node 22.15 or later, one script needs Python 3, and the tests of a phone's screen need Chromium.
 
     stet prove --thorough && stet test --thorough --scripts    # checks everything
 
@@ -63,12 +63,12 @@ Besides the parts named above:
 - The explanations, the length of a board's time axis, the hardest decisions, a student's main confusion, and which confusions an exercise can reveal.
 - That a made-up problem reveals all of its policy's confusions, that practice problems are about as small and as varied as suggestions, and that Suggest makes what it always has.
 - That no reply gives away a draft, another class or the fact that someone has answered.
-- A class's code, accounts and all of the page, including stale screens, races, lost replies and restarts.
+- A class's code, accounts and all of the page, including stale screens, races, lost replies and restarts. That each verdict is in view is tested in Chromium, on a screen of 390 by 800.
 
 ## Finding your way
 NOTES.md has the rules. src/tutor/ is the scheduling, marking and diagnosis, as pure functions. Its timeline.stet and evidence.stet are only for proofs. src/state.stet has the saved data and its rules, src/access.stet says who sees what, and the rest of src/ is what the screens in site/src/ call.
 
-The page uses Stet's look, data tables, tabs, menus, dialogs, toasts, tooltips and shortcuts. It leaves out two parts that might fit. The editor's dozen numbers are plain fields and not data_table's grid, so that they're one draft with the rest of the form. The timeline isn't zoomable, so that all of it stays in view as it grows, and a bar's tooltip has its times.
+The page uses Stet's look, data tables, tabs, menus, dialogs, toasts, tooltips and shortcuts. It leaves out two parts that might fit. The editor's dozen numbers are plain fields and not data_table's grid, so that they're one draft with the rest of the form. The timeline isn't zoomable, so that its whole length fits as it grows, and a bar's tooltip has its times.
 
 ## Putting it online
 Stet's pages are experimental, and `stet doc KNOWN.pages` lists their known bugs.

@@ -4,7 +4,7 @@ import server/scenarios { TestClient, wait }
 import /share/problem { Pick, Policy, Problem }
 import ./account { joined }
 import ./attempts
-import ./classroom { Classroom }
+import ./classroom { Classroom, answer_all }
 import ./main { play }
 import ./practice
 import ./tutor/board { Board }
@@ -30,6 +30,7 @@ fn is_in_view(tab: BrowserTab, selector: Str) -> Bool {
 }
 
 test "on a phone, a student sees why she was wrong without scrolling" {
+  set_time_limit(3m)
   count = each(3, 6)
   play(() => {
     room = Classroom()
@@ -85,5 +86,43 @@ test "each verdict in practice is in view, under every policy" {
       expect_each_verdict_in_view(tab, () => (ann.send(Server.practice.current()) else never).board)
       tab.close()
     }
+  })
+}
+
+test "the last verdict is in view, though the choices above it have gone" {
+  set_time_limit(3m)
+
+  // She has scrolled her pick to just below the top bar, or just above the bottom one.
+  (target, top) = (each("Run B", "Stay idle"), each(60.0, 640.0))
+  play(() => {
+    room = Classroom()
+    (ann, id) = (room.enroll("ann"), room.publish("Shortest", problem_with(6)))
+    answer_all(ann, id, "AAAADEFC")
+    tab = open_on_phone(ann, "/exercises/{id}")
+    tab.scroll_by(css("h1"), 0.0, tab.bounding_box(target).y - top)
+    tab.tap(target)
+    wait(1s)
+    expect tab.count(css(".choice")) == 0 and is_in_view(tab, ".feedback")
+  })
+}
+
+test "a double tap answers one step, though the first tap scrolls the page" {
+  set_time_limit(3m)
+  (count, pause) = (each(3, 6), each(0ms, 100ms))
+  play(() => {
+    room = Classroom()
+    (ann, id) = (room.enroll("ann"), room.publish("Shortest", problem_with(count)))
+    tab = open_on_phone(ann, "/exercises/{id}")
+    (button, began) = (tab.bounding_box("Run A"), Clock.now())
+    tab.tap("Run A")
+    wait(pause)
+
+    // The second lands on whatever has moved under her finger.
+    moved = tab.bounding_box(css("main"))
+    tab.finger_down(css("main"), button.x + 40.0 - moved.x, button.y + 40.0 - moved.y)
+    tab.finger_up()
+    expect Clock.now() - began < 500ms  // After a longer pause, the test's browser puts it off.
+    wait(1s)
+    expect tab.is_visible("1 / 1 so far") and is_in_view(tab, ".feedback")
   })
 }

@@ -13,6 +13,7 @@
   gap: 0.625rem;
 }
 .choice {
+  position: relative;
   display: grid;
   grid-template: auto auto 0.375rem / 1fr;
   gap: 0.375rem;
@@ -26,6 +27,8 @@
   border-color: var(--process);
   background: color-mix(in srgb, var(--process) 8%, transparent);
 }
+/* In the grid, the look's spinner would resize a busy button, and so move the verdict below it. */
+.choice[aria-busy]::before { position: absolute; top: 0.5rem; right: 0.5rem }
 .choice:disabled { border-style: dashed; opacity: 0.5 }
 .choice small { color: var(--muted-foreground) }
 .facts { display: grid }

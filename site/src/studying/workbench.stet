@@ -24,6 +24,7 @@ pub view Workbench(board: Board, may_answer: Bool, children: view(), on.answer: 
     skip if running
 
     await on.answer(Answer { step: board.decisions.size, pick })
+    Window.scroll_into_view("verdict")
     await sleep(450ms)
   }
 
@@ -48,7 +49,7 @@ pub view Workbench(board: Board, may_answer: Bool, children: view(), on.answer: 
       if board.question is some(question) {
         <Choices board={board} question={question} on.pick={choose(value)}/>
       }
-      <div role="status">
+      <div id="verdict" class="verdict" role="status">
         if board.decisions.last() is some(last) {
           <Feedback decision={last}/>
         } else {
