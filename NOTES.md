@@ -1,10 +1,7 @@
 # Notes
 
 ## Open questions
-- **Who may join a class?** Anyone with its code and a mailbox. So a student can click through an exercise on a second account, such as ann+2@example.com, and copy its solution for full marks. Her instructor only sees an extra student. The alternatives are for the instructor to approve each student, or to turn off `anyone_may_join`, so that an admin invites everyone.
-- **Should a student who was promoted answer again once she's demoted?** She can, though the editor would have solved her exercises in between. Stopping that means saving who has ever been an instructor, and a promotion by mistake would then end her course.
-- **In round robin, who goes first if a process arrives just as another's turn ends?** Textbooks differ, and the brief says to accept any choice that the policy allows. So it's a tie, and either order is right.
-- **Should a closed exercise show its whole solution?** It doesn't. An instructor can reopen it, and a student could then answer steps that she had been shown.
+There are none.
 
 ## Rules that must always hold
 
@@ -32,19 +29,21 @@ Answering:
 
 ## Other rules
 - There's a decision at time 0, at every arrival, when a process finishes, and when a turn ends while another process is waiting. Staying idle is one of the choices.
+- In round robin, a process that arrives just as another's turn ends ties with it, and either order is right.
 - After each pick, in an exercise or in practice, the page scrolls as far as it must to show the verdict, its reason and the confusion that's blamed. A double tap answers only one step.
 - When a slip is corrected at a tie, the running process carries on if it may. Otherwise the earliest letter runs.
 - A slip is put down to the confusion that explains the most slips in that attempt, and then to the one that agrees with the most picks. So a later slip can change the diagnosis of an earlier one. A slip that fits none isn't blamed on any.
 - The editor says that an exercise reveals a confusion only if nobody who has it can get full marks, whichever way the ties go.
 - An exercise has 2 to 6 processes, which arrive from 0 to 30 and need 1 to 30 units. A quantum is 1 to 10.
 - An exercise closes when it's due, or when its instructor closes it. A due date can't be set in the past, and reopening drops one that has passed. Moving or clearing one that has passed reopens the exercise, unless its instructor closed it.
+- A closed exercise doesn't show the steps that a student hasn't answered.
 - An attempt's mark is out of its own steps, whose number can depend on the side of a tie that she took. An instructor sees an unfinished attempt's mark out of all its steps.
 - An exercise has one worth for the whole class: the number of steps in the solution that the editor shows. A student earns that worth times her right picks, divided by what her attempt is out of, to the nearest hundredth of a mark. Her total is all that she has earned, as a percentage of the worth of every published exercise, to the nearest percent. In both roundings, halves go up.
 - An exercise's average is the share that those who finished got right of all their steps, to the nearest percent, with halves going up.
 - Among an exercise's hardest decisions, two students faced the same one if it came at the same time and had the same reason. Its row says what had just happened for one of those who slipped.
 - An instructor sees each student's email address beside her name, since anyone can take any name.
 - Removing a student replaces the class's code, and takes her out of its results. Her answers are kept, and count again if she rejoins.
-- A student who is promoted stays in her classes, keeps her marks and can review her attempts. An instructor who is demoted can't open her classes until she's promoted again.
+- A student who is promoted stays in her classes, keeps her marks and can review her attempts. Once she's demoted, she may answer again. An instructor who is demoted can't open her classes until she's promoted again.
 - A class can be renamed, but not deleted.
 - A made-up problem has four processes, and reveals all of its policy's confusions. In a suggestion, A arrives at 0 needing 3 to 7 units, and the others arrive from 1 to 8 needing 1 to 6. In practice, A needs 2 to 8 and the others arrive by 10, with at least one number that a suggestion can't have.
 - A round of practice carries on with the problem that it was dealt, until starting another discards it.
