@@ -78,6 +78,7 @@ pub spec fn are_as_good(hers: [Grade], others: [Grade]) -> Bool {
   }
 }
 
+// Neither rounding can put one student below another who did no better.
 pub proof fn doing_as_well_totals_as_much(
   hers: [Grade],
   her_total: Int?,
@@ -89,22 +90,12 @@ pub proof fn doing_as_well_totals_as_much(
   claim if are_as_good(hers, others) { (her_total else 0) >= (other_total else 0) }
 
   if are_as_good(hers, others) {
-    prove every i, worth in worths { hers[i].earns(worth) >= others[i].earns(worth) } by {
-      a_larger_share_earns_as_much(hers[i], others[i], worth)
-    }
-
     sum_le(
       range_list(0, worths.size),
       i => others[i].earns(worths[i]),
       i => hers[i].earns(worths[i]),
     )
   }
-}
-
-proof fn a_larger_share_earns_as_much(hers: Grade, other: Grade, worth: Worth) {
-  require hers.out_of > 0 and other.out_of > 0
-  require hers.mark.right * other.out_of >= other.mark.right * hers.out_of
-  claim hers.earns(worth) >= other.earns(worth)
 }
 
 // One attempt, marked and diagnosed.
