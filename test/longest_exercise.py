@@ -87,6 +87,8 @@ def teach():
     book = instructor.call("gradebook/of_class", class_id=class_id)
     marks = [student["grades"][0]["mark"] for student in book["students"]]
     assert marks == [{"right": 1, "answered": STEPS, "is_done": True}] * STUDENTS, marks
+    assert [exercise["worth"] for exercise in book["exercises"]] == [STEPS], book["exercises"]
+    assert [student["total"] for student in book["students"]] == [1] * STUDENTS, book["students"]
     blamed = [(it["confusion"], it["slips"]) for it in book["confusions"]]
     assert blamed == [("needless_idle", (STEPS - 1) * STUDENTS)], blamed
 
