@@ -42,9 +42,11 @@ view MarksTable(book: Gradebook) {
     data_table.column("name", "Student"),
     data_table.column("email", "Email"),
     data_table.column("total", "Total"),
-  ] + book.exercises.map(it => {
-    data_table.column(it.id, "{it.title} (worth {it.worth})", has_data: false)
-  })
+  ]
+    + book.exercises.map(it => {
+      data_table.column(it.id, "{it.title} (worth {it.worth})", has_data: false)
+    })
+
   live table = data_table.table(@rows, row => row.id, @columns, default_sort: "name")
 
   <data_table.DataTable
