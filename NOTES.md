@@ -27,6 +27,14 @@ Answering:
 - An instructor can't join a class or answer in one, since the editor solves any problem. Nor can a class's own instructor once she's demoted.
 - A published exercise's processes, policy and class never change, and one that has been answered is never deleted.
 
+Versions, in an exercise with "Different numbers for each student":
+- A student's version never changes, and she's shown and marked on that one alone. Nothing that she's sent has the pattern, another version, or who shares hers.
+- No list of picks earns full marks in two versions, or in a version and the pattern, whichever way the ties go.
+- Every version has the pattern's policy, quantum, number of processes and number of steps, and reveals all that the pattern reveals.
+- In any order of the letters, no version has the arrivals and amounts of work of the pattern, another version, a worked example or anything that practice can deal.
+- Publishing takes at least two versions, and fixes the setting and those versions.
+- Every student is dealt a version when it's published or she joins. It's one of those that have been dealt the fewest times, counting students who were removed.
+
 ## Other rules
 - There's a decision at time 0, at every arrival, when a process finishes, and when a turn ends while another process is waiting. Staying idle is one of the choices.
 - In round robin, a process that arrives just as another's turn ends ties with it, and either order is right.
@@ -40,7 +48,12 @@ Answering:
 - An attempt's mark is out of its own steps, whose number can depend on the side of a tie that she took. An instructor sees an unfinished attempt's mark out of all its steps.
 - An exercise has one worth for the whole class: the number of steps in the solution that the editor shows. A student earns that worth times her right picks, divided by what her attempt is out of, to the nearest hundredth of a mark. Her total is all that she has earned, as a percentage of the worth of every published exercise, to the nearest percent. In both roundings, halves go up.
 - An exercise's average is the share that those who finished got right of all their steps, to the nearest percent, with halves going up.
-- Among an exercise's hardest decisions, two students faced the same one if it came at the same time and had the same reason. Its row says what had just happened for one of those who slipped.
+- An exercise has up to 20 versions. None has an arrival more than 3 after the pattern's latest, or work more than 3 above its largest. They're found by a random search of limited length, so a pattern that allows very few may get fewer than it could.
+- A draft gets new versions when its pattern changes or the setting is turned on, and loses them when it's turned off. A duplicate draws its own.
+- Two versions don't count as different if a full-marks attempt at one is just the beginning of one at the other, since the longer list would serve both.
+- Which of the least dealt versions a student gets is left to chance, and she isn't told its number. One who has been promoted is dealt a version too, and so is one who joins after the exercise has closed.
+- With versions, the hardest decisions are situations. Each answered step counts under the first that fits: nothing is ready, the CPU is free, a turn ends, or a process arrives while another runs. Each that has a slip gets a row, with the most wrong picks first, and equal rows in that order.
+- Among any other exercise's hardest decisions, two students faced the same one if it came at the same time and had the same reason. Its row says what had just happened for one of those who slipped.
 - An instructor sees each student's email address beside her name, since anyone can take any name.
 - Removing a student replaces the class's code, and takes her out of its results. Her answers are kept, and count again if she rejoins.
 - A student who is promoted stays in her classes, keeps her marks and can review her attempts. Once she's demoted, she may answer again. An instructor who is demoted can't open her classes until she's promoted again.
