@@ -167,7 +167,11 @@ pub spec fn is_tally_of(findings: [Finding], blamed: [Confusion]) -> Bool {
 
 // The confusions that are sure to cost a mark in this problem, whichever way its ties go.
 pub fn revealed_by(given: Problem) -> List<Confusion> {
-  suspects(given.policy).filter(suspect => not can_finish_with(suspect, Machine(given)))
+  suspects(given.policy).filter(suspect => reveals(given, suspect))
+}
+
+pub fn reveals(given: Problem, suspect: Confusion) -> Bool {
+  not can_finish_with(suspect, Machine(given))
 }
 
 // Whether someone with this confusion could get from here to the end without a slip.

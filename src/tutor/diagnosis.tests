@@ -67,7 +67,7 @@ test "a problem doesn't reveal a confusion that the other side of a tie gets pas
 }
 
 // Each attempt that begins with these picks and gets full marks.
-fn perfect_attempts(given: Problem, picks: [Pick]) -> List<List<Step>> {
+pub fn perfect_attempts(given: Problem, picks: [Pick]) -> List<List<Step>> {
   replayed = marking.replay(given, picks)
   if replayed.slips() > 0 { return [] }
   if replayed.cpu.is_done() { return [replayed.steps] }

@@ -15,6 +15,7 @@ pub table Purpose | least_first_work: Int | most_first_work: Int | last_arrival:
 // Draws small problems until one reveals all of the policy's confusions, or else gives the best.
 pub fn revealing_problem(purpose: Purpose, policy: Policy, seed: Int) -> Problem {
   claim can_suggest(result.processes) == (purpose == :suggestion)
+  claim can_practice(result.processes) == (purpose == :practice)
 
   var rng = random.new(seed)
   var best = draw(purpose, policy, edit rng), best_count = 0
@@ -36,8 +37,17 @@ pub fn can_suggest(processes: [Process]) -> Bool {
     and processes.count(it => 1 <= it.arrival <= 8 and it.work <= 6) == 3
 }
 
+// The same for practice. Don't widen this, since published versions only stay clear of it as it is.
+pub fn can_practice(processes: [Process]) -> Bool {
+  processes.size == 4
+    and processes.count(it => it.arrival == 0 and 2 <= it.work <= 8) == 1
+    and processes.count(it => 1 <= it.arrival <= 10 and it.work <= 6) == 3
+    and not can_suggest(processes)
+}
+
 fn draw(purpose: Purpose, policy: Policy, edit rng: random.Rng) -> Problem {
   claim can_suggest(result.processes) == (purpose == :suggestion)
+  claim can_practice(result.processes) == (purpose == :practice)
 
   (least, most) = (purpose.least_first_work, purpose.most_first_work)
   loop {

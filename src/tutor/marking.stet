@@ -97,6 +97,13 @@ pub fn Replay.steps_left(self) -> Int {
   picks_to_finish(@cpu).size
 }
 
+// The length of `solution`, which is quicker to find without its steps.
+pub fn steps_in(given: Problem) -> Int {
+  claim result == decisions_from(Machine(given))
+
+  picks_to_finish(Machine(given)).size
+}
+
 pub fn solution(given: Problem) -> Replay {
   claim result.cpu.is_done() and result.slips() == 0
   claim result.steps.size == decisions_from(Machine(given))

@@ -1,0 +1,110 @@
+// What makes problems fit to be the versions of an instructor's pattern.
+import /share/confusion { Confusion }
+import /share/problem { Pick, Problem, Process }
+import ./diagnosis
+import ./generator
+import ./machine { Machine }
+import ./marking
+import ./policies
+import ./worked_example
+
+pub const max_versions = 20
+
+// How far a version's arrivals and work may go beyond the pattern's largest.
+pub const leeway = 3
+
+// An instructor's problem, with what each of its versions has to match.
+pub type Pattern { pub readonly problem: Problem, steps: Int, revealed: List<Confusion> }
+  claim @steps == marking.decisions_from(Machine(@problem))
+  claim @revealed == diagnosis.revealed_by(@problem)
+
+pub fn Pattern.new(given: Problem) -> Pattern {
+  Pattern { problem: given, steps: marking.steps_in(given), revealed: diagnosis.revealed_by(given) }
+}
+
+// Whether it's the same kind of problem, as long, and at least as revealing.
+pub fn Pattern.is_like(self, version: Problem) -> Bool {
+  claim result == is_like(@problem, version)
+
+  original = @problem.processes
+  (version.policy, version.quantum) == (@problem.policy, @problem.quantum)
+    and version.processes.size == original.size
+    and version.processes.all(it => original.any(other => it.arrival <= other.arrival + leeway))
+    and version.processes.all(it => original.any(other => it.work <= other.work + leeway))
+    and marking.steps_in(version) == @steps
+    and @revealed.all(suspect => diagnosis.reveals(version, suspect))
+}
+
+// Whether a problem that's like the pattern may join the versions that it has so far.
+pub fn has_room_for(pattern: Problem, earlier: [Problem], version: Problem) -> Bool {
+  earlier.size < max_versions
+    and not is_solved_elsewhere(version.processes)
+    and are_apart(pattern, version)
+    and earlier.all(other => are_apart(other, version))
+}
+
+pub fn are_fit(given: Problem, all: [Problem]) -> Bool {
+  claim result == are_versions_of(given, all)
+
+  pattern = Pattern(given)
+  for i, version in all {
+    if not (pattern.is_like(version) and has_room_for(given, all[..i], version)) { return false }
+  }
+
+  true
+}
+
+fn is_solved_elsewhere(processes: [Process]) -> Bool {
+  generator.can_practice(processes) or have_same_numbers(processes, worked_example.processes)
+}
+
+fn are_apart(one: Problem, other: Problem) -> Bool {
+  not have_same_numbers(one.processes, other.processes)
+    and not share_a_solution(Machine(one), Machine(other))
+}
+
+// In any order of the letters.
+fn have_same_numbers(one: [Process], other: [Process]) -> Bool {
+  claim if is_permutation(one, other) { result }
+
+  one.size == other.size
+    and one.all(process => one.count(it => it == process) == other.count(it => it == process))
+}
+
+// Whether some picks are right in both until either ends. A tie can end one early, and the other's
+// picks would then earn full marks in it too.
+fn share_a_solution(one: Machine, other: Machine) -> Bool {
+  claim terminates
+  decreases one.still_to_come()
+
+  if one.is_done() or other.is_done() { return true }
+
+  // allow(deep-input): there's one call for each decision, and a timeline lasts at most 210 units.
+  one.choices().any(pick => {
+    policies.allows(one, pick)
+      and policies.allows(other, pick)
+      and share_a_solution(one.after(pick), other.after(pick))
+  })
+}
+
+// ## What's proved about versions
+
+pub spec fn are_versions_of(pattern: Problem, all: [Problem]) -> Bool {
+  every i, version in all {
+    is_like(pattern, version) and has_room_for(pattern, all[..i], version)
+  }
+}
+
+pub spec fn is_like(pattern: Problem, version: Problem) -> Bool {
+  version.policy == pattern.policy
+    and version.quantum == pattern.quantum
+    and version.processes.size == pattern.processes.size
+    and marking.decisions_from(Machine(version)) == marking.decisions_from(Machine(pattern))
+    and (every cause in diagnosis.revealed_by(pattern) {
+      diagnosis.revealed_by(version).has(cause)
+    })
+    and every process in version.processes {
+      (any other in pattern.processes { process.arrival <= other.arrival + 3 })
+        and any other in pattern.processes { process.work <= other.work + 3 }
+    }
+}
