@@ -17,9 +17,11 @@ pub table Policy.rule(self) -> Str {
 
 pub const min_processes = 2
 pub const max_processes = 6
+pub const max_arrival = 30
+pub const max_work = 30
 
-pub type Arrival = Int where 0 <= it <= 30, "Enter a time from 0 to 30."
-pub type Work = Int where 1 <= it <= 30, "Enter from 1 to 30 units."
+pub type Arrival = Int where 0 <= it <= max_arrival, "Enter a time from 0 to 30."
+pub type Work = Int where 1 <= it <= max_work, "Enter from 1 to 30 units."
 pub type Quantum = Int where 1 <= it <= 10, "Enter from 1 to 10 units."
 
 pub data Process { arrival: Arrival, work: Work }

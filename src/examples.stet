@@ -5,5 +5,8 @@ import ./tutor/board { Board }
 import ./tutor/worked_example
 
 export query list(_user: User) -> List<Board> {
-  Policy.all.map(policy => board.solved(Problem { policy, processes: worked_example.processes }))
+  Policy.all.map(policy => board.solved(Problem {
+    policy,
+    processes: copy worked_example.processes,
+  }))
 }

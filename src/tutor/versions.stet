@@ -14,7 +14,11 @@ pub const max_versions = 20
 pub const leeway = 3
 
 // An instructor's problem, with what each of its versions has to match.
-pub type Pattern { pub readonly problem: Problem, steps: Int, revealed: List<Confusion> }
+pub type Pattern {
+  pub readonly problem: Problem,
+  pub readonly steps: Int,
+  revealed: List<Confusion>,
+}
   claim @steps == marking.decisions_from(Machine(@problem))
   claim @revealed == diagnosis.revealed_by(@problem)
 
@@ -36,11 +40,23 @@ pub fn Pattern.is_like(self, version: Problem) -> Bool {
 }
 
 // Whether a problem that's like the pattern may join the versions that it has so far.
-pub fn has_room_for(pattern: Problem, earlier: [Problem], version: Problem) -> Bool {
+fn has_room_for(pattern: Problem, earlier: [Problem], version: Problem) -> Bool {
   earlier.size < max_versions
     and not is_solved_elsewhere(version.processes)
     and are_apart(pattern, version)
     and earlier.all(other => are_apart(other, version))
+}
+
+// Takes the proposals in order, and keeps each that can be a version beside those before it.
+pub fn Pattern.admit(self, proposed: [Problem]) -> List<Problem> {
+  claim are_versions_of(@problem, result)
+
+  var admitted = List<Problem>()
+  for version in proposed {
+    if @is_like(version) and has_room_for(@problem, admitted, version) { admitted.push(version) }
+  }
+
+  admitted
 }
 
 pub fn are_fit(given: Problem, all: [Problem]) -> Bool {
