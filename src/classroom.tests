@@ -38,8 +38,9 @@ pub fn Classroom.draft(
   title: Str,
   given: Problem = shortest_first(),
   due: Moment? = none,
+  has_versions: Bool = false,
 ) -> Text {
-  @ida.send(Server.exercises.create(@id, Details { title, due, problem: given }))
+  @ida.send(Server.exercises.create(@id, Details { title, due, problem: given, has_versions }))
 }
 
 pub fn Classroom.publish(
@@ -47,13 +48,16 @@ pub fn Classroom.publish(
   title: Str,
   given: Problem = shortest_first(),
   due: Moment? = none,
+  has_versions: Bool = false,
 ) -> Text {
-  id = @draft(title, given, due)
+  id = @draft(title, given, due, has_versions)
   @ida.send(Server.exercises.publish(Seen.of(@exercise(id))))
   id
 }
 
 pub fn Classroom.exercise(self, id: Str) -> SetExercise { @ida.send(Server.exercises.one(id)) }
+
+pub fn Classroom.versions(self, id: Str) -> List<Problem> { @exercise(id).versions else never }
 
 // Makes picks such as "AB-C", from wherever the student has got to.
 pub fn answer_all(student: TestClient, id: Str, letters: Str) {

@@ -1,17 +1,34 @@
 // Setting exercises. Each begins as a draft, and its problem is fixed once it's published.
 import calls { Edit, Seen }
-import server/backend { Now, Tx, User }
+import cores
+import server/backend { After, Now, Tx, User }
 import /share/problem { Problem }
 import ./access
-import ./state { Exercise, State, Title }
+import ./state { database, Exercise, State, Title }
+import ./tutor/version_search
+import ./tutor/versions
 
 pub type Stage = state.Stage
 
-pub data Details { title: Title, due: Moment?, problem: Problem }
-pub data SetExercise { key id: Text, class_id: Text, details: Details, stage: Stage }
+// `has_versions` is the setting "Different numbers for each student".
+pub data Details { title: Title, due: Moment?, problem: Problem, has_versions: Bool = false }
+
+// It has the versions too, so that just those that were shown can be published.
+pub data SetExercise {
+  key id: Text,
+  class_id: Text,
+  details: Details,
+  stage: Stage,
+  versions: List<Problem>?,
+}
 
 fn Details.new(exercise: Exercise) -> Details {
-  Details { title: exercise.title, due: exercise.due, problem: exercise.problem }
+  Details {
+    title: exercise.title,
+    due: exercise.due,
+    problem: exercise.problem,
+    has_versions: exercise.versions is not none,
+  }
 }
 
 pub fn SetExercise.new(id: Str, exercise: Exercise, now: Moment) -> SetExercise {
@@ -20,6 +37,7 @@ pub fn SetExercise.new(id: Str, exercise: Exercise, now: Moment) -> SetExercise 
     class_id: exercise.class_id,
     details: Details(exercise),
     stage: exercise.stage_at(now),
+    versions: exercise.versions,
   }
 }
 
@@ -31,43 +49,85 @@ export query one(user: User, db: State, now: Now, id: Text) -> SetExercise {
   SetExercise(id, access.taught_exercise(db, user, id), now)
 }
 
-export mutation create(
-  user: User,
-  edit db: State,
-  edit tx: Tx,
-  class_id: Text,
-  details: Details,
-) -> Text {
-  _ = access.taught_class(db, user, class_id)
-  Details { title, due, problem: given } = details
-  check_still_ahead(due, tx.now)
-  id = tx.new_id()
-  db.exercises.insert(id, Exercise { class_id, title, problem: given, due, stage: :draft })
-  id
+// Details, with the versions that they call for. The search can take a good part of a second, so
+// it's done before the transaction and off this core, where nobody's answer has to wait for it.
+type Drawn { details: Details, versions: List<Problem>? }
+  claim (@versions is not none) == @details.has_versions
+  claim if @versions is some(all) { versions.are_versions_of(@details.problem, all) }
+
+fn Drawn.new(details: Details) -> Drawn {
+  if not details.has_versions { return Drawn { details, versions: none } }
+  seed = Random.below(1 << 48)
+  all = cores.compute(() => version_search.draw(details.problem, seed))
+    else fail calls.unreachable("The server is too busy to make the versions. Try again.")
+  Drawn { details, versions: all }
 }
 
-export mutation update(
-  user: User,
-  edit db: State,
-  now: Now,
-  id: Text,
-  change: Edit<Details>,
-) -> Details {
-  saved = access.taught_exercise(db, user, id)
-  details = change.over(Details(saved))
-  if saved.stage != :draft and details.problem != saved.problem {
-    fail calls.invalid("This exercise has been published, so its policy and processes are fixed.")
+export mutation create(user: User, class_id: Text, details: Details) -> After<NewDraft, Text> {
+  _ = access.taught_class(database.state(), user, class_id)
+  After(NewDraft { class_id, drawn: Drawn(details) })
+}
+
+data NewDraft { class_id: Text, drawn: Drawn }
+
+NewDraft is backend.Change {
+  fn save(self, user: User, edit db: State, edit tx: Tx) -> Text {
+    _ = access.taught_class(db, user, @class_id)
+    details = @drawn.details
+    check_still_ahead(details.due, tx.now)
+    id = tx.new_id()
+    db.exercises.insert(id, Exercise {
+      class_id: @class_id,
+      title: details.title,
+      problem: details.problem,
+      due: details.due,
+      stage: :draft,
+      versions: @drawn.versions,
+    })
+
+    id
   }
+}
 
-  if details.due != saved.due { check_still_ahead(details.due, now) }
-  db.exercises.put(id, Exercise {
-    ..saved,
-    title: details.title,
-    due: details.due,
-    problem: details.problem,
+export mutation update(user: User, id: Text, change: Edit<Details>) -> After<Update, Details> {
+  saved = Details(access.taught_exercise(database.state(), user, id))
+  details = change.over(saved)
+  After(Update {
+    id,
+    change,
+    drawn: if details.has_numbers_of(saved) { none } else { Drawn(details) },
   })
+}
 
-  details
+fn Details.has_numbers_of(self, other: Details) -> Bool {
+  @problem == other.problem and @has_versions == other.has_versions
+}
+
+// `drawn` is none if only the title or the due date changes.
+data Update { id: Text, change: Edit<Details>, drawn: Drawn? }
+
+Update is backend.Change {
+  fn save(self, user: User, edit db: State, edit tx: Tx) -> Details {
+    var exercise = access.taught_exercise(db, user, @id)
+    details = @change.over(Details(exercise))
+    if @drawn is some(drawn) {
+      if exercise.stage != :draft { fail calls.invalid(why_fixed(exercise, details)) }
+      (exercise.problem, exercise.versions) = (drawn.details.problem, drawn.versions)
+    }
+
+    if details.due != exercise.due { check_still_ahead(details.due, tx.now) }
+    (exercise.title, exercise.due) = (details.title, details.due)
+    db.exercises.put(@id, exercise)
+    Details(exercise)
+  }
+}
+
+fn why_fixed(exercise: Exercise, wanted: Details) -> Str {
+  if wanted.problem != exercise.problem {
+    "This exercise has been published, so its policy and processes are fixed."
+  } else {
+    "This exercise has been published, so whether students get different numbers is fixed."
+  }
 }
 
 // Publishing can't be undone, so it's refused if the draft has changed since it was shown.
@@ -76,6 +136,12 @@ export mutation publish(user: User, edit db: State, now: Now, seen: Seen<SetExer
   saved = access.taught_exercise(db, user, id)
   seen.check_unchanged(SetExercise(id, saved, now))
   check_still_ahead(saved.due, now)
+  if saved.has_too_few_versions() {
+    fail calls.invalid(
+      "This exercise needs at least two versions. To get more, add a process or spread the arrivals."
+    )
+  }
+
   db.exercises.put(id, Exercise { ..saved, stage: :open })
 }
 
@@ -91,11 +157,12 @@ export mutation reopen(user: User, edit db: State, now: Now, id: Text) {
   db.exercises.put(id, exercise)
 }
 
-// Makes a new draft, as to set the same processes under another policy.
-export mutation duplicate(user: User, edit db: State, edit tx: Tx, id: Text) {
-  saved = access.taught_exercise(db, user, id)
+// Makes a new draft, as to set the same processes under another policy. It gets its own versions.
+export mutation duplicate(user: User, id: Text) -> After<NewDraft, Text> {
+  saved = access.taught_exercise(database.state(), user, id)
   title = Title.of("{saved.title} (copy)") else saved.title
-  db.exercises.insert(tx.new_id(), Exercise { ..saved, title, due: none, stage: :draft })
+  drawn = Drawn(Details { ..Details(saved), title, due: none })
+  After(NewDraft { class_id: saved.class_id, drawn })
 }
 
 export mutation delete(user: User, edit db: State, now: Now, seen: Seen<SetExercise>) {

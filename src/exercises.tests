@@ -1,7 +1,11 @@
 import server/scenarios { wait }
 import ./account { signed_in }
+import ./attempts
 import ./classroom { Classroom, shortest_first }
 import ./main { play }
+import ./tutor/policies { picks_of }
+import ./tutor/version_search { expect_versions_of }
+import ./tutor/versions { four, pair, solutions_of }
 
 with scenarios
 
@@ -74,6 +78,88 @@ test "nobody but its instructor can read or change an exercise as its author" {
         other.post_call(Server.exercises.delete(Seen.of(shown))),
       ]
       expect replies.all(reply => reply.status() == 404)
+    }
+  })
+}
+
+// ## Versions
+
+test "a draft keeps its versions when it's renamed and published, and a duplicate draws its own" {
+  play(() => {
+    room = Classroom()
+    id = room.draft("Four", four(), has_versions: true)
+    drawn = room.versions(id)
+    expect drawn.size == 20
+    expect_versions_of(four(), drawn)
+    expect drawn.all(version => not solutions_of(version).has(picks_of("AAAACDB")))
+
+    room.change(id, it => { it.title = "Week 1" })
+    room.change(id, it => { it.due = Clock.now() + 24h })
+    expect room.versions(id) == drawn
+    room.ida.send(Server.exercises.publish(Seen.of(room.exercise(id))))
+    expect room.change(id, it => { it.has_versions = false }) fails e
+      and e.message.contains("different numbers is fixed")
+    expect room.change(id, it => { it.problem = shortest_first() }) fails e
+      and e.message.contains("processes are fixed")
+    room.change(id, it => { it.title = "Week 2" })
+    expect room.versions(id) == drawn
+
+    twin = room.exercise(room.ida.send(Server.exercises.duplicate(id)))
+    expect twin.stage == :draft and twin.details.has_versions
+    expect twin.versions is some(all) and all.size == 20 and not all.all(it => drawn.has(it))
+  })
+}
+
+test "the setting is off at first, and a draft's versions follow it and the pattern" {
+  play(() => {
+    room = Classroom()
+    id = room.draft("Four", four())
+    expect room.exercise(id).versions is none
+    room.change(id, it => { it.has_versions = true })
+    expect room.versions(id).size == 20
+
+    room.change(id, it => { it.problem.policy = :shortest_remaining })
+    expect room.versions(id).size == 20
+    expect_versions_of(room.exercise(id).details.problem, room.versions(id))
+
+    room.change(id, it => { it.has_versions = false })
+    expect room.exercise(id).versions is none
+    room.ida.send(Server.exercises.publish(Seen.of(room.exercise(id))))
+    expect room.change(id, it => { it.has_versions = true }) fails e
+      and e.message.contains("different numbers is fixed")
+  })
+}
+
+test "versions that were drawn since the screen was aren't published, even of the same pattern" {
+  play(() => {
+    room = Classroom()
+    id = room.draft("Four", four(), has_versions: true)
+    stale = room.exercise(id)
+    for is_on in [false, true] {
+      room.change(id, it => { it.has_versions = is_on })
+    }
+
+    expect room.exercise(id).details == stale.details
+    expect room.ida.send(Server.exercises.publish(Seen.of(stale))) fails e
+      and e.code == "changed_elsewhere"
+  })
+}
+
+test "with fewer than two versions, publishing is refused with advice" {
+  set_time_limit(3m)
+  (pattern, count) = each((pair(), 0), (policies.problem_of(:first_come, [(0, 3), (1, 1)]), 1))
+  play(() => {
+    room = Classroom()
+    id = room.draft("Pair", pattern, has_versions: true)
+    expect room.versions(id).size == count
+    expect room.ida.send(Server.exercises.publish(Seen.of(room.exercise(id)))) fails e
+      and e.message.contains("add a process or spread the arrivals")
+    expect room.exercise(id).stage == :draft
+
+    room.change(id, it => { it.has_versions = false })
+    room.ida.send(Server.exercises.publish(Seen.of(room.exercise(id))))
+    for name in ["ann", "bo"] {
+      expect room.enroll(name).send(Server.attempts.mine(id)).board.problem == pattern
     }
   })
 }

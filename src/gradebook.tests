@@ -92,7 +92,7 @@ test "unfinished attempts earn part of an exercise's worth, and a draft counts o
     }
 
     expect totals(room) == [55, 45, 55, 67, 86]
-    room.ida.send(Server.exercises.duplicate(shortest_id))
+    _ = room.ida.send(Server.exercises.duplicate(shortest_id))
     expect totals(room) == [55, 45, 55, 67, 86]
     draft = room.ida.send(Server.exercises.list(room.id))[2]
     room.ida.send(Server.exercises.publish(Seen.of(draft)))

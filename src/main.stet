@@ -25,6 +25,7 @@ import ./routes
 import ./state { database }
 import ./tutor/generator
 import ./tutor/habit
+import ./tutor/version_search
 
 // No other code can look inside a saved answer or a round of practice. The rules only do so to
 // check a change, and send nothing.
@@ -39,7 +40,7 @@ claim never uses habit.of_policy except [
   authoring.preview, gradebook.of_class, results.of_exercise, results.of_student,
 
   // These solve a fixed example, or keep the solution to themselves.
-  examples.list, generator.revealing_problem, state.State.rules,
+  examples.list, generator.revealing_problem, version_search.draw, state.State.rules,
 ]
 
 fn main() {

@@ -9,6 +9,7 @@ import ./roles { Role }
 import ./tutor/generator
 import ./tutor/machine { Machine }
 import ./tutor/marking
+import ./tutor/versions
 
 // A form shows the message that follows each `where`.
 pub type UserName = Text
@@ -43,7 +44,16 @@ pub EnrollmentIndexes is store.Indexes<(Text, Text), Enrollment> {
 
 pub type Stage = draft | open | closed
 
-pub data Exercise { class_id: Text, title: Title, problem: Problem, due: Moment?, stage: Stage }
+// With "Different numbers for each student", it has a list of `versions`, and `problem` is their
+// pattern.
+pub data Exercise {
+  class_id: Text,
+  title: Title,
+  problem: Problem,
+  due: Moment?,
+  stage: Stage,
+  versions: List<Problem>? = none,
+}
 
 // An open exercise closes by itself when it's due.
 pub fn Exercise.stage_at(self, now: Moment) -> Stage {
@@ -51,6 +61,12 @@ pub fn Exercise.stage_at(self, now: Moment) -> Stage {
   claim (result == :open) == (@stage == :open and (@due is none or (@due is some(at) and now < at)))
 
   if @stage == :open and @due is some(due) and now >= due { :closed } else { @stage }
+}
+
+pub fn Exercise.has_too_few_versions(self) -> Bool {
+  claim result == (@versions is some(all) and all.size < 2)
+
+  @versions is some(all) and all.size < versions.min_versions
 }
 
 pub data ExerciseIndexes { class: store.Index<Text> }
@@ -165,11 +181,33 @@ pub State is saved_state.Stored {
       if was.stage == :draft { return true }
       exercise.stage != :draft
         and (exercise.problem, exercise.class_id) == (was.problem, was.class_id)
+        and exercise.versions == was.versions
     })
 
-    kept_problems =
-      tx.keeps_rule("a published exercise keeps its problem and its class", problems_are_fixed)
+    kept_problems = tx.keeps_rule(
+      "a published exercise keeps its problem, versions and class",
+      problems_are_fixed,
+    )
     proved require kept_problems
+
+    versions_fit = exercises.all_changes(before.exercises, (_, old_row, new_row) => {
+      some(exercise) = new_row else return true
+      all = exercise.versions else return true
+      (old_row?.problem == exercise.problem and old_row?.versions == exercise.versions)
+        or versions.are_fit(exercise.problem, all)
+    })
+
+    kept_fit = tx.keeps_rule("versions match their pattern, and share no solution", versions_fit)
+    proved require kept_fit
+
+    enough_versions = exercises.all_changes(before.exercises, (_, old_row, new_row) => {
+      some(exercise) = new_row else return true
+      if old_row is some(was) and was.stage != :draft { return true }
+      exercise.stage == :draft or not exercise.has_too_few_versions()
+    })
+
+    kept_enough = tx.keeps_rule("it takes two versions to publish", enough_versions)
+    proved require kept_enough
 
     marks_stay = exercises.all_changes(before.exercises, (id, _, exercise) => {
       exercise is not none or answers.count_under(id) == 0

@@ -2,6 +2,7 @@
 // would notice if a rule were weakened or removed.
 
 import ./tutor/policies { picks_of, problem_of }
+import ./tutor/versions { four }
 
 const enrollment = Enrollment { joined: Moment.epoch(), email: "someone@example.com" }
 const suggestion = [(0, 7), (1, 4), (3, 1), (8, 6)]
@@ -10,7 +11,8 @@ const suggestion = [(0, 7), (1, 4), (3, 1), (8, 6)]
 // has just fallen due. Ann has answered one step of the open one. Cy has got to its last step,
 // where only B has work left, and Di has finished it. Each is as far through the same problem in
 // practice. Ida is enrolled too, as she could be in data that an earlier release saved. Her other
-// class, "nets", is empty. An earlier release also dealt Ed a suggestion to practice on.
+// class, "nets", is empty. An earlier release also dealt Ed a suggestion to practice on. Two
+// more exercises have two versions each, and one of them is a draft.
 fn sample_state() -> State {
   var sample = State {}
   sample.classes.insert("os", class_of("ida", "OLD"))
@@ -19,6 +21,8 @@ fn sample_state() -> State {
   sample.enrollments.insert(("os", "ida"), enrollment)
   for stage in Stage.all { sample.exercises.insert(stage.name, exercise_at(stage)) }
   sample.exercises.insert("due", Exercise { ..exercise_at(:open), due: Moment.epoch() })
+  sample.exercises.insert("varied draft", varied_at(:draft))
+  sample.exercises.insert("varied", varied_at(:open))
   answer(edit sample, "open", "ann", 0)
   for (student_id, answered) in [("cy", 2), ("di", 3)] {
     sample.enrollments.insert(("os", student_id), enrollment)
@@ -121,6 +125,48 @@ test "a published exercise stays in its class, where its marks are" {
 
 fn move(edit db: State, exercise_id: Str) {
   expect db.exercises.update(exercise_id, exercise => { exercise.class_id = "nets" })
+}
+
+// Each of these can be a version of Four, beside the others.
+const version_pairs = [
+  [(0, 10), (2, 4), (8, 3), (4, 1)],
+  [(2, 4), (0, 9), (8, 3), (4, 1)],
+  [(0, 9), (4, 1), (2, 4), (8, 2)],
+]
+
+fn varied_at(stage: Stage, places: [Size] = [0, 1]) -> Exercise {
+  all = places.map(place => problem_of(:shortest_job, version_pairs[place]))
+  Exercise { ..exercise_at(stage), problem: four(), versions: all }
+}
+
+test "versions match their pattern, and share no solution" {
+  expect is_allowed("ida", db => db.exercises.put("draft", varied_at(:draft, [0, 1, 2])))
+  expect not is_allowed("ida", db => db.exercises.put("draft", varied_at(:draft, [0, 1, 0])))
+  stale = Exercise { ..varied_at(:draft), problem: exercise_at(:draft).problem }
+  expect not is_allowed("ida", db => db.exercises.put(each("draft", "varied draft"), stale))
+}
+
+test "it takes two versions to publish" {
+  expect is_allowed("ida", db => db.exercises.put("draft", varied_at(:draft, [0])))
+  expect is_allowed("ida", db => publish_in_nets(edit db, [0, 1]))
+  expect not is_allowed("ida", db => publish_in_nets(edit db, [0]))
+  expect not is_allowed("ida", db => publish_in_nets(edit db, []))
+}
+
+fn publish_in_nets(edit db: State, places: [Size]) {
+  db.exercises.put("draft", Exercise { ..varied_at(:open, places), class_id: "nets" })
+}
+
+test "a published exercise keeps its versions, and whether it has any" {
+  for changed in [
+    varied_at(:open, [1, 0]),
+    varied_at(:open, [0, 1, 2]),
+    Exercise { ..varied_at(:open), versions: none },
+  ] {
+    expect not is_allowed("ida", db => db.exercises.put("varied", changed))
+  }
+
+  expect is_allowed("ida", db => db.exercises.put("varied", varied_at(:closed)))
 }
 
 test "an exercise that has been answered isn't deleted" {

@@ -8,6 +8,8 @@ import ./marking
 import ./policies
 import ./worked_example
 
+// It takes two to publish, or the whole class would have the same numbers after all.
+pub const min_versions = 2
 pub const max_versions = 20
 
 // How far a version's arrivals and work may go beyond the pattern's largest.

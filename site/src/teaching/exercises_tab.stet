@@ -61,7 +61,7 @@ view ExerciseRow(exercise: SetExercise) {
     <menus.Menu aria-label="More for {@title}" class="ghost icon">
       view label() { <Icon name={icons.ellipsis}/> }
       <menus.MenuLink href="/exercises/{exercise.id}/edit">"Edit"</menus.MenuLink>
-      <menus.MenuItem on.click={await Server.exercises.duplicate(exercise.id)}>
+      <menus.MenuItem on.click={_ = await Server.exercises.duplicate(exercise.id)}>
         "Duplicate"
       </menus.MenuItem>
       if exercise.stage == :open {
