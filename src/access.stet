@@ -3,9 +3,10 @@
 import calls
 import server/backend { User }
 import server/private_rows
-import /share/problem { Pick }
+import /share/problem { Pick, Problem }
 import ./roles { Role }
 import ./state { Class, Enrollment, Exercise, Round, State }
+import ./tutor/grading { Grade }
 
 // ## Instructors
 
@@ -153,12 +154,27 @@ pub spec fn saved_picks(db: State, exercise_id: Str, student_id: Str) -> List<Pi
   db.picks(private_rows.read_as(student_id), exercise_id)
 }
 
+// It comes from her own saved picks, on her own problem.
+pub spec fn is_her_grade(db: State, exercise_id: Str, student_id: Str, grade: Grade) -> Bool {
+  db.problem_for(exercise_id, student_id) is some(hers)
+    and grading.is_grade_of(grade, hers, saved_picks(db, exercise_id, student_id))
+}
+
 // One student's picks in one exercise, in order.
 pub fn picks(db: State, user: User, exercise_id: Str, student_id: Str) -> List<Pick> {
   claim succeeds == (user.id == student_id or is_author_of(db, user, exercise_id))
 
   if user.id != student_id { _ = taught_exercise(db, user, exercise_id) }
   db.picks(private_rows.read_as(student_id), exercise_id)
+}
+
+// The problem that those picks are for.
+pub fn problem_of(db: State, user: User, exercise_id: Str, student_id: Str) -> Problem {
+  claim succeeds == (user.id == student_id or is_author_of(db, user, exercise_id))
+  claim if succeeds { db.problem_for(exercise_id, student_id) == result }
+
+  if user.id != student_id { _ = taught_exercise(db, user, exercise_id) }
+  db.problem_for(exercise_id, student_id) else panic("every student has been dealt a version")
 }
 
 // Not even an instructor sees someone else's practice.

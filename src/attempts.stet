@@ -18,6 +18,7 @@ pub data Attempt {
   due: Moment?,
   is_open: Bool,
   has_solutions: Bool,
+  has_versions: Bool,
   board: Board,
 }
 
@@ -25,14 +26,13 @@ export query mine(user: User, db: State, now: Now, id: Text) -> Attempt {
   claim succeeds == access.is_assigned(db, user, id)
   claim never uses habit.of_policy except [marking.replay, Board.new]
   claim before marking.replay(_, replayed) { replayed == access.saved_picks(db, id, user.id) }
-  claim if succeeds and db.exercises.row(id) is some(set) {
-    result.board.shows(
-      set.problem,
-      marking.replay(set.problem, access.saved_picks(db, id, user.id)),
-    )
+  claim if succeeds {
+    db.problem_for(id, user.id) is some(hers)
+      and result.board.shows(hers, marking.replay(hers, access.saved_picks(db, id, user.id)))
   }
 
   exercise = access.assigned_exercise(db, user, id)
+  given = access.problem_of(db, user, id, user.id)
   picks = access.picks(db, user, id, user.id)
   Attempt {
     class_id: exercise.class_id,
@@ -40,7 +40,8 @@ export query mine(user: User, db: State, now: Now, id: Text) -> Attempt {
     due: exercise.due,
     is_open: exercise.stage_at(now) == :open,
     has_solutions: access.has_solutions(db, user, exercise.class_id),
-    board: Board(exercise.problem, marking.replay(exercise.problem, picks)),
+    has_versions: exercise.versions is not none,
+    board: Board(given, marking.replay(given, picks)),
   }
 }
 
@@ -55,8 +56,8 @@ export mutation answer(user: User, edit db: State, now: Now, id: Text, step: Int
       and (old db).classes.row(set.class_id)?.instructor_id != user.id
     if is_student and set.stage_at(now) == :open {
       earlier = access.saved_picks(old db, id, user.id)
-      succeeds
-        == (step == earlier.size and marking.reached(Machine(set.problem), earlier).offers(pick))
+      (old db).problem_for(id, user.id) is some(hers)
+        and succeeds == (step == earlier.size and marking.reached(Machine(hers), earlier).offers(pick))
     }
   }
 
@@ -73,7 +74,8 @@ export mutation answer(user: User, edit db: State, now: Now, id: Text, step: Int
     fail calls.forbidden("You have an instructor's view of the solutions, so you can't answer.")
   }
 
-  check_answer(exercise.problem, access.picks(db, user, id, user.id), step, pick)
+  given = access.problem_of(db, user, id, user.id)
+  check_answer(given, access.picks(db, user, id, user.id), step, pick)
   db.answers.insert((id, user.id, step), Private(user.id, pick))
 }
 

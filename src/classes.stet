@@ -4,6 +4,7 @@ import fields
 import server/backend { After, Tx, User }
 import ./access
 import ./account
+import ./dealing
 import ./join_code
 import ./state { Class, Enrollment, State }
 
@@ -88,6 +89,7 @@ export mutation join(user: User, edit db: State, edit tx: Tx, code: Text) -> Tex
   if not db.enrollments.has((id, user.id)) {
     email = tx.members.get(user.id)?.name else panic("the caller has an account")
     db.enrollments.insert((id, user.id), Enrollment { joined: tx.now, email })
+    dealing.deal_to_student(edit db, id, user.id)
   }
 
   id

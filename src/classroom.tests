@@ -7,6 +7,7 @@ import ./attempts
 import ./classes
 import ./exercises { Details, SetExercise }
 import ./people { invited }
+import ./tutor/marking
 import ./tutor/policies { picks_of, problem_of }
 
 // A class that Ida teaches. Most scenes start from one.
@@ -63,4 +64,10 @@ pub fn Classroom.versions(self, id: Str) -> List<Problem> { @exercise(id).versio
 pub fn answer_all(student: TestClient, id: Str, letters: Str) {
   answered = student.send(Server.attempts.mine(id)).board.decisions.size
   for i, pick in picks_of(letters) { student.send(Server.attempts.answer(id, answered + i, pick)) }
+}
+
+// The shown solution of the problem that a student has been given, as `answer_all` takes it.
+pub fn solution_for(student: TestClient, id: Str) -> Text {
+  steps = marking.solution(student.send(Server.attempts.mine(id)).board.problem).steps
+  steps.map(step => Text(if step.ran is :idle { "-" } else { step.ran.label() })).join("")
 }

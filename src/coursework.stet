@@ -25,21 +25,21 @@ export query mine(user: User, db: State, now: Now, class_id: Text) -> Coursework
   claim never uses habit.of_policy except [marking.replay, diagnosis.blame]
   claim before marking.replay(given, replayed) {
     any id: Text {
-      db.exercises.row(id)?.problem == given and replayed == access.saved_picks(db, id, user.id)
+      db.problem_for(id, user.id) == given and replayed == access.saved_picks(db, id, user.id)
     }
   }
 
   claim before diagnosis.blame(_, judged) {
     any id: Text {
-      db.exercises.row(id) is some(set)
-        and judged == marking.replay(set.problem, access.saved_picks(db, id, user.id)).steps
+      db.problem_for(id, user.id) is some(hers)
+        and judged == marking.replay(hers, access.saved_picks(db, id, user.id)).steps
     }
   }
 
   claim if succeeds {
     every shown in result.assignments {
       access.is_assigned(db, user, shown.id)
-        and db.exercises.row(shown.id)?.problem == shown.problem
+        and db.problem_for(shown.id, user.id) == shown.problem
         and marking.is_mark_of(shown.mark, shown.problem, access.saved_picks(db, shown.id, user.id))
     }
   }
@@ -47,12 +47,13 @@ export query mine(user: User, db: State, now: Now, class_id: Text) -> Coursework
   class = JoinedClass(db, class_id, access.joined_class(db, user, class_id))
   var assignments = List<Assignment>(), blamed = List<Confusion>()
   for (id, exercise) in access.assigned_exercises(db, user, class_id) {
-    replayed = marking.replay(exercise.problem, access.picks(db, user, id, user.id))
-    blamed += diagnosis.blame(exercise.problem.policy, replayed.steps)
+    given = access.problem_of(db, user, id, user.id)
+    replayed = marking.replay(given, access.picks(db, user, id, user.id))
+    blamed += diagnosis.blame(given.policy, replayed.steps)
     assignments.push(Assignment {
       id,
       title: exercise.title,
-      problem: exercise.problem,
+      problem: given,
       due: exercise.due,
       is_open: exercise.stage_at(now) == :open,
       mark: replayed.mark(),

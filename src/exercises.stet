@@ -4,6 +4,7 @@ import cores
 import server/backend { After, Now, Tx, User }
 import /share/problem { Problem }
 import ./access
+import ./dealing
 import ./state { database, Exercise, State, Title }
 import ./tutor/version_search
 import ./tutor/versions
@@ -143,6 +144,7 @@ export mutation publish(user: User, edit db: State, now: Now, seen: Seen<SetExer
   }
 
   db.exercises.put(id, Exercise { ..saved, stage: :open })
+  dealing.deal_to_class(edit db, id, saved)
 }
 
 export mutation close(user: User, edit db: State, id: Text) {
@@ -175,6 +177,7 @@ export mutation delete(user: User, edit db: State, now: Now, seen: Seen<SetExerc
   }
 
   db.exercises.remove(id)
+  _ = db.deals.remove_range(:under(id))
 }
 
 fn published(db: State, user: User, id: Str) -> Exercise {

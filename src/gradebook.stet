@@ -1,7 +1,7 @@
 // A whole class's marks and confusions, for its instructor.
 import server/backend { User }
 import /share/confusion { Confusion }
-import ./access { saved_picks }
+import ./access
 import ./account
 import ./state { Exercise, State }
 import ./tutor/grading { CommonConfusion, Grade, Paper, Worth }
@@ -54,12 +54,7 @@ export query of_class(user: User, db: State, class_id: Text) -> Gradebook {
       grading.is_total_of(student.total, student.grades, result.exercises.map(it => it.worth))
         and student.grades.size == result.exercises.size
         and every column, heading in result.exercises {
-          db.exercises.row(heading.id) is some(set)
-            and grading.is_grade_of(
-              student.grades[column],
-              set.problem,
-              saved_picks(db, heading.id, student.id),
-            )
+          access.is_her_grade(db, heading.id, student.id, student.grades[column])
         }
     }
   }
@@ -91,8 +86,8 @@ export query of_class(user: User, db: State, class_id: Text) -> Gradebook {
     invariant every student in students {
       grading.is_total_of(student.total, student.grades, worths)
         and student.grades.size == published.size
-        and every column, (id, set) in published {
-          grading.is_grade_of(student.grades[column], set.problem, saved_picks(db, id, student.id))
+        and every column, (id, _) in published {
+          access.is_her_grade(db, id, student.id, student.grades[column])
         }
     }
 
@@ -125,14 +120,15 @@ export query of_class(user: User, db: State, class_id: Text) -> Gradebook {
 
 fn papers_of(db: State, user: User, student_id: Str, published: [(Text, Exercise)]) -> List<Paper> {
   claim if succeeds {
-    result.size == published.size and every column, (id, set) in published {
-      grading.is_grade_of(result[column].grade, set.problem, saved_picks(db, id, student_id))
+    result.size == published.size and every column, (id, _) in published {
+      access.is_her_grade(db, id, student_id, result[column].grade)
     }
   }
 
   var papers = List<Paper>()
-  for (id, set) in published {
-    papers.push(Paper(set.problem, access.picks(db, user, id, student_id)))
+  for (id, _) in published {
+    given = access.problem_of(db, user, id, student_id)
+    papers.push(Paper(given, access.picks(db, user, id, student_id)))
   }
 
   papers

@@ -14,6 +14,7 @@ pub data StudentResult {
   id: Text,
   name: Text,
   email: Text,
+  version: Int?,
   grade: Grade,
   main_confusion: Confusion?,
 }
@@ -32,9 +33,10 @@ pub data Results {
 export query of_exercise(user: User, db: State, id: Text) -> Results {
   claim before habit.of_policy(_) { access.is_author_of(db, user, id) }
   claim succeeds == access.is_author_of(db, user, id)
-  claim if succeeds and db.exercises.row(id) is some(set) {
+  claim if succeeds {
     every student in result.students {
-      grading.is_grade_of(student.grade, set.problem, access.saved_picks(db, id, student.id))
+      access.is_her_grade(db, id, student.id, student.grade)
+        and student.version == db.deals.row((id, student.id))
     }
   }
 
@@ -51,12 +53,14 @@ export query of_exercise(user: User, db: State, id: Text) -> Results {
   var steps = List<Step>()
   for (student_id, enrollment) in access.roster(db, user, exercise.class_id) {
     name = account.name_of(db, student_id)
-    paper = Paper(exercise.problem, access.picks(db, user, id, student_id))
+    given = access.problem_of(db, user, id, student_id)
+    paper = Paper(given, access.picks(db, user, id, student_id))
     main_confusion = diagnosis.tally(paper.blamed).first()?.confusion
     students.push(StudentResult {
       id: student_id,
       name,
       email: enrollment.email,
+      version: db.deals.get((id, student_id)),
       grade: paper.grade,
       main_confusion,
     })
@@ -76,22 +80,25 @@ export query of_exercise(user: User, db: State, id: Text) -> Results {
   }
 }
 
-pub data Review { title: Text, student: Text, email: Text, board: Board }
+pub data Review { title: Text, student: Text, email: Text, version: Int?, board: Board }
 
 export query of_student(user: User, db: State, id: Text, student_id: Text) -> Review {
   claim before habit.of_policy(_) { access.is_author_of(db, user, id) }
-  claim if succeeds and db.exercises.row(id) is some(set) {
+  claim if succeeds {
     picks = access.saved_picks(db, id, student_id)
-    result.board.shows(set.problem, marking.replay(set.problem, picks))
+    db.problem_for(id, student_id) is some(hers)
+      and result.board.shows(hers, marking.replay(hers, picks))
   }
 
   exercise = access.taught_exercise(db, user, id)
   enrollment = access.enrollment(db, user, exercise.class_id, student_id)
-  replayed = marking.replay(exercise.problem, access.picks(db, user, id, student_id))
+  given = access.problem_of(db, user, id, student_id)
+  replayed = marking.replay(given, access.picks(db, user, id, student_id))
   Review {
     title: exercise.title,
     student: account.name_of(db, student_id),
     email: enrollment.email,
-    board: Board(exercise.problem, replayed),
+    version: db.deals.get((id, student_id)),
+    board: Board(given, replayed),
   }
 }

@@ -63,6 +63,9 @@ pub fn Exercise.stage_at(self, now: Moment) -> Stage {
   if @stage == :open and @due is some(due) and now >= due { :closed } else { @stage }
 }
 
+// Whether each student of its class has a version.
+pub fn Exercise.is_dealt(self) -> Bool { @stage != :draft and @versions is not none }
+
 pub fn Exercise.has_too_few_versions(self) -> Bool {
   claim result == (@versions is some(all) and all.size < 2)
 
@@ -73,6 +76,12 @@ pub data ExerciseIndexes { class: store.Index<Text> }
 
 pub ExerciseIndexes is store.Indexes<Text, Exercise> {
   fn add_keys(edit self, _id: Text, exercise: Exercise) { @class.add(exercise.class_id) }
+}
+
+pub data DealIndexes { version: store.Index<(Text, Int)> }
+
+pub DealIndexes is store.Indexes<(Text, Text), Int> {
+  fn add_keys(edit self, key: (Text, Text), number: Int) { @version.add((key.0, number)) }
 }
 
 // A made-up problem that someone is practicing on. `number` counts their rounds.
@@ -87,6 +96,9 @@ pub type State {
   pub enrollments: store.Table<(Text, Text), Enrollment, store.InMemory, EnrollmentIndexes> =
     store.Table(),
 
+  // By exercise and student: the number of her version, from 1. It stays if she's removed.
+  pub deals: store.Table<(Text, Text), Int, store.InMemory, DealIndexes> = store.Table(),
+
   // By exercise, student and step. Each belongs to its student.
   pub answers: store.Table<(Text, Text, Int), Private<Pick>> = store.Table(),
 
@@ -95,6 +107,27 @@ pub type State {
 }
 
 pub State is store.Tables
+
+// What a student is shown and marked on. If it has versions, that's hers, and never the pattern.
+pub fn State.problem_for(self, exercise_id: Str, student_id: Str) -> Problem? {
+  // The rules and the routes all call this, so only this claim would notice a mistake in it.
+  claim if @exercises.row(exercise_id) is some(set) {
+    if set.versions is some(all) {
+      result == all.get((@deals.row((exercise_id, student_id)) else 0) - 1)
+    } else {
+      result == set.problem
+    }
+  }
+
+  exercise = try @exercises.get(exercise_id)
+  all = exercise.versions else return exercise.problem
+  number = try @deals.get((exercise_id, student_id))
+  all.get(number - 1)
+}
+
+pub fn State.times_dealt(self, exercise_id: Str, number: Int) -> Int {
+  @deals.count_by(it => it.version, (exercise_id, number))
+}
 
 // The picks that the reader's owner has made in an exercise, in order.
 pub fn State.picks(self, reader: Reader, exercise_id: Str) -> List<Pick> {
@@ -141,7 +174,7 @@ pub State is saved_state.Stored {
   // This runs after every change, and nothing is saved if a rule is broken. Each `proved require`
   // also shows that no mutation can break its rule.
   fn rules(before: State, after: State, edit tx: saved_state.Tx) {
-    State { names, classes, exercises, enrollments, answers, practice } = after
+    State { names, classes, exercises, enrollments, deals, answers, practice } = after
 
     only_own_name = names.all_changes(before.names, (member_id, _, _) => member_id == tx.user_id)
     is_admin = tx.role >= Role.admin.rank()
@@ -209,6 +242,34 @@ pub State is saved_state.Stored {
     kept_enough = tx.keeps_rule("it takes two versions to publish", enough_versions)
     proved require kept_enough
 
+    deals_are_final = deals.all_changes(before.deals, (key, old_number, _) => {
+      old_number is none or not exercises.has(key.0)
+    })
+
+    kept_deals = tx.keeps_rule("a student's version never changes", deals_are_final)
+    proved require kept_deals
+
+    deals_are_even = deals.all_changes(before.deals, (key, _, new_number) => {
+      number = new_number else return true
+      after.is_fair_deal(key.0, key.1, number)
+    })
+
+    tx.guard_rule("a student gets one of the versions that have been dealt least", deals_are_even)
+
+    newcomers_are_dealt = enrollments.all_changes(before.enrollments, (key, _, enrollment) => {
+      if enrollment is none { return true }
+      set = exercises.all_with_key(it => it.class, key.0).to_list()
+      set.all(((id, exercise)) => not exercise.is_dealt() or deals.has((id, key.1)))
+    })
+
+    classes_are_dealt = exercises.all_changes(before.exercises, (id, old_row, new_row) => {
+      exercise = new_row else return true
+      if old_row?.is_dealt() == true or not exercise.is_dealt() { return true }
+      enrollments.all().under(exercise.class_id).keys().all(key => deals.has((id, key.1)))
+    })
+
+    tx.guard_rule("every student has a version", newcomers_are_dealt and classes_are_dealt)
+
     marks_stay = exercises.all_changes(before.exercises, (id, _, exercise) => {
       exercise is not none or answers.count_under(id) == 0
     })
@@ -257,10 +318,11 @@ pub State is saved_state.Stored {
 
     were_offered = answers.all_changes(before.answers, (key, _, answer) => {
       (exercise_id, student_id, _) = key
-      (some(exercise), some(stored)) = (before.exercises.get(exercise_id), answer) else return false
+      given = before.problem_for(exercise_id, student_id) else return false
+      stored = answer else return false
       reader = private_rows.read_as(student_id)
       stored.read(reader) is some(pick)
-        and is_on_offer(exercise.problem, before.picks(reader, exercise_id), pick)
+        and is_on_offer(given, before.picks(reader, exercise_id), pick)
     })
 
     kept_offers = tx.keeps_rule("an answer is one of its step's choices", were_offered)
@@ -309,6 +371,17 @@ fn Round.follows(self, was: Round) -> Bool {
     and @problem == was.problem
     and @picks[..@picks.size - 1] == was.picks
     and is_on_offer(was.problem, was.picks, pick)
+}
+
+// Once she has it, no version has been dealt two times fewer than hers.
+fn State.is_fair_deal(self, exercise_id: Str, student_id: Str, number: Int) -> Bool {
+  exercise = @exercises.get(exercise_id) else return false
+  all = exercise.versions else return false
+  times = List.filled_by(all.size, place => @times_dealt(exercise_id, place + 1))
+  exercise.stage != :draft
+    and @enrollments.has((exercise.class_id, student_id))
+    and times.get(number - 1) is some(hers)
+    and times.all(other => hers <= other + 1)
 }
 
 fn State.is_taught_by(self, class_id: Str, tx: saved_state.Tx) -> Bool {

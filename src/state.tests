@@ -12,7 +12,8 @@ const suggestion = [(0, 7), (1, 4), (3, 1), (8, 6)]
 // where only B has work left, and Di has finished it. Each is as far through the same problem in
 // practice. Ida is enrolled too, as she could be in data that an earlier release saved. Her other
 // class, "nets", is empty. An earlier release also dealt Ed a suggestion to practice on. Two
-// more exercises have two versions each, and one of them is a draft.
+// more exercises have two versions each, and one of them is a draft. The other's first version has
+// been dealt once more than its second, if a student who was removed is counted.
 fn sample_state() -> State {
   var sample = State {}
   sample.classes.insert("os", class_of("ida", "OLD"))
@@ -23,6 +24,10 @@ fn sample_state() -> State {
   sample.exercises.insert("due", Exercise { ..exercise_at(:open), due: Moment.epoch() })
   sample.exercises.insert("varied draft", varied_at(:draft))
   sample.exercises.insert("varied", varied_at(:open))
+  for (student_id, number) in [("ann", 1), ("cy", 2), ("di", 1), ("ida", 2), ("gone", 1)] {
+    sample.deals.insert(("varied", student_id), number)
+  }
+
   answer(edit sample, "open", "ann", 0)
   for (student_id, answered) in [("cy", 2), ("di", 3)] {
     sample.enrollments.insert(("os", student_id), enrollment)
@@ -42,6 +47,11 @@ fn class_of(instructor_id: Str, code: Str = "NEW") -> Class {
 fn exercise_at(stage: Stage, work: Int = 3) -> Exercise {
   given = problem_of(:first_come, [(0, work), (1, 2)])
   Exercise { class_id: "os", title: "Queue", problem: given, due: none, stage }
+}
+
+fn join(edit db: State, student_id: Str, version: Int = 2) {
+  db.enrollments.put(("os", student_id), enrollment)
+  db.deals.put(("varied", student_id), version)
 }
 
 fn answer(edit db: State, exercise_id: Str, student_id: Str, step: Int, pick: Pick = :idle) {
@@ -91,8 +101,8 @@ test "only its instructor can change a class" {
 }
 
 test "a student joins by herself, and only her instructor removes her" {
-  expect is_allowed("bo", db => db.enrollments.put(("os", "bo"), enrollment))
-  expect not is_allowed(each("ann", "ida"), db => db.enrollments.put(("os", "bo"), enrollment))
+  expect is_allowed("bo", db => join(edit db, "bo"))
+  expect not is_allowed(each("ann", "ida"), db => join(edit db, "bo"))
   expect is_allowed("ida", db => db.enrollments.remove(("os", "ann")))
   expect not is_allowed(each("ann", "ivo"), db => db.enrollments.remove(("os", "ann")))
 }
@@ -169,6 +179,36 @@ test "a published exercise keeps its versions, and whether it has any" {
   expect is_allowed("ida", db => db.exercises.put("varied", varied_at(:closed)))
 }
 
+test "a student's version never changes, and only goes with its exercise" {
+  user_id = each("ann", "ida")
+  expect not is_allowed(user_id, db => db.deals.put(("varied", "ann"), 2))
+  expect not is_allowed(user_id, db => db.deals.remove(("varied", "ann")))
+  expect not is_allowed("gone", db => join(edit db, "gone", version: 2))
+  expect is_allowed("gone", db => join(edit db, "gone", version: 1))
+  expect is_allowed("ida", db => {
+    db.exercises.remove("varied")
+    _ = db.deals.remove_range(:under("varied"))
+  })
+}
+
+test "a student gets one of the versions that have been dealt least" {
+  expect not is_allowed("bo", db => join(edit db, "bo", version: each(0, 1, 3)))
+  expect not is_allowed("bo", db => db.deals.put(("varied", "bo"), 2))
+  expect not is_allowed("ann", db => db.deals.put((each("varied draft", "open"), "ann"), 1))
+}
+
+test "every student has a version" {
+  expect not is_allowed("bo", db => db.enrollments.put(("os", "bo"), enrollment))
+  for dealt in 0..=4 {
+    expect (dealt == 4) == is_allowed("ida", db => {
+      db.exercises.put("varied draft", varied_at(:open))
+      for i, student_id in ["ann", "cy", "di", "ida"][..dealt] {
+        db.deals.put(("varied draft", student_id), 1 + i % 2)
+      }
+    })
+  }
+}
+
 test "an exercise that has been answered isn't deleted" {
   expect is_allowed("ida", db => db.exercises.remove("closed"))
   expect not is_allowed("ida", db => db.exercises.remove("open"))
@@ -199,7 +239,7 @@ test "a student answers for herself, in her class, while it's open" {
 
 test "someone with an instructor's view of the solutions doesn't join or answer" {
   (role, rejoined) = (each(Role.instructor, Role.admin), Enrollment { ..enrollment, email: "new" })
-  expect not is_allowed_as(role, "bo", db => db.enrollments.put(("os", "bo"), enrollment))
+  expect not is_allowed_as(role, "bo", db => join(edit db, "bo"))
   expect not is_allowed_as(role, "ann", db => answer(edit db, "open", "ann", 1))
   expect not is_allowed_as(:student, "ida", db => db.enrollments.put(("os", "ida"), rejoined))
   expect not is_allowed_as(:student, "ida", db => answer(edit db, "open", "ida", 0))
@@ -209,6 +249,23 @@ test "an answer is one of its step's choices" {
   expect is_allowed("cy", db => answer(edit db, "open", "cy", 2, each(Pick.run(1), Pick.idle)))
   expect not is_allowed("cy", db => answer(edit db, "open", "cy", 2, :run(each(0, 2))))
   expect not is_allowed("di", db => answer(edit db, "open", "di", 3, each(Pick.run(1), Pick.idle)))
+}
+
+test "with versions, an answer is one of the choices in hers" {
+  // After four steps, A has finished in Ann's version, and B in Cy's.
+  var db = sample_state()
+  for student_id in ["ann", "cy"] {
+    for step in 0..4 { answer(edit db, "varied", student_id, step) }
+  }
+
+  for (student_id, finished) in [("ann", 0), ("cy", 1)] {
+    for place in 0..4 {
+      var after = copy db, tx = saved_state.fake_tx(student_id, Moment.epoch(), Role.student.rank())
+      answer(edit after, "varied", student_id, 4, :run(place))
+      saved_state.run_rules(db, after, edit tx)
+      expect (tx.broken_rule is none) == (place != finished)
+    }
+  }
 }
 
 test "nobody changes someone else's practice" {

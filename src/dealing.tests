@@ -1,0 +1,176 @@
+import calls { Seen }
+import tasks
+import server/scenarios { TestClient, kill, start, stored_rows }
+import /share/problem { Problem }
+import ./account { joined, signed_in }
+import ./attempts
+import ./classes
+import ./classroom { Classroom, answer_all, solution_for }
+import ./coursework
+import ./examples
+import ./exercises
+import ./gradebook
+import ./main { play }
+import ./people
+import ./practice
+import ./results
+import ./tutor/policies { picks_of }
+import ./tutor/versions { four }
+
+with scenarios
+
+fn shown_to(student: TestClient, id: Str) -> Problem {
+  student.send(Server.attempts.mine(id)).board.problem
+}
+
+// How many students have been shown each version, with the least first.
+fn spread(room: Classroom, id: Str, shown: [Problem]) -> List<Int> {
+  room.versions(id).map(version => shown.count(it => it == version)).sorted()
+}
+
+test "each student gets a version that has been dealt least, counting those who were removed" {
+  set_time_limit(3m)
+  play(() => {
+    room = Classroom()
+    first = List.filled_by(18, i => room.enroll("s{i}"))
+    id = room.publish("Four", four(), has_versions: true)
+    var shown = first.map(student => shown_to(student, id))
+    expect spread(room, id, shown) == List.filled(2, 0) + List.filled(18, 1)
+
+    room.ida.send(Server.classes.remove_student(room.id, room.student_id("s0")))
+    for i in 18..20 { shown.push(shown_to(room.enroll("s{i}"), id)) }
+    expect spread(room, id, shown) == List.filled(20, 1)
+
+    for i in 20..25 { shown.push(shown_to(room.enroll("s{i}"), id)) }
+    expect spread(room, id, shown) == List.filled(15, 1) + List.filled(5, 2)
+  })
+}
+
+test "students who join as it's being published each get a different version" {
+  set_time_limit(3m)
+  play(() => {
+    room = Classroom()
+    id = room.draft("Four", four(), has_versions: true)
+    (draft, code) = (room.exercise(id), room.code())
+    students = List.filled_by(4, i => joined("s{i}"))
+    simulate(only: [], () => {
+      replies = tasks.map_index(5, i => if i == 4 {
+        room.ida.post_call(Server.exercises.publish(Seen.of(draft)))
+      } else {
+        students[i].post_call(Server.classes.join(code))
+      })
+
+      expect replies.all(reply => reply.status() == 200)
+      expect spread(room, id, students.map(student => shown_to(student, id)))
+        == List.filled(16, 0) + List.filled(4, 1)
+    })
+  })
+}
+
+// The whole text of the reply or refusal from each route that could have an exercise's numbers.
+fn all_she_is_sent(room: Classroom, student: TestClient, id: Str) -> Text {
+  replies = [
+    student.post_call(Server.attempts.mine(id)),
+    student.post_call(Server.attempts.answer(id, 99, :idle)),
+    student.post_call(Server.coursework.mine(room.id)),
+    student.post_call(Server.classes.list()),
+    student.post_call(Server.classes.students(room.id)),
+    student.post_call(Server.examples.list()),
+    student.post_call(Server.practice.current()),
+    student.post_call(Server.exercises.one(id)),
+    student.post_call(Server.exercises.list(room.id)),
+    student.post_call(Server.exercises.duplicate(id)),
+    student.post_call(Server.results.of_exercise(id)),
+    student.post_call(Server.gradebook.of_class(room.id)),
+  ]
+
+  replies.map(reply => reply.body.utf8_lossy()).join("\n")
+}
+
+fn is_in(sent: Str, given: Problem) -> Bool {
+  sent.contains(
+    given.processes.map(it => "\{\"arrival\":{it.arrival},\"work\":{it.work}}").join(",")
+  )
+}
+
+test "nothing changes a student's version, and she's never sent the pattern or another" {
+  play(() => {
+    (room, admin) = (Classroom(), signed_in("admin"))
+    students = [room.enroll("ann"), room.enroll("bo")]
+    id = room.publish("Four", four(), has_versions: true)
+    (dealt, bo_id) = (students.map(student => shown_to(student, id)), room.student_id("bo"))
+    answer_all(students[0], id, "--")
+
+    var sent = List.filled(2, Text(""))
+    for event in 0..9 {
+      match event {
+        1 => for name in ["ann", "bo"] {
+          room.ida.send(Server.classes.remove_student(room.id, room.student_id(name)))
+        }
+        2 => for student in students { _ = student.send(Server.classes.join(room.code())) }
+        3 => admin.send(Server.people.set_role(bo_id, :instructor))
+        4 => admin.send(Server.people.set_role(bo_id, :student))
+        5 => room.ida.send(Server.exercises.close(id))
+        6 => room.ida.send(Server.exercises.reopen(id))
+        7 => room.ida.send(Server.exercises.publish(Seen.of(room.exercise(id))))
+        8 => {
+          kill()
+          start([])
+        }
+        else => {}
+      }
+
+      for i, student in students { sent[i].add(all_she_is_sent(room, student, id)) }
+    }
+
+    for i, student in students {
+      expect shown_to(student, id) == dealt[i]
+      expect ([four()] + room.versions(id)).filter(given => is_in(sent[i], given)) == [dealt[i]]
+      expect not sent[i].contains(`"version"`)
+    }
+
+    expect students.map(it => it.send(Server.attempts.mine(id)).board.decisions.size) == [2, 0]
+  })
+}
+
+test "one who was promoted, was away or comes after it has closed gets a version too" {
+  play(() => {
+    (room, admin) = (Classroom(), signed_in("admin"))
+    (ann, bo) = (room.enroll("ann"), room.enroll("bo"))
+    admin.send(Server.people.set_role(room.student_id("ann"), :instructor))
+    room.ida.send(Server.classes.remove_student(room.id, room.student_id("bo")))
+    id = room.publish("Four", four(), has_versions: true)
+    _ = room.draft("Later", four(), has_versions: true)
+    expect stored_rows("deals").size == 1
+
+    room.ida.send(Server.exercises.close(id))
+    _ = bo.send(Server.classes.join(room.code()))
+    expect spread(room, id, [ann, bo, room.enroll("cy")].map(student => shown_to(student, id)))
+      == List.filled(17, 0) + List.filled(3, 1)
+
+    room.ida.send(Server.exercises.delete(Seen.of(room.exercise(id))))
+    expect stored_rows("deals").is_empty()
+  })
+}
+
+test "her choices, verdicts and mark come from her version, where others' picks fall short" {
+  play(() => {
+    room = Classroom()
+    (ann, bo) = (room.enroll("ann"), room.enroll("bo"))
+    id = room.publish("Four", four(), has_versions: true)
+    posted = solution_for(ann, id)
+    answer_all(ann, id, posted)
+    expect ann.send(Server.coursework.mine(room.id)).assignments[0].mark.right == 7
+
+    // A pick that he isn't offered is refused, and he idles instead.
+    for step, pick in picks_of(posted) {
+      question = bo.send(Server.attempts.mine(id)).board.question else break
+      is_taken = bo.post_call(Server.attempts.answer(id, step, pick)).status() == 200
+      expect is_taken == question.choices.has(pick)
+      if not is_taken { bo.send(Server.attempts.answer(id, step, :idle)) }
+    }
+
+    mark = bo.send(Server.attempts.mine(id)).board.mark
+    expect mark.right < mark.answered
+  })
+}
