@@ -9,6 +9,7 @@ import ./tutor/diagnosis
 import ./tutor/grading { CommonConfusion, Grade, HardDecision, Paper }
 import ./tutor/habit
 import ./tutor/marking { Step }
+import ./tutor/situations { HardSituation }
 
 pub data StudentResult {
   id: Text,
@@ -19,15 +20,18 @@ pub data StudentResult {
   main_confusion: Confusion?,
 }
 
-// `average` is a percentage, over the attempts that are finished.
+// `average` is a percentage, over the attempts that are finished. If the exercise has versions,
+// `solution` is the pattern's, and `situations` takes the place of `hardest`.
 pub data Results {
   class_id: Text,
   title: Text,
+  has_versions: Bool,
   solution: Board,
   students: List<StudentResult>,
   average: Int?,
   confusions: List<CommonConfusion>,
   hardest: List<HardDecision>,
+  situations: List<HardSituation>,
 }
 
 export query of_exercise(user: User, db: State, id: Text) -> Results {
@@ -69,14 +73,17 @@ export query of_exercise(user: User, db: State, id: Text) -> Results {
     steps += paper.steps
   }
 
+  has_versions = exercise.versions is not none
   Results {
     class_id: exercise.class_id,
     title: exercise.title,
+    has_versions,
     solution: board.solved(exercise.problem),
     average: grading.percent_of(students.map(it => it.grade).filter(grade => grade.mark.is_done)),
     students,
     confusions: grading.common_confusions(blamed),
-    hardest: grading.hardest_decisions(steps, 3),
+    hardest: if has_versions { [] } else { grading.hardest_decisions(steps, 3) },
+    situations: if has_versions { situations.hardest(steps) } else { [] },
   }
 }
 

@@ -1,11 +1,14 @@
+import csv
 import test_tabs { css }
 import server/scenarios { becomes_true }
 import ./account { signed_in }
+import ./attempts
 import ./classes
-import ./classroom { Classroom, answer_all }
+import ./classroom { Classroom, answer_all, solution_for }
 import ./gradebook
 import ./main { play }
 import ./people
+import ./tutor/versions { four }
 
 with scenarios
 
@@ -32,6 +35,7 @@ test "an instructor sees the marks, the confusions and each attempt" with test_t
     expect tab.texts(css("tbody tr > :last-child"))
       == ["5 / 5", "4 / 5", "4 / 5", "1 / 5, unfinished", "Not started"]
     expect tab.has_text(css("tbody tr:nth-child(4)"), "Leaves the CPU idle")
+    expect not tab.is_visible("Version") and not tab.is_visible("The pattern")
 
     tab.click("bo")
     expect tab.is_visible("4 / 5 final mark") and tab.is_visible("Picked B")
@@ -82,5 +86,61 @@ test "a demoted instructor can't read her class's answers until she's promoted a
 
     admin.send(Server.people.set_role(ida_id, :instructor))
     expect room.ida.send(Server.results.of_student(id, ann_id)).board.mark.answered == 2
+  })
+}
+
+test "with versions, the results cover them all together, and list situations" with test_tabs {
+  play(() => {
+    room = Classroom()
+    id = room.publish("Four", four(), has_versions: true)
+    tab = room.ida.open_tab("/exercises/{id}/results")
+    expect tab.is_visible("Nobody has slipped yet.")
+
+    var numbers = List<Text>()
+    for name in ["ann", "bo", "cy"] {
+      student = room.enroll(name)
+      letters = solution_for(student, id)
+      answer_all(student, id, if name == "ann" { copy letters } else { "{letters[..6]}-" })
+      hers = student.send(Server.attempts.mine(id)).board.problem
+      numbers.push("{(room.versions(id).find(hers) else never) + 1}")
+    }
+
+    tab.reload()
+    expect tab.texts(css(".stats dd")) == ["3 of 3", "0", "90%", "1"]
+    expect tab.is_visible("The pattern")
+    expect tab.texts(css(".cpu .bar .sr-only"))
+      == ["A, 0 to 7", "C, 7 to 8", "D, 8 to 11", "B, 11 to 15"]
+    expect tab.texts(css(".confusions summary"))
+      == ["Leaves the CPU idle while work waits 2 students, 2 slips"]
+    expect tab.texts(css(".decisions li")) == ["The CPU is free: 2 of 12 picks were wrong"]
+    expect tab.texts(css("tbody tr > :nth-child(3)")) == numbers
+    expect tab.texts(css("tbody tr > :last-child")) == ["7 / 7", "6 / 7", "6 / 7"]
+
+    tab.click("bo")
+    expect tab.is_visible("bo@example.com · version {numbers[1]}")
+    expect tab.is_visible("6 / 7 final mark")
+    his = room.versions(id)[(numbers[1].to_int() else never) - 1]
+    expect room.ida.send(Server.results.of_student(id, room.student_id("bo"))).board.problem == his
+
+    tab.visit("/teach/{room.id}")
+    tab.click("Marks")
+    tab.click("Download CSV")
+    expect csv.rows(tab.downloads()[0].text(), ',').map(row => row.join("|")) == [
+      "Student|Email|Total %|Four|Four (out of)|Four (worth)",
+      "ann|ann@example.com|100|7|7|7",
+      "bo|bo@example.com|86|6|7|7",
+      "cy|cy@example.com|86|6|7|7",
+    ]
+
+    room.ida.send(Server.classes.remove_student(room.id, room.student_id("cy")))
+    tab.visit("/exercises/{id}/results")
+    expect tab.texts(css(".decisions li")) == ["The CPU is free: 1 of 8 picks were wrong"]
+
+    // An unfinished attempt counts too.
+    di = room.enroll("di")
+    letters = solution_for(di, id)
+    answer_all(di, id, if letters.starts_with("-") { "--" } else { "-" })
+    tab.reload()
+    expect tab.texts(css(".decisions li")) == ["The CPU is free: 2 of 9 picks were wrong"]
   })
 }

@@ -3,6 +3,7 @@ import fields
 import extra/data_table
 import ../../../src/results { StudentResult }
 import ../../../src/tutor/grading { HardDecision }
+import ../../../src/tutor/situations { HardSituation }
 import ../decisions { SolutionCard, policy_name }
 import ../layout { BackLink, Shell }
 import ../studying/workbench { Workbench }
@@ -34,15 +35,34 @@ view ResultsScreen(id: Text) at "/exercises/{id}/results" in Shell {
     </div>
     <div><dt>"Full marks"</dt><dd>"{@grades.count(it => it.mark.right == it.out_of)}"</dd></div>
   </dl>
-  <SolutionCard board={@report.solution}/>
+  if @report.has_versions {
+    <section>
+      <header>
+        <hgroup>
+          <h2>"The pattern"</h2>
+          <p>"Nobody was dealt these numbers. Each student has a version of them."</p>
+        </hgroup>
+      </header>
+      <SolutionCard board={@report.solution}/>
+    </section>
+  } else {
+    <SolutionCard board={@report.solution}/>
+  }
   <div class="columns">
     <section>
       <h2>"Common confusions"</h2>
       <CommonConfusions confusions={@report.confusions} class_size={@grades.size}/>
     </section>
-    <section><h2>"Hardest decisions"</h2><HardestDecisions hardest={@report.hardest}/></section>
+    <section>
+      <h2>"Hardest decisions"</h2>
+      if @report.situations.is_empty() {
+        <HardestDecisions hardest={@report.hardest}/>
+      } else {
+        <HardestSituations hardest={@report.situations}/>
+      }
+    </section>
   </div>
-  <section><h2>"Marks"</h2><StudentTable exercise_id={id} students={@report.students}/></section>
+  <section><h2>"Marks"</h2><StudentTable exercise_id={id} students={@report.students} has_versions={@report.has_versions}/></section>
 }
 
 view HardestDecisions(hardest: [HardDecision]) {
@@ -62,8 +82,16 @@ view HardestDecisions(hardest: [HardDecision]) {
   </ol>
 }
 
+view HardestSituations(hardest: [HardSituation]) {
+  <ol class="list decisions">
+    for hard in hardest {
+      <li><b>"{hard.situation.title}: {hard.wrong} of {hard.picks} picks were wrong"</b></li>
+    }
+  </ol>
+}
+
 // `share` is only for sorting, and `place` is the student's in the list.
-data Row { place: Size, id: Text, name: Text, email: Text, share: F64, confusion: Text }
+data Row { place: Size, id: Text, name: Text, email: Text, version: Int?, share: F64, confusion: Text }
 Row is fields.Fields
 
 fn Row.new(place: Size, student: StudentResult) -> Row {
@@ -72,19 +100,21 @@ fn Row.new(place: Size, student: StudentResult) -> Row {
     id: student.id,
     name: student.name,
     email: student.email,
+    version: student.version,
     share: F64(student.grade.mark.right) / F64(student.grade.out_of),
     confusion: student.main_confusion?.title else "",
   }
 }
 
-view StudentTable(exercise_id: Str, students: [StudentResult]) {
+view StudentTable(exercise_id: Str, students: [StudentResult], has_versions: Bool) {
   live rows = List.filled_by(students.size, place => Row(place, students[place]))
   live columns = [
     data_table.column("name", "Student"),
     data_table.column("email", "Email"),
+    data_table.column("version", "Version"),
     data_table.column("confusion", "Main confusion"),
     data_table.column("share", "Mark", searchable: false),
-  ]
+  ].filter(column => has_versions or column.field != "version")
   live table = data_table.table(@rows, row => row.id, @columns, default_sort: "name")
 
   <data_table.DataTable table={@table} label="Marks" empty="Nobody has joined this class yet.">
@@ -94,6 +124,7 @@ view StudentTable(exercise_id: Str, students: [StudentResult]) {
           {row.name}
         </a>
         "email" => "{row.email}"
+        "version" => if row.version is some(number) { "{number}" }
         "confusion" => "{row.confusion}"
         else => if students.get(row.place) is some(student) { <GradeChip grade={student.grade}/> }
       }
@@ -108,6 +139,9 @@ view ReviewScreen(id: Text, student_id: Text) at "/exercises/{id}/results/{stude
   <Workbench board={@review.board} may_answer={false} on.answer={}>
     <BackLink href="/exercises/{id}/results" label={@review.title}/>
     <h1>{@review.student}</h1>
-    <p>{@review.email}</p>
+    <p>
+      {@review.email}
+      if @review.version is some(number) { " · version {number}" }
+    </p>
   </Workbench>
 }
