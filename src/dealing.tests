@@ -1,5 +1,6 @@
 import calls { Seen }
 import tasks
+import test_tabs { css }
 import server/scenarios { TestClient, kill, start, stored_rows }
 import /share/problem { Problem }
 import ./account { joined, signed_in }
@@ -172,5 +173,24 @@ test "her choices, verdicts and mark come from her version, where others' picks 
 
     mark = bo.send(Server.attempts.mine(id)).board.mark
     expect mark.right < mark.answered
+  })
+}
+
+test "her screen has her own numbers, and says that her classmates' may differ" with test_tabs {
+  play(() => {
+    room = Classroom()
+    (ann, id) = (room.enroll("ann"), room.publish("Four", four(), has_versions: true))
+    notice = "Your classmates' numbers may differ from yours."
+    tab = ann.open_tab("/exercises/{id}")
+    expect tab.is_visible(notice)
+    for place, process in shown_to(ann, id).processes {
+      expect tab.attribute(css(".lane.process-{place} .arrival"), "data-tip")
+        == "{problem.letter(place)} arrives at {process.arrival}"
+    }
+
+    tab.visit("/exercises/{id}/versions")
+    expect tab.has_text(css("h1"), "You have no such exercise")
+    tab.visit("/exercises/{room.publish("Same", four())}")
+    expect tab.is_visible("Same") and not tab.is_visible(notice)
   })
 }

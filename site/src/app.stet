@@ -15,6 +15,7 @@ import ./studying/exercise_screen
 import ./studying/coursework_screen
 import ./studying/practice_screen
 import ./teaching/results_screens
+import ./teaching/versions_screen
 
 // The page's settings, which an ordinary app leaves as they are.
 const config = site.Config {}

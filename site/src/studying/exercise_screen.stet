@@ -22,5 +22,6 @@ view ExerciseScreen(id: Text) at "/exercises/{id}" in Shell {
     } else if @attempt.due is some(due) {
       <p>"Due {locale.date_time(due)}"</p>
     }
+    if @attempt.has_versions { <p>"Your classmates' numbers may differ from yours."</p> }
   </Workbench>
 }

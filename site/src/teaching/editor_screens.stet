@@ -71,6 +71,15 @@ view Editor(edit details: Draft<Details>, class_id: Str, is_draft: Bool) {
     }
     <fieldset class="stack" disabled={not is_draft}>
       <ProblemFields given={edit @details.problem}/>
+      <div>
+        <label>
+          <input type="checkbox" aria-describedby="versions-hint" checked={edit @details.has_versions}/>
+          "Different numbers for each student"
+        </label>
+        <small id="versions-hint" class="muted">
+          "Saving makes up to 20 versions of this pattern. Each student is dealt one, and nobody gets the pattern itself."
+        </small>
+      </div>
     </fieldset>
     <div class="row">
       <button class="primary">

@@ -25,7 +25,8 @@ view ExerciseRow(exercise: SetExercise) {
   live decision = calls.deciding_on(exercise)
 
   fn publish() {
-    detail = "Students can start at once, and its policy and processes can't be changed afterward."
+    fixed = if exercise.details.has_versions { "policy, processes and versions" } else { "policy and processes" }
+    detail = "Students can start at once, and its {fixed} can't be changed afterward."
     if await dialog.confirm("Publish {@title}?", detail, accept: "Publish") {
       await Server.exercises.publish(@decision.seen)
     }
@@ -44,6 +45,10 @@ view ExerciseRow(exercise: SetExercise) {
       <a href="/exercises/{exercise.id}/{screen}">{@title}</a>
       <ExerciseFacts given={exercise.details.problem} due={exercise.details.due}/>
     </div>
+    if exercise.versions is some(all) {
+      count = all.size.with_noun("version", "versions")
+      <a href="/exercises/{exercise.id}/versions" aria-label="{count} of {@title}">{count}</a>
+    }
     <StageBadge stage={exercise.stage}/>
     if exercise.stage == :draft {
       <button class="small" aria-label="Publish {@title}" on.click={await publish()}>

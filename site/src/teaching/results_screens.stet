@@ -42,6 +42,7 @@ view ResultsScreen(id: Text) at "/exercises/{id}/results" in Shell {
           <h2>"The pattern"</h2>
           <p>"Nobody was dealt these numbers. Each student has a version of them."</p>
         </hgroup>
+        <a class="button" href="/exercises/{id}/versions">"See the versions"</a>
       </header>
       <SolutionCard board={@report.solution}/>
     </section>
