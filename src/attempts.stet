@@ -57,7 +57,8 @@ export mutation answer(user: User, edit db: State, now: Now, id: Text, step: Int
     if is_student and set.stage_at(now) == :open {
       earlier = access.saved_picks(old db, id, user.id)
       (old db).problem_for(id, user.id) is some(hers)
-        and succeeds == (step == earlier.size and marking.reached(Machine(hers), earlier).offers(pick))
+        and succeeds
+          == (step == earlier.size and marking.reached(Machine(hers), earlier).offers(pick))
     }
   }
 

@@ -142,6 +142,8 @@ pub spec fn reached(start: Machine, picks: [Pick]) -> Machine {
 }
 
 pub spec fn slips_in(start: Machine, picks: [Pick]) -> Int {
+  claim result >= 0
+
   pick = picks.last() else return 0
   earlier = picks[..picks.size - 1]
   slips_in(start, earlier) + if policies.allows(reached(start, earlier), pick) { 0 } else { 1 }

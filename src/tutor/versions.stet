@@ -1,6 +1,6 @@
 // What makes problems fit to be the versions of an instructor's pattern.
 import /share/confusion { Confusion }
-import /share/problem { Pick, Problem, Process }
+import /share/problem { Pick, Policy, Problem, Process }
 import ./diagnosis
 import ./generator
 import ./machine { Machine }
@@ -94,15 +94,27 @@ fn have_same_numbers(one: [Process], other: [Process]) -> Bool {
 fn share_a_solution(one: Machine, other: Machine) -> Bool {
   claim terminates
   decreases one.still_to_come()
+  claim result or every picks: List<Pick> {
+    not (finishes_cleanly(one, picks) and finishes_cleanly(other, picks))
+  }
 
   if one.is_done() or other.is_done() { return true }
 
-  // allow(deep-input): there's one call for each decision, and a timeline lasts at most 210 units.
-  one.choices().any(pick => {
-    policies.allows(one, pick)
-      and policies.allows(other, pick)
-      and share_a_solution(one.after(pick), other.after(pick))
-  })
+  choices = one.choices()
+  for done, pick in choices {
+    invariant every picks: List<Pick> {
+      if picks.first() is some(first) and choices[..done].has(first) {
+        not (finishes_cleanly(one, picks) and finishes_cleanly(other, picks))
+      }
+    }
+
+    if not (policies.allows(one, pick) and policies.allows(other, pick)) { continue }
+
+    // allow(deep-input): there's one call for each decision, and a timeline lasts at most 210 units.
+    if share_a_solution(one.after(pick), other.after(pick)) { return true }
+  }
+
+  false
 }
 
 // ## What's proved about versions
@@ -118,11 +130,62 @@ pub spec fn is_like(pattern: Problem, version: Problem) -> Bool {
     and version.quantum == pattern.quantum
     and version.processes.size == pattern.processes.size
     and marking.decisions_from(Machine(version)) == marking.decisions_from(Machine(pattern))
-    and (every cause in diagnosis.revealed_by(pattern) {
-      diagnosis.revealed_by(version).has(cause)
-    })
+    and (every cause in diagnosis.revealed_by(pattern) { diagnosis.reveals(version, cause) })
     and every process in version.processes {
       (any other in pattern.processes { process.arrival <= other.arrival + 3 })
         and any other in pattern.processes { process.work <= other.work + 3 }
     }
+}
+
+// From `cpu` on, every pick is right, and they take it to the end.
+spec fn finishes_cleanly(cpu: Machine, picks: [Pick]) -> Bool {
+  pick = picks.first() else return cpu.is_done()
+  policies.allows(cpu, pick) and finishes_cleanly(cpu.after(pick), picks[1..])
+}
+
+// Marking looks at a list of picks from its end, and the search from its beginning.
+proof fn no_slips_finish_cleanly(start: Machine, picks: [Pick], from: Size) {
+  require from <= picks.size and marking.slips_in(start, picks[..from]) == 0
+  require finishes_cleanly(marking.reached(start, picks[..from]), picks[from..])
+  claim finishes_cleanly(start, picks)
+
+  if from > 0 { no_slips_finish_cleanly(start, picks, from - 1) }
+}
+
+// grading.Paper proves that just these attempts get them.
+spec fn earns_full_marks(given: Problem, picks: [Pick]) -> Bool {
+  marking.slips_in(Machine(given), picks) == 0 and marking.reached(Machine(given), picks).is_done()
+}
+
+// Picks that are posted for the pattern, or for one version, fall short in every other version.
+pub proof fn full_marks_cant_be_passed_on(
+  pattern: Problem,
+  all: [Problem],
+  picks: List<Pick>,
+  at: Size,
+  other: Problem,
+) {
+  require are_versions_of(pattern, all) and at < all.size
+  require other == pattern or all[..at].has(other)
+  claim not (earns_full_marks(all[at], picks) and earns_full_marks(other, picks))
+
+  if earns_full_marks(all[at], picks) and earns_full_marks(other, picks) {
+    no_slips_finish_cleanly(Machine(all[at]), picks, picks.size)
+    no_slips_finish_cleanly(Machine(other), picks, picks.size)
+  }
+}
+
+// In any order of the letters, a version's numbers aren't any whose solution a student can see.
+pub proof fn numbers_arent_repeated(pattern: Problem, all: [Problem], policy: Policy, seed: Int) {
+  require are_versions_of(pattern, all)
+  claim all.size <= 20
+  claim every at, version in all {
+    not is_permutation(pattern.processes, version.processes)
+      and not is_permutation(version.processes, worked_example.processes)
+      and every other in all[..at] { not is_permutation(other.processes, version.processes) }
+  }
+
+  claim if generator.revealing_problem(:practice, policy, seed) returns dealt {
+    every version in all { not is_permutation(version.processes, dealt.processes) }
+  }
 }

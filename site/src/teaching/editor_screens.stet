@@ -73,7 +73,11 @@ view Editor(edit details: Draft<Details>, class_id: Str, is_draft: Bool) {
       <ProblemFields given={edit @details.problem}/>
       <div>
         <label>
-          <input type="checkbox" aria-describedby="versions-hint" checked={edit @details.has_versions}/>
+          <input
+            type="checkbox"
+            aria-describedby="versions-hint"
+            checked={edit @details.has_versions}
+          />
           "Different numbers for each student"
         </label>
         <small id="versions-hint" class="muted">

@@ -25,7 +25,12 @@ view ExerciseRow(exercise: SetExercise) {
   live decision = calls.deciding_on(exercise)
 
   fn publish() {
-    fixed = if exercise.details.has_versions { "policy, processes and versions" } else { "policy and processes" }
+    fixed = if exercise.details.has_versions {
+      "policy, processes and versions"
+    } else {
+      "policy and processes"
+    }
+
     detail = "Students can start at once, and its {fixed} can't be changed afterward."
     if await dialog.confirm("Publish {@title}?", detail, accept: "Publish") {
       await Server.exercises.publish(@decision.seen)

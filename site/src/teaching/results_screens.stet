@@ -63,7 +63,10 @@ view ResultsScreen(id: Text) at "/exercises/{id}/results" in Shell {
       }
     </section>
   </div>
-  <section><h2>"Marks"</h2><StudentTable exercise_id={id} students={@report.students} has_versions={@report.has_versions}/></section>
+  <section>
+    <h2>"Marks"</h2>
+    <StudentTable exercise_id={id} students={@report.students} has_versions={@report.has_versions}/>
+  </section>
 }
 
 view HardestDecisions(hardest: [HardDecision]) {
@@ -92,7 +95,16 @@ view HardestSituations(hardest: [HardSituation]) {
 }
 
 // `share` is only for sorting, and `place` is the student's in the list.
-data Row { place: Size, id: Text, name: Text, email: Text, version: Int?, share: F64, confusion: Text }
+data Row {
+  place: Size,
+  id: Text,
+  name: Text,
+  email: Text,
+  version: Int?,
+  share: F64,
+  confusion: Text,
+}
+
 Row is fields.Fields
 
 fn Row.new(place: Size, student: StudentResult) -> Row {
