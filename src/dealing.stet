@@ -3,13 +3,21 @@ import ./state { Exercise, State }
 
 pub fn deal_to_class(edit db: State, exercise_id: Str, exercise: Exercise) {
   all = exercise.versions else return
-  for (_, student_id) in db.enrollments.all().under(exercise.class_id).keys() {
+  roster = db.enrollments.all().under(exercise.class_id).keys()
+  for done, (_, student_id) in roster {
+    invariant every key in roster[..done] { db.deals.row((exercise_id, key.1)) is not none }
+
     deal(edit db, exercise_id, all.size, student_id)
   }
 }
 
 pub fn deal_to_student(edit db: State, class_id: Str, student_id: Str) {
-  for (exercise_id, exercise) in db.exercises.all_with_key(it => it.class, class_id).to_list() {
+  set = db.exercises.all_with_key(it => it.class, class_id).to_list()
+  for done, (exercise_id, exercise) in set {
+    invariant every (id, earlier) in set[..done] {
+      not earlier.is_dealt() or db.deals.row((id, student_id)) is not none
+    }
+
     if exercise.stage != :draft and exercise.versions is some(all) {
       deal(edit db, exercise_id, all.size, student_id)
     }
@@ -18,6 +26,14 @@ pub fn deal_to_student(edit db: State, class_id: Str, student_id: Str) {
 
 // One who comes back keeps the version that she had.
 fn deal(edit db: State, exercise_id: Str, versions: Size, student_id: Str) {
+  claim if not (old db).deals.has((exercise_id, student_id)) {
+    db.deals.row((exercise_id, student_id)) is some(hers)
+      and 1 <= hers <= versions
+      and every other in 1..=versions {
+        (old db).times_dealt(exercise_id, hers) <= (old db).times_dealt(exercise_id, other)
+      }
+  }
+
   if db.deals.has((exercise_id, student_id)) { return }
   times = List.filled_by(versions, place => db.times_dealt(exercise_id, place + 1))
   places = least_dealt(times)

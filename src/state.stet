@@ -268,7 +268,9 @@ pub State is saved_state.Stored {
       enrollments.all().under(exercise.class_id).keys().all(key => deals.has((id, key.1)))
     })
 
-    tx.guard_rule("every student has a version", newcomers_are_dealt and classes_are_dealt)
+    kept_dealing =
+      tx.keeps_rule("every student has a version", newcomers_are_dealt and classes_are_dealt)
+    proved require kept_dealing
 
     marks_stay = exercises.all_changes(before.exercises, (id, _, exercise) => {
       exercise is not none or answers.count_under(id) == 0
