@@ -6,6 +6,7 @@ import ./classroom { Classroom, answer_all, shortest_first }
 import ./exercises { Details }
 import ./main { play }
 import ./people { invited }
+import ./tutor/versions { four }
 import ./attempts
 import ./practice
 import ./classes
@@ -104,6 +105,7 @@ fn set_up_users(name: Str) -> Customer {
   id = room.publish("Exercise of {name}")
   _ = room.draft("Draft of {name}")
   answer_all(student, id, "AB")
+  answer_all(student, room.publish("Versions of {name}", four(), has_versions: true), "-")
   student.send(Server.practice.start(:first_come))
   student.send(Server.practice.answer(1, 0, :idle))
 

@@ -1,3 +1,4 @@
+import tasks
 import server/scenarios { wait }
 import ./account { signed_in }
 import ./attempts
@@ -161,5 +162,33 @@ test "with fewer than two versions, publishing is refused with advice" {
     for name in ["ann", "bo"] {
       expect room.enroll(name).send(Server.attempts.mine(id)).board.problem == pattern
     }
+  })
+}
+
+test "if a new pattern races the draft's publishing, one wins, and the versions are its own" {
+  set_time_limit(3m)
+  play(() => {
+    room = Classroom()
+    (ann, id) = (room.enroll("ann"), room.draft("Four", four(), has_versions: true))
+    shown = room.exercise(id)
+    var wanted = copy shown.details
+    wanted.problem.policy = :shortest_remaining
+    simulate(only: [], () => {
+      replies = tasks.map_index(2, i => if i == 0 {
+        room.ida.post_call(Server.exercises.update(id, Edit.of(shown.details, wanted)))
+      } else {
+        room.ida.post_call(Server.exercises.publish(Seen.of(shown)))
+      })
+
+      (statuses, saved) = (replies.map(reply => reply.status()), room.exercise(id))
+      if saved.stage == :draft {
+        expect statuses == [200, 400] and replies[1].contains("changed_elsewhere")
+        expect saved.details == wanted
+        expect_versions_of(wanted.problem, room.versions(id))
+      } else {
+        expect statuses == [400, 200] and saved == SetExercise { ..shown, stage: :open }
+        expect room.versions(id).has(ann.send(Server.attempts.mine(id)).board.problem)
+      }
+    })
   })
 }
