@@ -21,11 +21,14 @@ pub fn draw(given: Problem, seed: Int, rounds: Int = max_rounds) -> List<Problem
   var rng = random.new(seed), found = List<Problem>()
   var starts: List<Problem> = [copy given]
   for _ in 0..rounds {
-    var alike = copy found
+    var alike = List<Problem>()
     for _ in 0..steps_per_round / (pattern.steps + 20) {
       tried = vary(starts[rng.below(starts.size)], given, edit rng)
       if pattern.is_like(tried) { alike.push(tried) }
     }
+
+    // These come last, so that one which stands in the way of two others can be replaced.
+    alike += found
 
     // Each side of a tie uses up a list of picks that another version could have had.
     ranked = alike.map(it => (ways_through(it), copy it)).sorted_by(it => it.0)

@@ -73,6 +73,12 @@ test "a pattern that allows just one version gets it" {
   expect draw(pattern, 0, rounds: 5).map(it => solutions_of(it)) == [[policies.picks_of("BBA")]]
 }
 
+test "an early find doesn't stand in the way of the only two versions that fit together" {
+  set_time_limit(3m)
+  pattern = problem_of(:round_robin, [(0, 7), (0, 3)], quantum: 1)
+  expect draw(pattern, each(0..8), rounds: 30).size == 2
+}
+
 test "at least 95 of 100 suggestions get 20 versions" {
   set_time_limit(3m)
   var full = 0
