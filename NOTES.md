@@ -49,7 +49,7 @@ Versions, in an exercise with "Different numbers for each student":
 - An exercise has one worth for the whole class: the number of steps in the solution that the editor shows. A student earns that worth times her right picks, divided by what her attempt is out of, to the nearest hundredth of a mark. Her total is all that she has earned, as a percentage of the worth of every published exercise, to the nearest percent. In both roundings, halves go up.
 - An exercise's average is the share that those who finished got right of all their steps, to the nearest percent, with halves going up.
 - An exercise has up to 20 versions. None has an arrival more than 3 after the pattern's latest, or work more than 3 above its largest. They're found by a random search of limited length, so a pattern that allows very few may get fewer than it could.
-- A draft gets new versions when its pattern changes or the setting is turned on, and loses them when it's turned off. A duplicate draws its own.
+- A draft gets new versions when its pattern changes or the setting is turned on, and loses them when it's turned off. A duplicate draws its own. Publishing is refused if they've changed since the screen showed the draft.
 - Two versions don't count as different if a full-marks attempt at one is just the beginning of one at the other, since the longer list would serve both.
 - Which of the least dealt versions a student gets is left to chance, and she isn't told its number. One who has been promoted is dealt a version too, and so is one who joins after the exercise has closed.
 - With versions, the hardest decisions are situations. Each answered step counts under the first that fits: nothing is ready, the CPU is free, a turn ends, or a process arrives while another runs. Each that has a slip gets a row, with the most wrong picks first, and equal rows in that order.

@@ -3,18 +3,19 @@
 A tutor for CPU scheduling, written in Stet. A student picks what runs at each decision and watches the timeline grow. When she slips, she's told why, and which rule she seems to be following instead. It has four policies (first come first served, shortest job first, shortest remaining time first and round robin) and knows twelve confusions.
 
 - **Students** join a class by its code, do its exercises, read a worked example of each policy, and practice in private on made-up problems.
-- **Instructors** write exercises beside a live solution that says which confusions they can reveal. They see the class's marks, common confusions and hardest decisions, open any attempt, and download the marks.
+- **Instructors** write exercises beside a live solution that says which confusions they can reveal, and can have each student dealt her own version of one. They see the class's marks, common confusions and hardest decisions, open any attempt, and download the marks.
 
 ## Before you count the marks
 The app can't keep a solution from a student who gets it in one of these ways.
 - **A second account or a classmate can give an exercise's solution away.** Anyone with a class's code may join it, click through an exercise, and be shown each step's solution.
+- **"Different numbers for each student" makes that harder, but not impossible.** A classmate with the same version, or enough extra accounts, can still give a solution away. There are at most 20 versions, so a larger class shares them. Picks for another version never earn full marks, but may earn some.
 - **An instructor may set a problem that's solved elsewhere.** Nothing stops her from setting a worked example, a duplicate or any numbers that she types, even ones that practice can deal. Practice only stays clear of what Suggest makes, and changing a suggestion's numbers can undo that.
 
 ## Starting it
 
     ADMIN_EMAIL=you@example.com ADMIN_PASSWORD=a-long-password stet run --watch
 
-Open http://127.0.0.1:8081, sign in, and create a class. Students create their own accounts, with a mailed code that `stet run` prints. On the People screen, an admin invites instructors and gives roles. Any admin can demote or disable another. The server also starts with no settings, but then has no admin. `stet run --watch` and the tests need Node 22.15 or later, one script needs Python 3, and the tests of a phone's screen need Chromium.
+Open http://127.0.0.1:8081, sign in, and create a class. Students create their own accounts, with a mailed code that `stet run` prints. On the People screen, an admin invites instructors and gives roles. Any admin can demote or disable another. The server also starts with no settings, but then has no admin. `stet run --watch` and the tests need Node 22.15 or later, three scripts need Python 3, and the tests of a phone's screen need Chromium.
 
     stet prove --thorough && stet test --thorough --scripts    # checks everything
 
@@ -30,10 +31,23 @@ The proofs are about calls that return, and they trust Stet's store and its sign
 **Marks**
 - A grade is the number of right picks, out of the steps answered plus those that the corrections would still take. Full marks go to just the finished attempts with no slip.
 - A slip costs exactly one mark, compared with picking the correction. It changes neither the rest of the timeline nor what the grade is out of. The other side of a tie can change both, as NOTES.md says.
-- Each grade that the server sends for the gradebook or an exercise's results is that of its student's saved picks. An exercise's average is right to the nearest percent, with halves rounded up.
-- An exercise is worth as many marks as the editor's solution has steps, and each total is made from those worths and her grades, and rounded, as NOTES.md says.
+- Each grade that the server sends for the gradebook or an exercise's results is that of its student's saved picks, on her own version if there are any. An exercise's average is right to the nearest percent, with halves rounded up.
+- An exercise is worth as many marks as the editor's solution has steps, which is the pattern's if it has versions, and each total is made from those worths and her grades, and rounded, as NOTES.md says.
 - Nobody's total is below that of a classmate who got no larger a share of her steps right in any exercise. So full marks add the same for everyone, whichever way the ties went, and an attempt with a slip never adds more.
 - The gradebook has just the class's students and its published exercises. That a student's coursework and an exercise's results leave nothing out is only tested, and so is putting the grades, worths and totals on the screen and in the CSV file.
+
+**Versions**
+- No mutation can save versions that break these rules:
+  - There are at most 20. Each has its pattern's policy, quantum, number of processes and number of steps, and no arrival or work more than 3 beyond the pattern's largest.
+  - Each reveals all that the pattern reveals, by the editor's test of that, which is itself only tested.
+  - No list of picks earns full marks in two of them, or in one and the pattern, whichever way the ties go.
+  - In any order of the letters, none has the numbers of the pattern, another version, the worked example or a round that practice can start.
+- No mutation can publish fewer than two versions, or change a published exercise's versions or whether it has any.
+- No mutation can publish versions or enroll a student without every student of the class having one. Nor can one change a student's version, or remove it while its exercise exists.
+- A student's board, her coursework, the choices that she may pick from, and the attempt that her instructor opens all come from her version. Her row in the results has its number.
+- The function that deals gives her a version that has been dealt the fewest times.
+
+That the search finds enough versions, and within five seconds, is only tested. So is keeping them when only the title or due date changes, and drawing new ones for a duplicate.
 
 **Confusions**
 - A slip's causes are just those of its policy's confusions that would have made it, as src/tutor/evidence.stet defines them. If it has any, it's blamed once, on one that's as likely as the rest. A right pick is never blamed.
@@ -51,22 +65,23 @@ These rules cover each change. Rows that were saved earlier aren't checked again
 
 **Who sees what**
 - For a student's attempt, coursework or practice, the server only consults the policy about steps that she has answered, whether it replies or refuses, and whether the exercise is open or closed. Her board has those steps, stops its clock at the next, and lists the choices by letter.
-- Any other route that solves a problem only does so for an instructor, apart from the fixed worked examples and making up a problem. A new route can't use the tutor's solutions until src/main.stet lists it. A hint that's worked out without the tutor, such as in a question's wording, is only tested for.
+- Any other route that solves a problem only does so for an instructor, apart from the fixed worked examples and making up a problem or its versions. A new route can't use the tutor's solutions until src/main.stet lists it. A hint that's worked out without the tutor, such as in a question's wording, is only tested for.
 - No mutation can start a round of practice with arrivals and amounts of work that Suggest can make, in any order of the letters, and under any policy or quantum.
 - Routes read saved answers through one function, which refuses everyone but their student and the class's instructor, while she still is one. Another reads practice, for its owner alone. Other code on the server could still count answers or test a guess at one, so it's only tested that no reply does.
 
 ## What's checked at run time
-Every rule about saved data is checked again on each change, which saves nothing if it breaks one. That only an admin can set someone else's name is checked in that way alone.
+Every rule about saved data is checked again on each change, which saves nothing if it breaks one. Two are checked in that way alone: only an admin can set someone else's name, and every deal is to a student of the class, in a published exercise, and keeps its versions evenly dealt.
 
 ## What's only tested
 Besides the parts named above:
-- The explanations, the length of a board's time axis, the hardest decisions, a student's main confusion, and which confusions an exercise can reveal.
+- The explanations, the length of a board's time axis, the hardest decisions and situations, a student's main confusion, and which confusions an exercise can reveal.
 - That a made-up problem reveals all of its policy's confusions, that practice problems are about as small and as varied as suggestions, and that Suggest makes what it always has.
-- That no reply gives away a draft, another class or the fact that someone has answered.
+- That no reply gives away a draft, another class or the fact that someone has answered, and that nothing else that's sent to a student has the pattern, another version or who shares hers.
+- That data from before there were versions opens as it was. test/samples/ has some that the older server saved.
 - A class's code, accounts and all of the page, including stale screens, races, lost replies and restarts. That each verdict is in view is tested in Chromium, on a screen of 390 by 800.
 
 ## Finding your way
-NOTES.md has the rules. src/tutor/ is the scheduling, marking and diagnosis, as pure functions. Its timeline.stet and evidence.stet are only for proofs. src/state.stet has the saved data and its rules, src/access.stet says who sees what, and the rest of src/ is what the screens in site/src/ call.
+NOTES.md has the rules. src/tutor/ is the scheduling, marking and diagnosis, as pure functions. Its timeline.stet and evidence.stet are only for proofs. Its version_search.stet proposes versions, versions.stet decides which will do, and src/dealing.stet deals them. src/state.stet has the saved data and its rules, src/access.stet says who sees what, and the rest of src/ is what the screens in site/src/ call.
 
 The page uses Stet's look, data tables, tabs, menus, dialogs, toasts, tooltips and shortcuts. It leaves out two parts that might fit. The editor's dozen numbers are plain fields and not data_table's grid, so that they're one draft with the rest of the form. The timeline isn't zoomable, so that its whole length fits as it grows, and a bar's tooltip has its times.
 
