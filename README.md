@@ -43,7 +43,7 @@ The proofs are about calls that return, and they trust Stet's store and its sign
   - No list of picks earns full marks in two of them, or in one and the pattern, whichever way the ties go.
   - In any order of the letters, none has the numbers of the pattern, another version, the worked example or a round that practice can start.
 - No mutation can publish fewer than two versions, or change a published exercise's versions or whether it has any.
-- No mutation can publish versions or enroll a student without every student of the class having one. Nor can one change a student's version, or remove it while its exercise exists.
+- No mutation can publish versions without dealing one to every student of the class, or enroll a student without hers in each published exercise that has them. Nor can one change a student's version, or remove it while its exercise exists.
 - A student's board, her coursework, the choices that she may pick from, and the attempt that her instructor opens all come from her version. Her row in the results has its number.
 - The function that deals gives her a version that has been dealt the fewest times.
 
