@@ -1,7 +1,7 @@
 # Notes
 
 ## Open questions
-There are none.
+- **Should round-robin exercises that were published before newcomers went first change too?** The ticket doesn't say, so they keep the old order in their solutions and corrections, even for a student who hasn't begun. The new order would replay saved picks on a timeline that their students never saw, change worths and totals, and give an exercise's versions different numbers of steps. A duplicate has the new order.
 
 ## Rules that must always hold
 
@@ -17,6 +17,7 @@ Marking:
 - Full marks in an exercise add the same to every student's total, whichever way her ties went, and an attempt with a slip never adds more.
 - Nothing on a timeline runs before it has arrived or after it has finished, and the CPU is never idle while something is ready.
 - A confusion is only blamed for a wrong pick that it would have made.
+- A published exercise, and a round of practice that has a pick, keep the order in which the app settles their ties. So a new order changes no timeline, mark, worth or total.
 
 Answering:
 - A student isn't shown a step's solution until she has answered it.
@@ -30,16 +31,18 @@ Answering:
 Versions, in an exercise with "Different numbers for each student":
 - A student's version never changes, and she's shown and marked on that one alone. Nothing that she's sent has the pattern, another version, or who shares hers.
 - No list of picks earns full marks in two versions, or in a version and the pattern, whichever way the ties go.
-- Every version has the pattern's policy, quantum, number of processes and number of steps, and reveals all that the pattern reveals.
+- Every version has the pattern's policy, quantum, order at ties, number of processes and number of steps, and reveals all that the pattern reveals.
 - In any order of the letters, no version has the arrivals and amounts of work of the pattern, another version, a worked example or anything that practice can deal.
 - Publishing takes at least two versions, and fixes the setting and those versions.
 - Every student is dealt a version when it's published or she joins. It's one of those that have been dealt the fewest times, counting students who were removed.
 
 ## Other rules
 - There's a decision at time 0, at every arrival, when a process finishes, and when a turn ends while another process is waiting. Staying idle is one of the choices.
-- In round robin, a process that arrives just as another's turn ends ties with it, and either order is right.
+- In round robin, a process that arrives just as another's turn ends ties with it, and either order is right. That's so whether they compete at once, or after others that had waited longer.
 - After each pick, in an exercise or in practice, the page scrolls as far as it must to show the verdict, its reason and the confusion that's blamed. A double tap answers only one step.
-- When a slip is corrected at a tie, the running process carries on if it may. Otherwise the earliest letter runs.
+- The app settles a tie in the solutions that it shows, and when it corrects a slip. In round robin, a process that hasn't run yet goes first, and of those the earliest letter. Under the other policies, the running process carries on if it may, and otherwise the earliest letter runs. There's no setting for this.
+- Round robin used to settle ties as the other policies do. Exercises that were published then keep that old order, and their instructor is told so beside the solution. So do rounds of practice that had a pick. Everything else has the new order, including duplicates and older drafts.
+- An older round-robin draft's versions were only matched in the old order. It can't be published until it's saved again, which draws new ones.
 - A slip is put down to the confusion that explains the most slips in that attempt, and then to the one that agrees with the most picks. So a later slip can change the diagnosis of an earlier one. A slip that fits none isn't blamed on any.
 - The editor says that an exercise reveals a confusion only if nobody who has it can get full marks, whichever way the ties go.
 - An exercise has 2 to 6 processes, which arrive from 0 to 30 and need 1 to 30 units. A quantum is 1 to 10.
