@@ -29,8 +29,19 @@ pub data Process { arrival: Arrival, work: Work }
 pub type Processes = List<Process>
   where min_processes <= it.size <= max_processes, "List from 2 to 6 processes."
 
-// `quantum` is the length of a turn, which only round robin uses.
-pub data Problem { policy: Policy, quantum: Quantum = 2, processes: Processes }
+// Which side the app takes at a round-robin tie. It isn't a setting: `running_first` is the old
+// order, which is only for problems that were saved while it applied.
+pub type TieOrder = newcomer_first | running_first
+
+// `quantum` is the length of a turn. Only round robin uses that, or `tie_order`.
+pub data Problem {
+  policy: Policy,
+  quantum: Quantum = 2,
+  processes: Processes,
+  tie_order: TieOrder = :newcomer_first,
+}
+
+pub fn Problem.has_old_order(self) -> Bool { @tie_order == :running_first }
 
 // What to do with the CPU at one decision. A process goes by its place in the problem's list.
 pub type Pick = run(Size) | idle

@@ -48,6 +48,16 @@ def check_marks():
     assert answer(ann, "Five", "") == ("BEEDEDAEDACDACACAC", 0, True)
 
 
+def check_which_have_old_order():
+    for title, is_old in [("Meet", True), ("Five", True), ("Meet draft", False), ("Four draft", False)]:
+        saved = exercise(title)
+        for problem in [saved["details"]["problem"], *(saved.get("versions") or [])]:
+            assert (problem["tie_order"] == "running_first") == is_old, saved
+
+    orders = [it.call("practice/current")["board"]["problem"]["tie_order"] for it in [ann, bo]]
+    assert orders == ["running_first", "newcomer_first"], orders
+
+
 def check_published():
     meet, five = exercise("Meet"), exercise("Five")
     assert solution(meet["details"]["problem"]) == "AAB"
@@ -72,5 +82,6 @@ with serving():
     ann, bo, cy = [signed_in(f"{number}@example.com") for number in range(3)]
     class_id = instructor.call("classes/list")["taught"][0]["id"]
     check_marks()
+    check_which_have_old_order()
     check_published()
     check_practice()
