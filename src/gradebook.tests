@@ -47,9 +47,9 @@ test "the gradebook has every published exercise, on the screen and in its file"
   })
 }
 
-// It's worth 6, and a student who runs B first has only four steps to answer.
+// It's worth 6. A student who runs B first has only five steps, and one who puts A before C seven.
 fn turns() -> Problem {
-  problem_of(:round_robin, [(0, 4), (0, 1), (3, 1)], quantum: 1)
+  problem_of(:round_robin, [(0, 4), (0, 1), (3, 1), (6, 1)], quantum: 1)
 }
 
 // In order of name.
@@ -63,7 +63,7 @@ test "full marks add the same on either side of a tie, and a slip adds less" wit
     room = Classroom()
     id = room.publish("Turns", turns())
     _ = room.publish("Shortest")
-    for (name, letters) in [("ann", "BACA"), ("bo", "ABAAC-"), ("cy", "ABAACA")] {
+    for (name, letters) in [("ann", "BACAD"), ("bo", "ABACA-"), ("cy", "ABAACAD")] {
       answer_all(room.enroll(name), id, letters)
     }
 
@@ -79,24 +79,24 @@ test "unfinished attempts earn part of an exercise's worth, and a draft counts o
     ann = room.enroll("ann")
     expect totals(room) == [none]
     (turns_id, shortest_id) = (room.publish("Turns", turns()), room.publish("Shortest"))
-    answer_all(ann, turns_id, "BACA")
+    answer_all(ann, turns_id, "BACAD")
     for (name, in_turns, in_shortest) in [
-      ("bo", "ABAAC-", ""),
-      ("cy", "ABAACA", ""),
+      ("bo", "ABACA-", ""),
+      ("cy", "ABAACAD", ""),
       ("di", "BA", "AAACB"),
-      ("ed", "BAC-", "AAACB"),
+      ("ed", "BACA-", "AAACB"),
     ] {
       student = room.enroll(name)
       answer_all(student, turns_id, in_turns)
       answer_all(student, shortest_id, in_shortest)
     }
 
-    expect totals(room) == [55, 45, 55, 67, 86]
+    expect totals(room) == [55, 45, 55, 67, 89]
     _ = room.ida.send(Server.exercises.duplicate(shortest_id))
-    expect totals(room) == [55, 45, 55, 67, 86]
+    expect totals(room) == [55, 45, 55, 67, 89]
     draft = room.ida.send(Server.exercises.list(room.id))[2]
     room.ida.send(Server.exercises.publish(Seen.of(draft)))
-    expect totals(room) == [38, 31, 38, 46, 59]
+    expect totals(room) == [38, 31, 38, 46, 61]
   })
 }
 
@@ -107,7 +107,7 @@ test "the marks and their file show an exercise's worth, whatever an attempt is 
     (di, ed) = (room.enroll("di"), room.enroll("ed"))
     (turns_id, shortest_id) = (room.publish("Turns", turns()), room.publish("Shortest"))
     answer_all(di, turns_id, "BA")
-    answer_all(ed, turns_id, "BAC-")
+    answer_all(ed, turns_id, "BACA-")
     for student in [di, ed] { answer_all(student, shortest_id, "AAACB") }
 
     tab = room.ida.open_tab("/teach/{room.id}?tab=marks")
@@ -115,12 +115,12 @@ test "the marks and their file show an exercise's worth, whatever an attempt is 
     expect tab.texts(css("tr > *")).chunks(5).map(row => row.join(" | ")) == [
       "Student | Email | Total | Turns (worth 6) | Shortest (worth 5)",
       "di | di@example.com | 67% | 2 / 5, unfinished | 5 / 5",
-      "ed | ed@example.com | 86% | 3 / 4 | 5 / 5",
+      "ed | ed@example.com | 89% | 4 / 5 | 5 / 5",
     ]
 
     tab.click("Download CSV")
     expect csv.rows(tab.downloads()[0].text(), ',')[1..].map(row => row.join("|"))
-      == ["di|di@example.com|67|2|5|6|5|5|5", "ed|ed@example.com|86|3|4|6|5|5|5"]
+      == ["di|di@example.com|67|2|5|6|5|5|5", "ed|ed@example.com|89|4|5|6|5|5|5"]
   })
 }
 

@@ -24,7 +24,7 @@ test "turns and ties are explained" {
     "1: A is running. B arrives. A has 1 unit of its turn left.",
     "2: A's turn is over. C arrives. B has the longest wait: A since 2, B since 1, C since 2.",
     "3: B has finished. A and C tie for the longest wait, so each is right: A since 2, C since 2.",
-    "4: A has finished. C is the only process that's ready.",
+    "4: C has finished. A is the only process that's ready.",
   ]
 }
 

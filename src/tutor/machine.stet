@@ -1,5 +1,5 @@
 // An imaginary computer, stopped at a moment when its scheduler has to decide.
-import /share/problem { Arrival, Pick, Policy, Problem, Quantum, Work }
+import /share/problem { Arrival, Pick, Policy, Problem, Quantum, TieOrder, Work }
 
 // A process, and how far it has got. `waiting_since` is when it arrived or last ran.
 pub data Job { arrival: Arrival, work: Work, left: Int, waiting_since: Int }
@@ -8,6 +8,7 @@ pub data Job { arrival: Arrival, work: Work, left: Int, waiting_since: Int }
 pub type Machine {
   pub readonly policy: Policy,
   pub readonly quantum: Quantum,
+  pub readonly tie_order: TieOrder,
   pub readonly jobs: List<Job>,
   pub readonly now: Int = 0,
   pub readonly last_ran: Size? = none,
@@ -35,7 +36,7 @@ pub fn Machine.new(given: Problem) -> Machine {
     waiting_since: process.arrival,
   })
 
-  Machine { policy: given.policy, quantum: given.quantum, jobs }
+  Machine { policy: given.policy, quantum: given.quantum, tie_order: given.tie_order, jobs }
 }
 
 pub fn Machine.is_done(self) -> Bool {

@@ -1,5 +1,5 @@
 import /share/problem { Policy }
-import ./policies { picks_of, problem_of }
+import ./policies { old_turns, picks_of, problem_of }
 
 test "after a slip, the timeline goes on from the correction" {
   replayed = replay(problem_of(:shortest_job, [(0, 5), (1, 3), (3, 2)]), picks_of("ABACB"))
@@ -22,10 +22,14 @@ test "a slip at a tie lets the running process carry on, or else runs the earlie
   // At 3, A and B need the same, though B came first.
   waiting = replay(problem_of(:shortest_job, [(2, 2), (1, 2), (0, 3)]), picks_of("CCC-"))
   expect waiting.steps.map(step => step.ran) == picks_of("CCCA")
+}
 
+test "a slip at a round-robin tie is corrected to the newcomer, except in the old order" {
   // At 2, A arrives just as B's turn ends.
   turning = replay(problem_of(:round_robin, [(2, 1), (0, 5)]), picks_of("B-"))
-  expect turning.steps.map(step => step.ran) == picks_of("BB")
+  expect turning.steps.map(step => step.ran) == picks_of("BA")
+  older = replay(old_turns([(2, 1), (0, 5)]), picks_of("B-"))
+  expect older.steps.map(step => step.ran) == picks_of("BB")
 }
 
 test "the longest problem there can be is played to its end" {
@@ -51,8 +55,53 @@ test "whatever is picked, the timeline is one that the policy could have made" (
 ) {
   given = small_problem(policy, pairs, quantum)
   played = play_out(given, cpu => cpu.choices()[(Int(seed) / (cpu.now + 1)) % cpu.choices().size])
-  units = played.steps.flat_map(step => List.filled(step.until - step.before.now, step.ran))
-  expect played.steps.map(step => step.before.now) == check_unit_by_unit(given, units)
+  expect played.steps.map(step => step.before.now) == check_unit_by_unit(given, chart_of(played))
+}
+
+test "round robin's solution and its corrections are the textbook's chart" (
+  quantum: Small,
+  pairs: SmallPairs,
+) {
+  given = small_problem(:round_robin, pairs, quantum)
+  expect chart_of(solution(given)) == textbook_chart(given)
+  expect chart_of(play_out(given, _ => Pick.idle)) == textbook_chart(given)
+}
+
+// What runs in each unit of time.
+pub fn chart_of(played: Replay) -> List<Pick> {
+  played.steps.flat_map(step => List.filled(step.until - step.before.now, step.ran))
+}
+
+// Round robin with one queue and no ties: arrivals join it before a process whose turn has ended.
+pub fn textbook_chart(given: Problem) -> List<Pick> {
+  var left = given.processes.map(process => Int(process.work))
+  var chart = List<Pick>(), queue = List<Size>(), turn = 0
+  while left.sum() > 0 {
+    for place, process in given.processes {
+      if process.arrival == chart.size { queue.push(place) }
+    }
+
+    if turn == given.quantum {
+      ended = queue.remove(0)
+      queue.push(ended)
+      turn = 0
+    }
+
+    place = queue.first() else {
+      chart.push(:idle)
+      continue
+    }
+
+    chart.push(:run(place))
+    left[place] -= 1
+    turn += 1
+    if left[place] == 0 {
+      _ = queue.remove(0)
+      turn = 0
+    }
+  }
+
+  chart
 }
 
 // Makes the picks that `choose` does, until every process has finished.

@@ -19,12 +19,20 @@ pub fn allows(cpu: Machine, pick: Pick) -> Bool {
   habit.of_policy(cpu.policy).allows(cpu, pick)
 }
 
-// What the timeline follows after a slip. So every decision has a right answer.
+// What a solution shows, and the timeline follows after a slip. So every decision has a right
+// answer.
 pub fn correction(cpu: Machine) -> Pick {
   claim allows(cpu, result)
 
-  // In a tie, the process that ran last carries on if it may. Otherwise the earliest letter runs.
-  claim if cpu.last_ran is some(last) and textbook_allows(cpu, :run(last)) {
+  // In a round-robin tie, the earliest letter that hasn't run yet goes first. In any other, the
+  // process that ran last carries on if it may, and otherwise the earliest letter runs.
+  claim if cpu.policy == :round_robin
+      and cpu.tie_order == :newcomer_first
+      and any place in 0..cpu.jobs.size { is_newcomer_in_front(cpu, place) } {
+    result is :run(chosen)
+      and is_newcomer_in_front(cpu, chosen)
+      and every place in 0..chosen { not is_newcomer_in_front(cpu, place) }
+  } else if cpu.last_ran is some(last) and textbook_allows(cpu, :run(last)) {
     result == :run(last)
   } else {
     every place: Size {
@@ -32,7 +40,27 @@ pub fn correction(cpu: Machine) -> Pick {
     }
   }
 
-  habit.of_policy(cpu.policy).choose(cpu)
+  pick = habit.of_policy(cpu.policy).choose(cpu)
+  if pick is :run(place) and newcomer_tied_with(cpu, place) is some(newcomer) {
+    return :run(newcomer)
+  }
+
+  pick
+}
+
+// Between turns, the earliest letter that hasn't run yet and has waited just as long as `place`.
+fn newcomer_tied_with(cpu: Machine, place: Size) -> Size? {
+  if cpu.policy != :round_robin or cpu.tie_order != :newcomer_first { return none }
+  if cpu.turn_used > 0 { return none }
+  since = cpu.jobs[place].waiting_since
+  cpu.jobs.find_where(
+    it => it.arrival <= cpu.now and it.left == it.work and it.waiting_since == since
+  )
+}
+
+// It hasn't run yet, and the policy lets it run now.
+spec fn is_newcomer_in_front(cpu: Machine, place: Size) -> Bool {
+  textbook_allows(cpu, :run(place)) and cpu.jobs[place].left == cpu.jobs[place].work
 }
 
 pub spec fn can_run(cpu: Machine, job: Job) -> Bool { job.arrival <= cpu.now and job.left > 0 }

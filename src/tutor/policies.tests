@@ -5,6 +5,11 @@ pub fn problem_of(policy: Policy, pairs: [(Int, Int)], quantum: Quantum = 2) -> 
   Problem { policy, quantum, processes: pairs.map(((arrival, work)) => Process { arrival, work }) }
 }
 
+// A round-robin problem from before newcomers went first.
+pub fn old_turns(pairs: [(Int, Int)], quantum: Quantum = 2) -> Problem {
+  Problem { ..problem_of(:round_robin, pairs, quantum), tie_order: :running_first }
+}
+
 // Reads picks such as "AB-C", where a dash leaves the CPU idle.
 pub fn picks_of(letters: Str) -> List<Pick> {
   letters.bytes.map(byte => if byte == '-' { Pick.idle } else { Pick.run(Size(byte - 'A')) })
@@ -48,6 +53,28 @@ test "every side of a tie is allowed" {
   expect allowed_after(problem_of(:shortest_job, [(0, 3), (1, 2), (3, 2)]), "AA") == picks_of("BC")
   expect allowed_after(problem_of(:shortest_remaining, [(0, 5), (2, 3)]), "A") == picks_of("AB")
   expect allowed_after(problem_of(:round_robin, [(0, 5), (2, 3)]), "A") == picks_of("AB")
+}
+
+test "in round robin, a newcomer goes ahead of the process whose turn ended as it arrived" {
+  expect solution(problem_of(:round_robin, [(0, 4), (2, 3)])) == "AABBAAB"
+
+  // C and A only compete once B has had its turn.
+  expect solution(problem_of(:round_robin, [(0, 4), (1, 2), (2, 2)])) == "AABBCCAA"
+
+  // Of two newcomers, the earlier letter is first, and both are ahead of B.
+  expect solution(problem_of(:round_robin, [(2, 1), (0, 3), (2, 1)])) == "BBACB"
+
+  // A was alone at the end of its first turn, and B arrives as its second ends.
+  expect solution(problem_of(:round_robin, [(0, 6), (4, 1)])) == "AAAABAA"
+}
+
+test "in the old order, the running process carries on, or else the earliest letter runs" {
+  expect solution(old_turns([(0, 4), (2, 3)])) == "AAAABBB"
+  expect solution(old_turns([(0, 4), (1, 2), (2, 2)])) == "AABBAACC"
+}
+
+test "under shortest remaining time, the running process still wins a tie with a newcomer" {
+  expect solution(problem_of(:shortest_remaining, [(0, 4), (2, 2)])) == "AAAABB"
 }
 
 test "a process that's alone starts new turns, and a newcomer waits for the current one" {

@@ -8,6 +8,7 @@ import ./policies
 pub spec fn leads_to(given: Problem, steps: [Step], cpu: Machine) -> Bool {
   cpu.policy == given.policy
     and cpu.quantum == given.quantum
+    and cpu.tie_order == given.tie_order
     and cpu.now == (steps.last()?.until else 0)
     and cpu.last_ran == last_to_run(steps)
     and cpu.jobs.size == given.processes.size

@@ -21,6 +21,7 @@ pub fn expect_versions_of(pattern: Problem, all: [Problem]) {
   expect all.size <= 20
   for version in all {
     expect (version.policy, version.quantum) == (pattern.policy, pattern.quantum)
+    expect version.tie_order == pattern.tie_order
     expect version.processes.size == pattern.processes.size
     expect marking.solution(version).steps.size == marking.solution(pattern).steps.size
     revealed = diagnosis.revealed_by(version)

@@ -34,6 +34,7 @@ pub fn Pattern.is_like(self, version: Problem) -> Bool {
 
   original = @problem.processes
   (version.policy, version.quantum) == (@problem.policy, @problem.quantum)
+    and version.tie_order == @problem.tie_order
     and version.processes.size == original.size
     and version.processes.all(it => original.any(other => it.arrival <= other.arrival + leeway))
     and version.processes.all(it => original.any(other => it.work <= other.work + leeway))
@@ -128,6 +129,7 @@ pub spec fn are_versions_of(pattern: Problem, all: [Problem]) -> Bool {
 pub spec fn is_like(pattern: Problem, version: Problem) -> Bool {
   version.policy == pattern.policy
     and version.quantum == pattern.quantum
+    and version.tie_order == pattern.tie_order
     and version.processes.size == pattern.processes.size
     and marking.decisions_from(Machine(version)) == marking.decisions_from(Machine(pattern))
     and (every cause in diagnosis.revealed_by(pattern) { diagnosis.reveals(version, cause) })

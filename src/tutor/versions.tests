@@ -18,6 +18,9 @@ test "a version is as long and as revealing as its pattern, and stays near its n
   expect fit_four([pairs])
   expect not are_fit(four(), [problem_of(:first_come, pairs)])
   expect not are_fit(four(), [problem_of(:shortest_job, pairs, quantum: 3)])
+  expect not are_fit(four(), [
+    Problem { ..problem_of(:shortest_job, pairs), tie_order: :running_first },
+  ])
   expect not fit_four([[(0, 11), (2, 4), (8, 3), (4, 1)]])
   expect not fit_four([[(0, 10), (2, 4), (9, 3), (4, 1)]])
 

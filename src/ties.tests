@@ -1,0 +1,130 @@
+// How the app settles a round-robin tie, from the editor's solution to the marks.
+import test_tabs { css }
+import server/scenarios { TestClient }
+import /share/problem { Problem }
+import ./account { joined }
+import ./attempts
+import ./authoring
+import ./classroom { Classroom, answer_all }
+import ./examples
+import ./main { play }
+import ./practice
+import ./tutor/board { Board }
+import ./tutor/marking { textbook_chart }
+import ./tutor/policies { picks_of, problem_of }
+
+with scenarios
+
+fn meet() -> Problem { problem_of(:round_robin, [(0, 4), (2, 3)]) }
+
+// What ran from each decision, such as "A0 B2".
+fn timeline(shown: Board) -> Text {
+  shown.decisions.map(it => "{it.ran.label()}{it.start}").join(" ")
+}
+
+fn units(shown: Board) -> List<problem.Pick> {
+  shown.decisions.flat_map(it => List.filled(it.until - it.start, it.ran))
+}
+
+fn Classroom.solution(self, given: Problem) -> Board {
+  @ida.send(Server.authoring.preview(given)).solution
+}
+
+fn board_of(student: TestClient, id: Str) -> Board { student.send(Server.attempts.mine(id)).board }
+
+test "the editor puts the newcomer first, and either side of the tie earns the whole worth"
+    with test_tabs {
+  play(() => {
+    room = Classroom()
+    id = room.publish("Meet", meet())
+    tab = room.ida.open_tab("/exercises/{id}/edit")
+    expect tab.texts(css(".cpu .bar .sr-only"))
+      == ["A, 0 to 2", "B, 2 to 4", "A, 4 to 6", "B, 6 to 7"]
+
+    (ann, bo, cy) = (room.enroll("ann"), room.enroll("bo"), room.enroll("cy"))
+    answer_all(ann, id, "ABAB")
+    answer_all(bo, id, "AAB")
+    expect timeline(board_of(bo, id)) == "A0 A2 B4" and board_of(bo, id).findings.is_empty()
+
+    answer_all(cy, id, "A")
+    hers = cy.open_tab("/exercises/{id}")
+    hers.click("Stay idle")
+    expect hers.has_text(css("#verdict"), "A and B tie for the longest wait, so each is right")
+    expect hers.texts(css(".cpu .bar .sr-only")) == ["A, 0 to 2", "B, 2 to 4"]
+    answer_all(cy, id, "AB")
+
+    tab.visit("/teach/{room.id}?tab=marks")
+    expect tab.texts(css("tr > *")).chunks(4).map(row => row.join(" | ")) == [
+      "Student | Email | Total | Meet (worth 4)",
+      "ann | ann@example.com | 100% | 4 / 4",
+      "bo | bo@example.com | 100% | 3 / 3",
+      "cy | cy@example.com | 75% | 3 / 4",
+    ]
+  })
+}
+
+test "the newcomer is also first when the two compete later" {
+  play(() => {
+    room = Classroom()
+    queue = problem_of(:round_robin, [(0, 4), (1, 2), (2, 2)])
+    expect timeline(room.solution(queue)) == "A0 A1 B2 C4 A6"
+
+    (id, ann, bo) = (room.publish("Queue", queue), room.enroll("ann"), room.enroll("bo"))
+    answer_all(ann, id, "AABAC")
+    expect board_of(ann, id).mark == marking.Mark { right: 5, answered: 5, is_done: true }
+    answer_all(bo, id, "AAB-")
+    expect timeline(board_of(bo, id)) == "A0 A1 B2 C4"
+  })
+}
+
+test "tied newcomers go by letter, and other policies and the worked example are as they were" {
+  play(() => {
+    room = Classroom()
+    expect timeline(room.solution(problem_of(:round_robin, [(2, 1), (0, 3), (2, 1)])))
+      == "B0 A2 C3 B4"
+    expect timeline(room.solution(problem_of(:shortest_remaining, [(0, 4), (2, 2)]))) == "A0 A2 B4"
+    expect timeline(room.ida.send(Server.examples.list())[3])
+      == "A0 A1 B2 B3 A4 A5 C6 B7 D9 A11 D13 A14"
+  })
+}
+
+test "each version's solution is as long as the pattern's, and puts newcomers first" {
+  set_time_limit(3m)
+  play(() => {
+    room = Classroom()
+    five = problem_of(:round_robin, [(0, 3), (2, 6), (4, 4), (6, 5), (8, 2)], quantum: 1)
+    steps = room.solution(five).decisions
+    expect steps.size == 18
+    expect picks_of("ABCDE").map(pick => steps.last_where(it => it.ran == pick)?.until else 0)
+      == [4, 18, 17, 20, 15]
+
+    all = room.versions(room.publish("Five", five, has_versions: true))
+    expect all.size == 20
+    for version in all {
+      shown = room.solution(version)
+      expect shown.decisions.size == 18 and units(shown) == textbook_chart(version)
+    }
+  })
+}
+
+test "in practice, a slip at a tie is corrected to the newcomer" {
+  set_time_limit(2m)
+  play(() => {
+    ann = joined("ann")
+    var with_ties = 0
+    for number in 1..=20 {
+      ann.send(Server.practice.start(:round_robin))
+      given = (ann.send(Server.practice.current()) else never).board.problem
+      for step in 0..marking.steps_in(given) {
+        ann.send(Server.practice.answer(number, step, :idle))
+      }
+
+      expect units((ann.send(Server.practice.current()) else never).board) == textbook_chart(given)
+
+      older = marking.solution(Problem { ..given, tie_order: :running_first })
+      if marking.chart_of(older) != textbook_chart(given) { with_ties += 1 }
+    }
+
+    expect with_ties > 0
+  })
+}
