@@ -23,11 +23,16 @@ pub data SetExercise {
   versions: List<Problem>?,
 }
 
+// Saving a draft puts it in the new order, so that's the solution for the editor to show.
 fn Details.new(exercise: Exercise) -> Details {
   Details {
     title: exercise.title,
     due: exercise.due,
-    problem: exercise.problem,
+    problem: if exercise.is_outdated() {
+      exercise.problem.in_new_order()
+    } else {
+      exercise.problem
+    },
     has_versions: exercise.versions is not none,
   }
 }
@@ -55,8 +60,10 @@ export query one(user: User, db: State, now: Now, id: Text) -> SetExercise {
 type Drawn { details: Details, versions: List<Problem>? }
   claim (@versions is not none) == @details.has_versions
   claim if @versions is some(all) { versions.are_versions_of(@details.problem, all) }
+  claim not @details.problem.has_old_order()
 
-fn Drawn.new(details: Details) -> Drawn {
+fn Drawn.new(wanted: Details) -> Drawn {
+  details = Details { ..wanted, problem: wanted.problem.in_new_order() }
   if not details.has_versions { return Drawn { details, versions: none } }
   seed = Random.below(1 << 48)
   all = cores.compute(() => version_search.draw(details.problem, seed))
@@ -91,13 +98,11 @@ NewDraft is backend.Change {
 }
 
 export mutation update(user: User, id: Text, change: Edit<Details>) -> After<Update, Details> {
-  saved = Details(access.taught_exercise(database.state(), user, id))
+  exercise = access.taught_exercise(database.state(), user, id)
+  saved = Details(exercise)
   details = change.over(saved)
-  After(Update {
-    id,
-    change,
-    drawn: if details.has_numbers_of(saved) { none } else { Drawn(details) },
-  })
+  keeps_numbers = details.has_numbers_of(saved) and not exercise.is_outdated()
+  After(Update { id, change, drawn: if keeps_numbers { none } else { Drawn(details) } })
 }
 
 fn Details.has_numbers_of(self, other: Details) -> Bool {
@@ -137,6 +142,12 @@ export mutation publish(user: User, edit db: State, now: Now, seen: Seen<SetExer
   saved = access.taught_exercise(db, user, id)
   seen.check_unchanged(SetExercise(id, saved, now))
   check_still_ahead(saved.due, now)
+  if saved.is_outdated() {
+    fail calls.invalid(
+      "This draft's versions were made before round robin put the newcomer first. Edit it and save it, to get new ones."
+    )
+  }
+
   if saved.has_too_few_versions() {
     fail calls.invalid(
       "This exercise needs at least two versions. To get more, add a process or spread the arrivals."

@@ -37,6 +37,7 @@ export mutation start(_user: User, policy: Policy) -> After<NewRound, ()> {
 type NewRound { problem: Problem }
   claim not generator.can_suggest(@problem.processes)
   claim generator.can_practice(@problem.processes)  // No version of an exercise has such numbers.
+  claim not @problem.has_old_order()
 
 NewRound is backend.Change {
   fn save(self, user: User, edit db: State, edit _tx: Tx) {

@@ -101,6 +101,9 @@ pub fn Exercise.stage_at(self, now: Moment) -> Stage {
 // Whether each student of its class has a version.
 pub fn Exercise.is_dealt(self) -> Bool { @stage != :draft and @versions is not none }
 
+// A draft whose versions were matched in the old order, and may differ in length in the new one.
+pub fn Exercise.is_outdated(self) -> Bool { @stage == :draft and @problem.has_old_order() }
+
 pub fn Exercise.has_too_few_versions(self) -> Bool {
   claim result == (@versions is some(all) and all.size < 2)
 
@@ -290,6 +293,25 @@ pub State is saved_state.Stored {
 
     kept_enough = tx.keeps_rule("it takes two versions to publish", enough_versions)
     proved require kept_enough
+
+    only_older_exercises = exercises.all_changes(before.exercises, (_, old_row, new_row) => {
+      some(exercise) = new_row else return true
+      if exercise.problem.tie_order == :newcomer_first { return true }
+      old_row is some(was)
+        and was.problem == exercise.problem
+        and (was.stage == :draft) == (exercise.stage == :draft)
+    })
+
+    only_older_rounds = practice.all_changes(before.practice, (id, _, new_row) => {
+      round = new_row?.read(private_rows.read_as(id)) else return false
+      not round.picks.is_empty() or round.problem.tie_order == :newcomer_first
+    })
+
+    kept_ties = tx.keeps_rule(
+      "nothing is made, published or started in the old order at ties",
+      only_older_exercises and only_older_rounds,
+    )
+    proved require kept_ties
 
     deals_are_final = deals.all_changes(before.deals, (key, old_number, _) => {
       old_number is none or not exercises.has(key.0)

@@ -1,7 +1,7 @@
 // These tests break each rule in `State.rules` on purpose. The mutations never do, so nothing else
 // would notice if a rule were weakened or removed.
 
-import ./tutor/policies { picks_of, problem_of }
+import ./tutor/policies { old_turns, picks_of, problem_of }
 import ./tutor/versions { four }
 
 const enrollment = Enrollment { joined: Moment.epoch(), email: "someone@example.com" }
@@ -13,7 +13,8 @@ const suggestion = [(0, 7), (1, 4), (3, 1), (8, 6)]
 // practice. Ida is enrolled too, as she could be in data that an earlier release saved. Her other
 // class, "nets", is empty. An earlier release also dealt Ed a suggestion to practice on. Two
 // more exercises have two versions each, and one of them is a draft. The other's first version has
-// been dealt once more than its second, if a student who was removed is counted.
+// been dealt once more than its second, if a student who was removed is counted. An exercise, a
+// draft and Flo's practice are in round robin's old order.
 fn sample_state() -> State {
   var sample = State {}
   sample.classes.insert("os", class_of("ida", "OLD"))
@@ -37,6 +38,9 @@ fn sample_state() -> State {
   practice(edit sample, "cy", "A-")
   practice(edit sample, "di", "A-B")
   practice_on(edit sample, "ed", suggestion, "")
+  sample.exercises.insert("older", older_at(:open))
+  sample.exercises.insert("older draft", older_at(:draft))
+  practice_in_old_order(edit sample, "flo", "A")
   sample
 }
 
@@ -177,6 +181,34 @@ test "a published exercise keeps its versions, and whether it has any" {
   }
 
   expect is_allowed("ida", db => db.exercises.put("varied", varied_at(:closed)))
+}
+
+fn older_at(stage: Stage) -> Exercise {
+  Exercise { ..exercise_at(stage), problem: old_turns([(0, 4), (2, 3)]) }
+}
+
+fn renewed_at(stage: Stage) -> Exercise {
+  Exercise { ..exercise_at(stage), problem: older_at(stage).problem.in_new_order() }
+}
+
+fn practice_in_old_order(edit db: State, user_id: Str, letters: Str, number: Int = 1) {
+  round = Round { number, problem: older_at(:open).problem, picks: picks_of(letters) }
+  db.practice.put(user_id, Private(user_id, round))
+}
+
+test "nothing is made, published or started in the old order at ties" {
+  expect is_allowed("ida", db => db.exercises.put("older draft", renewed_at(:open)))
+  expect not is_allowed("ida", db => db.exercises.put("older draft", older_at(:open)))
+  expect not is_allowed("ida", db => db.exercises.put(each("new", "draft"), older_at(:draft)))
+  expect not is_allowed("flo", db => practice_in_old_order(edit db, "flo", "", number: 2))
+}
+
+test "a published exercise and a round that's under way keep the old order" {
+  expect is_allowed("ida", db => db.exercises.put("older", older_at(:closed)))
+  expect not is_allowed("ida", db => db.exercises.put("older", renewed_at(:open)))
+  expect is_allowed("flo", db => practice_in_old_order(edit db, "flo", "A-"))
+  renewed = Round { number: 1, problem: renewed_at(:open).problem, picks: picks_of("A-") }
+  expect not is_allowed("flo", db => db.practice.put("flo", Private("flo", renewed)))
 }
 
 test "a student's version never changes, and only goes with its exercise" {

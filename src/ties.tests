@@ -11,7 +11,7 @@ import ./main { play }
 import ./practice
 import ./tutor/board { Board }
 import ./tutor/marking { textbook_chart }
-import ./tutor/policies { picks_of, problem_of }
+import ./tutor/policies { old_turns, picks_of, problem_of }
 
 with scenarios
 
@@ -104,6 +104,14 @@ test "each version's solution is as long as the pattern's, and puts newcomers fi
       shown = room.solution(version)
       expect shown.decisions.size == 18 and units(shown) == textbook_chart(version)
     }
+  })
+}
+
+test "the old order isn't a setting that a caller can ask for" {
+  play(() => {
+    room = Classroom()
+    id = room.publish("Meet", old_turns([(0, 4), (2, 3)]))
+    expect room.exercise(id).details.problem == meet()
   })
 }
 

@@ -1,5 +1,6 @@
 #!/usr/bin/env python3
 """Opens data that was saved before round robin put newcomers first, and expects no mark to move."""
+import urllib.error
 import zipfile
 from pathlib import Path
 
@@ -70,10 +71,42 @@ def check_published():
     assert answer(bo, "Week 1", "B") == answer(cy, "Week 1", "A-B") == ("AAB", 2, True)
 
 
+def check_drafts():
+    instructor.call("exercises/duplicate", id=exercise("Week 1")["id"])
+    for title in ["Meet draft", "Week 1 (copy)"]:
+        assert solution(exercise(title)["details"]["problem"]) == "ABAB"
+        instructor.call("exercises/publish", seen=exercise(title))
+        assert answer(cy, title, "A-AB") == ("ABAB", 3, True)
+
+    four = exercise("Four draft")
+    instructor.call("exercises/publish", seen=four)
+    assert exercise("Four draft") == four | {"stage": "open"}
+
+
+def check_outdated_draft():
+    draft = exercise("Five draft")
+    assert draft["details"]["problem"]["tie_order"] == "newcomer_first", draft
+    assert {len(solution(version)) for version in draft["versions"]} == {18}
+    assert {len(solution(version | {"tie_order": "newcomer_first"})) for version in draft["versions"]} != {18}
+    try:
+        instructor.call("exercises/publish", seen=draft)
+        raise AssertionError("it was published with its old versions")
+    except urllib.error.HTTPError as refusal:
+        assert refusal.code == 400 and b"Edit it and save it" in refusal.read()
+
+    instructor.call("exercises/update", id=draft["id"], change={"was": draft["details"], "now": draft["details"]})
+    instructor.call("exercises/publish", seen=exercise("Five draft"))
+    found = [(version["tie_order"], len(solution(version))) for version in exercise("Five draft")["versions"]]
+    assert found == [("newcomer_first", 18)] * 20, found
+
+
 # Ann's last pick was a slip at a tie between A and B, and she was shown A.
 def check_practice():
     assert stay_idle_in_practice(ann, 0) == "AACA"
     assert stay_idle_in_practice(ann, 6) == "AACABBCADB"
+
+    # Bo had made no pick, and B arrives as A's first turn ends.
+    assert stay_idle_in_practice(bo, 2) == "AB"
 
 
 zipfile.ZipFile(Path(__file__).parent / "samples/before_newcomers.zip").extractall()
@@ -84,4 +117,6 @@ with serving():
     check_marks()
     check_which_have_old_order()
     check_published()
+    check_drafts()
+    check_outdated_draft()
     check_practice()

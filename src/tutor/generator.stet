@@ -16,6 +16,7 @@ pub table Purpose | least_first_work: Int | most_first_work: Int | last_arrival:
 pub fn revealing_problem(purpose: Purpose, policy: Policy, seed: Int) -> Problem {
   claim can_suggest(result.processes) == (purpose == :suggestion)
   claim can_practice(result.processes) == (purpose == :practice)
+  claim not result.has_old_order()
 
   var rng = random.new(seed)
   var best = draw(purpose, policy, edit rng), best_count = 0
@@ -48,6 +49,7 @@ pub fn can_practice(processes: [Process]) -> Bool {
 fn draw(purpose: Purpose, policy: Policy, edit rng: random.Rng) -> Problem {
   claim can_suggest(result.processes) == (purpose == :suggestion)
   claim can_practice(result.processes) == (purpose == :practice)
+  claim not result.has_old_order()
 
   (least, most) = (purpose.least_first_work, purpose.most_first_work)
   loop {
