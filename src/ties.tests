@@ -1,14 +1,15 @@
 // How the app settles a round-robin tie, from the editor's solution to the marks.
 import test_tabs { css }
-import server/scenarios { TestClient }
+import server/scenarios { TestClient, anonymous, checkpoint }
 import /share/problem { Problem }
-import ./account { joined }
+import ./account { joined, mailed_code, signed_in }
 import ./attempts
 import ./authoring
 import ./classroom { Classroom, answer_all }
 import ./examples
-import ./main { play }
+import ./main { play, play_on }
 import ./practice
+import ./reset
 import ./tutor/board { Board }
 import ./tutor/marking { textbook_chart }
 import ./tutor/policies { old_turns, picks_of, problem_of }
@@ -16,6 +17,8 @@ import ./tutor/policies { old_turns, picks_of, problem_of }
 with scenarios
 
 fn meet() -> Problem { problem_of(:round_robin, [(0, 4), (2, 3)]) }
+
+const old_order_note = "This was set before round robin put the newcomer first"
 
 // What ran from each decision, such as "A0 B2".
 fn timeline(shown: Board) -> Text {
@@ -40,6 +43,7 @@ test "the editor puts the newcomer first, and either side of the tie earns the w
     tab = room.ida.open_tab("/exercises/{id}/edit")
     expect tab.texts(css(".cpu .bar .sr-only"))
       == ["A, 0 to 2", "B, 2 to 4", "A, 4 to 6", "B, 6 to 7"]
+    expect not tab.has_text(css("main"), old_order_note)
 
     (ann, bo, cy) = (room.enroll("ann"), room.enroll("bo"), room.enroll("cy"))
     answer_all(ann, id, "ABAB")
@@ -134,5 +138,55 @@ test "in practice, a slip at a tie is corrected to the newcomer" {
     }
 
     expect with_ties > 0
+  })
+}
+
+// ## Older data
+
+// test/data_before_newcomers.py says what's in these, and checks the marks.
+const saved_0: [u8] = embed "../test/samples/before_newcomers/state.0"
+const saved_1: [u8] = embed "../test/samples/before_newcomers/state.1"
+const saved_end: [u8] = embed "../test/samples/before_newcomers/state.end"
+const saved_repeats: [u8] = embed "../test/samples/before_newcomers/state.repeats"
+
+test "an instructor is told which solutions have the old order, and how to renew a draft"
+    with test_tabs {
+  set_time_limit(3m)
+  files: [(Str, [u8])] = [
+    ("data/state.0", saved_0),
+    ("data/state.1", saved_1),
+    ("data/state.end", saved_end),
+    ("data/state.repeats", saved_repeats),
+  ]
+
+  play_on(files, () => {
+    // A scene's fast hashes don't match a password that the real server saved.
+    since = checkpoint()
+    anonymous().send(Server.reset.send_link("admin@example.com"))
+    _ = anonymous().send(Server.reset.set_password(mailed_code("admin", since), "a-password"))
+    tab = signed_in("admin").open_tab("/")
+    tab.click(css("a", showing: "Systems"))
+    tab.click("Results of Meet")
+    expect tab.texts(css(".cpu .bar .sr-only")) == ["A, 0 to 4", "B, 4 to 7"]
+    expect tab.has_text(css("main"), old_order_note)
+
+    tab.click("Exercises")
+    tab.click("More for Meet")
+    tab.click("Edit")
+    expect tab.is_visible("Solution, in 3 decisions") and tab.has_text(css("main"), old_order_note)
+    tab.type("Title", "Week 1")
+    tab.click("Save")
+
+    tab.click("Publish Five draft")
+    tab.click("Publish")
+    expect tab.has_text(css("body"), "Edit it and save it, to get new ones.")
+    tab.click("Five draft")
+    expect not tab.has_text(css("main"), old_order_note)
+    tab.click("Save draft")
+    tab.click("Publish Five draft")
+    tab.click("Publish")
+    expect tab.is_visible("Results of Five draft")
+    tab.click("20 versions of Five draft")
+    expect tab.is_visible("Version 1 of 20") and not tab.has_text(css("main"), old_order_note)
   })
 }

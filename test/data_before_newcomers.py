@@ -1,7 +1,7 @@
 #!/usr/bin/env python3
 """Opens data that was saved before round robin put newcomers first, and expects no mark to move."""
+import shutil
 import urllib.error
-import zipfile
 from pathlib import Path
 
 from harness import serving, signed_in
@@ -109,7 +109,7 @@ def check_practice():
     assert stay_idle_in_practice(bo, 2) == "AB"
 
 
-zipfile.ZipFile(Path(__file__).parent / "samples/before_newcomers.zip").extractall()
+shutil.copytree(Path(__file__).parent / "samples/before_newcomers", "data")
 with serving():
     instructor = signed_in("admin@example.com")
     ann, bo, cy = [signed_in(f"{number}@example.com") for number in range(3)]
@@ -120,3 +120,10 @@ with serving():
     check_drafts()
     check_outdated_draft()
     check_practice()
+    marked = instructor.call("gradebook/of_class", class_id=class_id)
+
+# Converted rows and new ones are now side by side, and each keeps its order through a restart.
+with serving():
+    assert instructor.call("gradebook/of_class", class_id=class_id) == marked
+    assert [it["worth"] for it in marked["exercises"]] == [3, 18, 4, 18, 7, 4], marked
+    assert [stay_idle_in_practice(it, 0) for it in [ann, bo]] == ["AACABBCADB", "AB"]

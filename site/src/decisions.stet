@@ -14,6 +14,15 @@ pub view PolicyRule(given: Problem) {
   <p class="policy-rule"><strong>"{policy_name(given)}. "</strong>{given.policy.rule()}</p>
 }
 
+// Tells an instructor why a solution may disagree with her textbook's.
+pub view OldOrderNote(given: Problem) {
+  if given.has_old_order() {
+    <p class="alert">
+      "This was set before round robin put the newcomer first, so its ties go as they did then. A duplicate has the new order."
+    </p>
+  }
+}
+
 pub view SolutionCard(board: Board) {
   <div class="card stack">
     <div class="row process-facts">
@@ -24,6 +33,7 @@ pub view SolutionCard(board: Board) {
       }
     </div>
     <Timeline board={board}/>
+    <OldOrderNote given={board.problem}/>
   </div>
 }
 

@@ -3,7 +3,7 @@ import editing { Draft }
 import icons { Icon }
 import ../../../share/problem { Policy, Problem, Process, letter, max_processes, min_processes }
 import ../../../src/authoring { Preview }
-import ../decisions { PolicyRule }
+import ../decisions { OldOrderNote, PolicyRule }
 import ../layout { Field }
 import ../timeline { Timeline, Token }
 
@@ -98,6 +98,7 @@ pub view ProblemPreview(given: Problem) {
     if @shown is some(preview) {
       <h2>"Solution, in {preview.solution.decisions.size} decisions"</h2>
       <Timeline board={preview.solution}/>
+      <OldOrderNote given={preview.solution.problem}/>
       <h2>"What it can reveal"</h2>
       <ul class="coverage">
         for found in preview.revealed {

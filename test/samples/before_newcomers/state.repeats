@@ -1,0 +1,2 @@
+^ú:Þl¢ûX“fpXCJƒÜî¼•%7^rJêdODp!
+â
