@@ -76,12 +76,14 @@ fn picks_to_finish(start: Machine) -> List<Pick> {
   claim terminates
   claim result.size == decisions_from(start)
   claim reached(start, result).is_done() and slips_in(start, result) == 0
+  claim every i, pick in result { pick == policies.correction(reached(start, result[..i])) }
 
   var picks = List<Pick>(), cpu = copy start
   while not cpu.is_done() {
     decreases cpu.still_to_come()
     invariant picks.size + decisions_from(cpu) == decisions_from(start)
     invariant cpu == reached(start, picks) and slips_in(start, picks) == 0
+    invariant every i, made in picks { made == policies.correction(reached(start, picks[..i])) }
 
     pick = policies.correction(cpu)
     picks.push(pick)
@@ -107,6 +109,9 @@ pub fn steps_in(given: Problem) -> Int {
 pub fn solution(given: Problem) -> Replay {
   claim result.cpu.is_done() and result.slips() == 0
   claim result.steps.size == decisions_from(Machine(given))
+
+  // It settles each tie as a correction would.
+  claim every step in result.steps { step.ran == policies.correction(step.before) }
 
   replay(given, picks_to_finish(Machine(given)))
 }
