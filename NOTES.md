@@ -42,7 +42,7 @@ Versions, in an exercise with "Different numbers for each student":
 - After each pick, in an exercise or in practice, the page scrolls as far as it must to show the verdict, its reason and the confusion that's blamed. A double tap answers only one step.
 - The app settles a tie in the solutions that it shows, and when it corrects a slip. In round robin, a process that hasn't run yet goes first, and of those the earliest letter. Under the other policies, the running process carries on if it may, and otherwise the earliest letter runs. There's no setting for this.
 - Round robin used to settle ties as the other policies do. Exercises that were published then keep that old order, and their instructor is told so beside the solution. So do rounds of practice that had a pick. Everything else has the new order, including duplicates and older drafts.
-- An older round-robin draft's versions were only matched in the old order. It can't be published until it's saved again, which draws new ones.
+- If an older round-robin draft has versions, they were matched in the old order, and are still shown in it. It can't be published until it's saved again, which draws new ones.
 - A slip is put down to the confusion that explains the most slips in that attempt, and then to the one that agrees with the most picks. So a later slip can change the diagnosis of an earlier one. A slip that fits none isn't blamed on any.
 - The editor says that an exercise reveals a confusion only if nobody who has it can get full marks, whichever way the ties go.
 - An exercise has 2 to 6 processes, which arrive from 0 to 30 and need 1 to 30 units. A quantum is 1 to 10.

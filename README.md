@@ -11,6 +11,8 @@ The app can't keep a solution from a student who gets it in one of these ways.
 - **"Different numbers for each student" makes that harder, but not impossible.** A classmate with the same version, or enough extra accounts, can still give a solution away. There are at most 20 versions, so a larger class shares them. Picks for another version never earn full marks, but may earn some.
 - **An instructor may set a problem that's solved elsewhere.** Nothing stops her from setting a worked example, a duplicate or any numbers that she types, even ones that practice can deal. Practice only stays clear of what Suggest makes, and changing a suggestion's numbers can undo that.
 
+Round-robin exercises that were published before the app put newcomers first keep their old order at ties, so that no mark moves. To set one in the new order, duplicate it. NOTES.md has the details.
+
 ## Starting it
 
     ADMIN_EMAIL=you@example.com ADMIN_PASSWORD=a-long-password stet run --watch
@@ -26,7 +28,8 @@ The proofs are about calls that return, and they trust Stet's store and its sign
 - A pick is right exactly when the policy's textbook wording allows it, ties included, and there's always such a pick. The work left, the waits and the round-robin turn that it's judged on are those that the timeline so far shows.
 - A right pick never starts a process that hasn't arrived or has finished, and never idles while one is ready.
 - Each step takes the clock to the next decision that NOTES.md lists, and no further. No process gets more than its work, and an attempt is finished just when each has had all of it. Every timeline ends.
-- The timeline follows a right pick. After a slip at a tie, the running process carries on if it may, and otherwise the earliest letter runs.
+- The timeline follows a right pick. After a slip at a round-robin tie, and in a solution, a process that hasn't run yet goes first, and of those the earliest letter. Under the other policies, and in round robin's old order, the running process carries on if it may, and otherwise the earliest letter runs.
+- No mutation can make or publish an exercise in the old order, start a round of practice in it, or change the order of a published exercise or a round that's under way. Finding the older ones that keep it is only tested.
 
 **Marks**
 - A grade is the number of right picks, out of the steps answered plus those that the corrections would still take. Full marks go to just the finished attempts with no slip.
@@ -38,7 +41,7 @@ The proofs are about calls that return, and they trust Stet's store and its sign
 
 **Versions**
 - No mutation can save versions that break these rules:
-  - There are at most 20. Each has its pattern's policy, quantum, number of processes and number of steps, and no arrival or work more than 3 beyond the pattern's largest.
+  - There are at most 20. Each has its pattern's policy, quantum, order at ties, number of processes and number of steps, and no arrival or work more than 3 beyond the pattern's largest.
   - Each reveals all that the pattern reveals, by the editor's test of that, which is itself only tested.
   - No list of picks earns full marks in two of them, or in one and the pattern, whichever way the ties go.
   - In any order of the letters, none has the numbers of the pattern, another version, the worked example or a round that practice can start.
@@ -77,7 +80,8 @@ Besides the parts named above:
 - The explanations, the length of a board's time axis, the hardest decisions and situations, a student's main confusion, and which confusions an exercise can reveal.
 - That a made-up problem reveals all of its policy's confusions, that practice problems are about as small and as varied as suggestions, and that Suggest makes what it always has.
 - That no reply gives away a draft, another class or the fact that someone has answered, and that nothing else that's sent to a student has the pattern, another version or who shares hers.
-- That data from before there were versions opens as it was. test/samples/ has some that the older server saved.
+- That data from before there were versions, or before round robin put newcomers first, opens with the marks, worths and totals that it had. test/samples/ has some that the older servers saved.
+- That a whole round-robin solution is the chart that a textbook's queue gives.
 - A class's code, accounts and all of the page, including stale screens, races, lost replies and restarts. That each verdict is in view is tested in Chromium, on a screen of 390 by 800.
 
 ## Finding your way
@@ -91,6 +95,6 @@ Stet's pages are experimental, and `stet doc KNOWN.pages` lists their known bugs
 For a hosting service, run `stet release --verify --target x86_64-linux-gnu` and then `stet deploy docker`, which adds a Dockerfile and out/backup. Ship everything in out/, and give it these settings. `stet doc DEPLOY BACKUPS` has the rest.
 - HOST=0.0.0.0 serves other machines, and PORT is 8080 by default. HOSTS lists the names that people call it by, separated by commas, such as notes.example.com or a router's nas.lan or nas.fritz.box. The server refuses any other, apart from an address or a local name such as localhost.
 - STET_BEHIND_PROXY=https says that a proxy in front of it handles TLS. With no proxy, as on a local network, set it to `none`. Passwords and cookies then travel unencrypted.
-- DATA is the folder that it saves in, which has to be on a disk that lasts. After the first start, set DATA_THERE=1, so that it won't start empty if that disk is missing. Back it up with `out/backup --from FOLDER --to NEW_FOLDER`, and never with cp.
+- DATA is the folder that it saves in, which has to be on a disk that lasts. After the first start, set DATA_THERE=1, so that it won't start empty if that disk is missing. Back it up with `out/backup --from FOLDER --to NEW_FOLDER`, and never with cp. Do that before upgrading from a release that had round robin's old order, since going back takes a backup.
 - ADMIN_EMAIL and ADMIN_PASSWORD add an admin. Use an address that's yours, since its mail can reset the password. If no admin can sign in, a new address adds another.
 - SMTP is the mail relay's HOST:PORT, and SMTP_LOGIN is user:password@HOST if it needs a login. MAIL_FROM is the sender's address, and SITE_URL is where a mail's links lead.
