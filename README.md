@@ -8,7 +8,7 @@ A tutor for CPU scheduling, written in Stet. A student picks what runs at each d
 ## Before you count the marks
 The app can't keep a solution from a student who gets it in one of these ways.
 - **A second account or a classmate can give an exercise's solution away.** Anyone with a class's code may join it, click through an exercise, and be shown each step's solution.
-- **"Different numbers for each student" makes that harder, but not impossible.** A classmate with the same version, or enough extra accounts, can still give a solution away. There are at most 20 versions, so a larger class shares them. Picks for another version never earn full marks, but may earn some.
+- **"Different numbers for each student" makes that harder, but not impossible.** A classmate with the same version, or enough extra accounts, can still give a solution away. There are at most 20 versions, so a larger class shares them. Another version's solution never earns full marks, but may earn nearly all of them.
 - **An instructor may set a problem that's solved elsewhere.** Nothing stops her from setting a worked example, a duplicate or any numbers that she types, even ones that practice can deal. Practice only stays clear of what Suggest makes, and changing a suggestion's numbers can undo that.
 
 Round-robin exercises that were published before the app put newcomers first keep their old order at ties, so that no mark moves. To set one in the new order, duplicate it. NOTES.md has the details.
@@ -22,14 +22,15 @@ Open http://127.0.0.1:8081, sign in, and create a class. Students create their o
     stet prove --thorough && stet test --thorough --scripts    # checks everything
 
 ## What's proved
-The proofs are about calls that return, and they trust Stet's store and its sign-in.
+The proofs cover the server, and trust Stet's store and its sign-in. They don't rule out a request that crashes, and they don't cover the page, which sends a student's picks and shows her marks. A rule that begins "No request" covers each change to the saved data, so what was saved before that rule existed isn't checked again.
 
 **Scheduling**
 - A pick is right exactly when the policy's textbook wording allows it, ties included, and there's always such a pick. The work left, the waits and the round-robin turn that it's judged on are those that the timeline so far shows.
 - A right pick never starts a process that hasn't arrived or has finished, and never idles while one is ready.
 - Each step takes the clock to the next decision that NOTES.md lists, and no further. No process gets more than its work, and an attempt is finished just when each has had all of it. Every timeline ends.
-- The timeline follows a right pick. After a slip at a round-robin tie, and in a solution, a process that hasn't run yet goes first, and of those the earliest letter. Under the other policies, and in round robin's old order, the running process carries on if it may, and otherwise the earliest letter runs.
-- No mutation can make or publish an exercise in the old order, start a round of practice in it, or change the order of a published exercise or a round that's under way. Finding the older ones that keep it is only tested.
+- The timeline follows a right pick, on either side of a tie.
+- The app settles a tie in the same way when it corrects a slip and when it solves a problem. In round robin, a process that hasn't run yet goes first, and of those the earliest letter. Under the other policies, and in round robin's old order, the running process carries on if it may, and otherwise the earliest letter runs. That the editor, the results and the worked examples are sent that solution is only tested.
+- No request can make or publish an exercise in the old order, start a round of practice in it, or change the order of a published exercise or a round that's under way. Finding the older ones that keep it is only tested.
 
 **Marks**
 - A grade is the number of right picks, out of the steps answered plus those that the corrections would still take. Full marks go to just the finished attempts with no slip.
@@ -37,40 +38,39 @@ The proofs are about calls that return, and they trust Stet's store and its sign
 - Each grade that the server sends for the gradebook or an exercise's results is that of its student's saved picks, on her own version if there are any. An exercise's average is right to the nearest percent, with halves rounded up.
 - An exercise is worth as many marks as the editor's solution has steps, which is the pattern's if it has versions, and each total is made from those worths and her grades, and rounded, as NOTES.md says.
 - Nobody's total is below that of a classmate who got no larger a share of her steps right in any exercise. So full marks add the same for everyone, whichever way the ties went, and an attempt with a slip never adds more.
-- The gradebook has just the class's students and its published exercises. That a student's coursework and an exercise's results leave nothing out is only tested, and so is putting the grades, worths and totals on the screen and in the CSV file.
+- The gradebook has just the class's students and its published exercises. It's only tested that each is listed once, that a grade has the right name and address beside it, and that a student's coursework and an exercise's results leave nothing out. So is putting the figures in the CSV file.
 
 **Versions**
-- No mutation can save versions that break these rules:
+- No request can save versions that break these rules:
   - There are at most 20. Each has its pattern's policy, quantum, order at ties, number of processes and number of steps, and no arrival or work more than 3 beyond the pattern's largest.
-  - Each reveals all that the pattern reveals, by the editor's test of that, which is itself only tested.
+  - Each reveals every confusion that the pattern does. Working out which ones a problem reveals is only tested.
   - No list of picks earns full marks in two of them, or in one and the pattern, whichever way the ties go.
   - In any order of the letters, none has the numbers of the pattern, another version, the worked example or a round that practice can start.
-- No mutation can publish fewer than two versions, or change a published exercise's versions or whether it has any.
-- No mutation can publish versions without dealing one to every student of the class, or enroll a student without hers in each published exercise that has them. Nor can one change a student's version, or remove it while its exercise exists.
+- No request can publish an exercise with "Different numbers for each student" on and fewer than two versions, or change that setting or its versions once it's published.
+- No request can publish versions without dealing one to every student of the class, or enroll a student without hers in each published exercise that has them. Nor can one change a student's version, or remove it while its exercise exists.
 - A student's board, her coursework, the choices that she may pick from, and the attempt that her instructor opens all come from her version. Her row in the results has its number.
-- The function that deals gives her a version that has been dealt the fewest times.
+- Dealing picks a version that has been dealt the fewest times. Counting an exercise's versions, and how often each was dealt, is only tested.
 
 That the search finds enough versions, and within five seconds, is only tested. So is keeping them when only the title or due date changes, and drawing new ones for a duplicate.
 
 **Confusions**
-- A slip's causes are just those of its policy's confusions that would have made it, as src/tutor/evidence.stet defines them. If it has any, it's blamed once, on one that's as likely as the rest. A right pick is never blamed.
-- A policy's confusions include the other three policies, picking too early and needless idling. Round robin is taken to have turns of one unit there. The rest of each list is only tested, and so is the choice between two that are equally likely.
-- Given what each slip was blamed on, a list of confusions has each once, in order, with the right count and the right students. Gathering those slips from several exercises or students is only tested.
+- A confusion is only blamed for a slip that it would have made, as src/tutor/evidence.stet defines that. A right pick is never blamed.
+- In an attempt's count of confusions, a slip that fits any of its policy's confusions counts once, under the likeliest. That the verdict on a step names the likeliest, and then all the others that fit, is only tested.
+- A policy's confusions include the other three policies, picking too early and needless idling. A student who takes turns by mistake is assumed to take turns of one unit, so longer ones can go unnoticed. Which other confusions each policy has is only tested, and so is the choice between two that are equally likely.
+- A list of confusions has each once, the commonest first, with the right count and the right students for the slips that it's given. Gathering those slips from several exercises or students is only tested.
 
 **Answers**
-- In an open exercise of her class, a student's answer is accepted just if it's for her next step and is one of the choices. It's saved as she sent it.
-- No mutation can change or remove an answer. Nor can one save an answer out of order, past the last step, with a pick that wasn't on offer, for someone else, for someone outside the class, or in an exercise that isn't open.
-- No mutation lets an instructor join a class or answer in one, or lets a demoted instructor do so in her own.
-- No mutation can change a round of practice, except for its owner to add one pick that's on offer, or to start a new round with none.
-- No mutation can change a published problem or move it to another class, delete an exercise that has answers, or let anyone but a class's instructor change the class or its exercises.
-
-These rules cover each change. Rows that were saved earlier aren't checked again.
+- In an open exercise of her class, the server accepts a student's answer if it's for her next step and is one of the choices, and otherwise refuses it. It's saved as it arrived.
+- No request can change or remove an answer. Nor can one save an answer out of order, past the last step, with a pick that wasn't on offer, for someone else, for someone outside the class, or in an exercise that isn't open.
+- No request lets an instructor join a class or answer in one, or lets a demoted instructor do so in her own.
+- No request can change a round of practice, except for its owner to add one pick that's on offer, or to start a new round with none.
+- No request can change a published problem or move it to another class, delete an exercise that has answers, or let anyone but a class's instructor change the class or its exercises.
 
 **Who sees what**
 - For a student's attempt, coursework or practice, the server only consults the policy about steps that she has answered, whether it replies or refuses, and whether the exercise is open or closed. Her board has those steps, stops its clock at the next, and lists the choices by letter.
 - Any other route that solves a problem only does so for an instructor, apart from the fixed worked examples and making up a problem or its versions. A new route can't use the tutor's solutions until src/main.stet lists it. A hint that's worked out without the tutor, such as in a question's wording, is only tested for.
-- No mutation can start a round of practice with arrivals and amounts of work that Suggest can make, in any order of the letters, and under any policy or quantum.
-- Routes read saved answers through one function, which refuses everyone but their student and the class's instructor, while she still is one. Another reads practice, for its owner alone. Other code on the server could still count answers or test a guess at one, so it's only tested that no reply does.
+- No request can start a round of practice with arrivals and amounts of work that Suggest can make, in any order of the letters, and under any policy or quantum.
+- Saved answers can only be read for their student and the class's instructor, while she still is one. Practice can only be read for its owner. Other code on the server could still count answers or test a guess at one, so it's only tested that no reply does.
 
 ## What's checked at run time
 Every rule about saved data is checked again on each change, which saves nothing if it breaks one. Two are checked in that way alone: only an admin can set someone else's name, and every deal is to a student of the class, in a published exercise, and keeps its versions evenly dealt.
