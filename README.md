@@ -55,7 +55,7 @@ That the search finds enough versions, and within five seconds, is only tested. 
 
 **Confusions**
 - A confusion is only blamed for a slip that it would have made, as src/tutor/evidence.stet defines that. A right pick is never blamed.
-- In an attempt's count of confusions, a slip that fits any of its policy's confusions counts once, under the likeliest. That the verdict on a step names the likeliest, and then all the others that fit, is only tested.
+- In an attempt's count of confusions, a slip that fits any of its policy's confusions counts once, under the likeliest. That a step's verdict names the likeliest is only tested, and nothing checks that it lists all the others that fit.
 - A policy's confusions include the other three policies, picking too early and needless idling. A student who takes turns by mistake is assumed to take turns of one unit, so longer ones can go unnoticed. Which other confusions each policy has is only tested, and so is the choice between two that are equally likely.
 - A list of confusions has each once, the commonest first, with the right count and the right students for the slips that it's given. Gathering those slips from several exercises or students is only tested.
 
