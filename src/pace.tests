@@ -1,9 +1,13 @@
 // Picks that come faster than the page can take them.
 import test_tabs { BrowserTab, css }
-import server/scenarios { wait }
+import server/scenarios { TestClient, wait }
 import /share/problem { Pick, Problem }
-import ./classroom { Classroom }
+import ./attempts
+import ./classroom { Classroom, shortest_first }
 import ./main { play }
+import ./practice
+import ./tutor/board { Board }
+import ./tutor/marking
 import ./tutor/policies { picks_of, problem_of }
 
 with scenarios, test_tabs
@@ -11,16 +15,20 @@ with scenarios, test_tabs
 // Its right picks are A, B and C.
 fn quick() -> Problem { problem_of(:first_come, [(0, 2), (2, 2), (4, 2)]) }
 
-type Input = key | click
+type Input = key | click | double_click
 
 fn make_pick(tab: BrowserTab, pick: Pick, input: Input) {
+  button: Text = if pick is :idle { "Stay idle" } else { "Run {pick.label()}" }
   match input {
     :key => tab.press(pick.label().first_bytes(1).lower_ascii())
-    :click => tab.click(if pick is :idle { "Stay idle" } else { "Run {pick.label()}" })
+    :click => tab.click(button)
+    :double_click => tab.double_click(button)
   }
 }
 
-fn has_notice(tab: BrowserTab) -> Bool { tab.has_text(css("[role=alert]"), "came too soon") }
+fn has_notice(tab: BrowserTab) -> Bool {
+  tab.count(css("[role=alert]"), showing: "came too soon") > 0
+}
 
 test "after a pick that came too soon, she's told, and carries on to full marks" {
   input = each(Input.key, Input.click)
@@ -46,5 +54,116 @@ test "after a pick that came too soon, she's told, and carries on to full marks"
 
     expect tab.is_visible("3 / 3 final mark") and not has_notice(tab)
     expect tab.count(css(".finding")) == 0
+  })
+}
+
+test "a student who picks a second apart sees no notice, and one who is quicker has no slip" {
+  (input, gap) = (each(Input.key, Input.click), each(400ms, 1s))
+  play(() => {
+    room = Classroom()
+    tab = room.enroll("cy").open_tab("/exercises/{room.publish("Shortest")}")
+    for pick in picks_of("AAACB") {
+      make_pick(tab, pick, input)
+      wait(gap)
+    }
+
+    expect has_notice(tab) == (gap < 1s)
+    expect tab.is_visible(if gap < 1s { "1 / 1 so far" } else { "5 / 5 final mark" })
+  })
+}
+
+test "a double press raises the notice, even if it finishes its process, and no pick dismisses it" {
+  play(() => {
+    room = Classroom()
+    tab = room.enroll("ann").open_tab("/exercises/{room.publish("Quick", quick())}")
+    for _ in 0..2 { tab.press("a") }
+    wait(1s)
+
+    // Enter and Space pick whichever choice has the focus.
+    tab.focus("Run B")
+    for key in ["b", "enter", "space", "enter", "i"] {
+      tab.press(key)
+      wait(1s)
+    }
+
+    expect has_notice(tab) and tab.is_visible("1 / 1 so far")
+    tab.press_in("Dismiss", "enter")
+    tab.press("b")
+    expect not has_notice(tab) and tab.is_visible("2 / 2 so far")
+  })
+}
+
+test "a second click on a choice that's still being saved is reported too" {
+  play(() => {
+    room = Classroom()
+    tab = room.enroll("ann").open_tab("/exercises/{room.publish("Shortest")}")
+    tab.set_network(:late_reply(1500ms))
+    for pick in picks_of("AAACB") {
+      make_pick(tab, pick, :click)
+      wait(1200ms)
+    }
+
+    expect has_notice(tab) and tab.is_visible("1 / 1 so far")
+  })
+}
+
+type Tenths = Int where 0 <= it <= 16
+type Network = fast | late_request | late_reply | lost_reply | outage
+
+// How one pick is made, what becomes of its request, and how long she then pauses.
+data Beat { input: Input, network: Network, pause: Tenths }
+
+fn pick_on_beat(tab: BrowserTab, pick: Pick, beat: Beat) {
+  match beat.network {
+    :fast => {}
+    :late_request => tab.set_network(:late_request(700ms), optional: true)
+    :late_reply => tab.set_network(:late_reply(1500ms), optional: true)
+    :lost_reply => tab.set_network(:lost_reply(1), optional: true)
+    :outage => tab.set_network(:offline, optional: true)
+  }
+
+  make_pick(tab, pick, beat.input)
+  if beat.network == :outage {
+    wait(45s)  // The page gives up after 30 seconds.
+    tab.set_network(:ok)
+  }
+
+  wait(100ms * beat.pause)
+}
+
+fn board_of(student: TestClient, exercise_id: Text?) -> Board {
+  id = exercise_id else return (student.send(Server.practice.current()) else never).board
+  student.send(Server.attempts.mine(id)).board
+}
+
+test "right picks never cost a mark, at any pace, and none is lost without a notice" (
+  is_practice: Bool,
+  beats: [Beat; 5],
+) {
+  set_time_limit(5m)
+  play(() => {
+    room = Classroom()
+    ann = room.enroll("ann")
+    id = if is_practice { none } else { some(room.publish("Shortest", shortest_first())) }
+    if is_practice { ann.send(Server.practice.start(:shortest_remaining)) }
+    tab = ann.open_tab(id.map(it => "/exercises/{it}") else "/practice")
+    right = marking.solution(board_of(ann, id).problem).steps.map(step => step.ran)
+
+    // She doesn't look at the screen.
+    for i, beat in beats { pick_on_beat(tab, right[i], beat) }
+    wait(10s)
+    saved = board_of(ann, id).decisions.map(it => it.pick)
+    expect saved.size <= beats.size and saved == right[..saved.size]
+
+    tab.set_network(:ok)
+    if saved.size < beats.size { expect tab.is_visible("Dismiss") }
+    tab.press("escape")
+    for pick in right[saved.size..] {
+      make_pick(tab, pick, :click)
+      wait(1s)
+      expect not has_notice(tab)
+    }
+
+    expect tab.is_visible("{right.size} / {right.size} final mark")
   })
 }
