@@ -22,6 +22,7 @@ Marking:
 Answering:
 - A student isn't shown a step's solution until she has answered it.
 - Practice never deals arrivals and amounts of work that Suggest can make, in any order of the letters, and under any policy or quantum.
+- Right picks, made in order at any pace, never cost a mark, and a double tap answers only one step.
 - Steps are answered in order. An answer is never changed or removed, so no step is answered twice.
 - An answer is one of its step's choices, and there's none after the last step. Practice follows the same rules, until a new round replaces it.
 - Only a student of the class can answer, only for herself, and only while the exercise is open.
@@ -39,7 +40,9 @@ Versions, in an exercise with "Different numbers for each student":
 ## Other rules
 - There's a decision at time 0, at every arrival, when a process finishes, and when a turn ends while another process is waiting. Staying idle is one of the choices.
 - In round robin, a process that arrives just as another's turn ends ties with it, and either order is right. That's so whether they compete at once, or after others that had waited longer.
-- After each pick, in an exercise or in practice, the page scrolls as far as it must to show the verdict, its reason and the confusion that's blamed. A double tap answers only one step.
+- After each pick, in an exercise or in practice, the page scrolls as far as it must to show the verdict, its reason and the confusion that's blamed.
+- A pick is too soon until the one before it has been saved, and its verdict has been shown for half a second. In that half second, so is a click or tap anywhere on the attempt, since the choices may have moved. The page ignores it, says so in a notice over the top bar, and takes no pick until she presses Dismiss or Escape. It stops in the same way after a pick that may not have been saved.
+- The choices aren't shown until the page's script has loaded.
 - The app settles a tie in the solutions that it shows, and when it corrects a slip. In round robin, a process that hasn't run yet goes first, and of those the earliest letter. Under the other policies, the running process carries on if it may, and otherwise the earliest letter runs. There's no setting for this.
 - Round robin used to settle ties as the other policies do. Exercises that were published then keep that old order, and their instructor is told so beside the solution. So do rounds of practice that had a pick. Everything else has the new order, including duplicates and older drafts.
 - If an older round-robin draft has versions, they were matched in the old order, and are still shown in it. It can't be published until it's saved again, which draws new ones.

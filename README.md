@@ -17,7 +17,7 @@ Round-robin exercises that were published before the app put newcomers first kee
 
     ADMIN_EMAIL=you@example.com ADMIN_PASSWORD=a-long-password stet run --watch
 
-Open http://127.0.0.1:8081, sign in, and create a class. Students create their own accounts, with a mailed code that `stet run` prints. On the People screen, an admin invites instructors and gives roles. Any admin can demote or disable another. The server also starts with no settings, but then has no admin. `stet run --watch` and the tests need Node 22.15 or later, three scripts need Python 3, and the tests of a phone's screen need Chromium.
+Open http://127.0.0.1:8081, sign in, and create a class. Students create their own accounts, with a mailed code that `stet run` prints. On the People screen, an admin invites instructors and gives roles. Any admin can demote or disable another. The server also starts with no settings, but then has no admin. `stet run --watch` and the tests need Node 22.15 or later, the scripts in test/ need Python 3, and the tests of a phone's screen need Chromium.
 
     stet prove --thorough && stet test --thorough --scripts    # checks everything
 
@@ -83,11 +83,12 @@ Besides the parts named above:
 - That data from before there were versions, or before round robin put newcomers first, opens with the marks, worths and totals that it had. test/samples/ has some that the older servers saved.
 - That a whole round-robin solution is the chart that a textbook's queue gives.
 - A class's code, accounts and all of the page, including stale screens, races, lost replies and restarts. That each verdict is in view is tested in Chromium, on a screen of 390 by 800.
+- That right picks never cost a mark, which is tried at random paces and on a slow or broken network. That the notice of an ignored pick is in view, and that no tap on a choice dismisses it, is tested in Chromium.
 
 ## Finding your way
 NOTES.md has the rules. src/tutor/ is the scheduling, marking and diagnosis, as pure functions. Its timeline.stet and evidence.stet are only for proofs. Its version_search.stet proposes versions, versions.stet decides which will do, and src/dealing.stet deals them. src/state.stet has the saved data and its rules, src/access.stet says who sees what, and the rest of src/ is what the screens in site/src/ call.
 
-The page uses Stet's look, data tables, tabs, menus, dialogs, toasts, tooltips and shortcuts. It leaves out two parts that might fit. The editor's dozen numbers are plain fields and not data_table's grid, so that they're one draft with the rest of the form. The timeline isn't zoomable, so that its whole length fits as it grows, and a bar's tooltip has its times.
+The page uses Stet's look, data tables, tabs, menus, dialogs, toasts, tooltips and shortcuts. In three places, it leaves out a part that might fit. The notice of an ignored pick isn't a toast, which would lie over the choices or the verdict, or a dialog, which would take the focus, so that a pick could dismiss it. The editor's dozen numbers are plain fields and not data_table's grid, so that they're one draft with the rest of the form. The timeline isn't zoomable, so that its whole length fits as it grows, and a bar's tooltip has its times.
 
 ## Putting it online
 Stet's pages are experimental, and `stet doc KNOWN.pages` lists their known bugs.

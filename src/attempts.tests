@@ -198,10 +198,12 @@ test "keys answer too, and a double press answers only one step" with test_tabs 
     tab.press("a")
     tab.press("a")
     wait(1s)
+    tab.press("escape")
     tab.press("i")
     wait(1s)
     tab.double_click("Run A")
     wait(1s)
+    tab.press("escape")
 
     // The button that has the focus is now disabled.
     tab.press("c")

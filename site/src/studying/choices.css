@@ -28,8 +28,9 @@
   background: color-mix(in srgb, var(--process) 8%, transparent);
 }
 /* In the grid, the look's spinner would resize a busy button, and so move the verdict below it. */
-.choice[aria-busy]::before { position: absolute; top: 0.5rem; right: 0.5rem }
-.choice:disabled { border-style: dashed; opacity: 0.5 }
+.choice[aria-busy=true]::before { position: absolute; top: 0.5rem; right: 0.5rem }
+/* It lets a click through, so that the workbench hears a double tap that finishes a process. */
+.choice:disabled { border-style: dashed; opacity: 0.5; pointer-events: none }
 .choice small { color: var(--muted-foreground) }
 .facts { display: grid }
 .facts b { font-size: 1rem }

@@ -4,8 +4,9 @@ import ../../../share/problem { Pick }
 import ../../../src/tutor/board { Board, Decision, Question }
 import ../timeline { Token, color_of }
 
-// A finished process keeps its button, so that the others never move under the pointer.
-pub view Choices(board: Board, question: Question, on.pick: Pick) {
+// A finished process keeps its button, so that the others never move under the pointer. Each
+// allows a double press, since a pick that's too soon has to be heard to be reported.
+pub view Choices(board: Board, question: Question, saving: Pick?, on.pick: Pick) {
   <h2 class="question"><span>"t = {board.now}"</span>" {question.events} What runs next?"</h2>
   <div class="choices">
     for place, process in board.problem.processes key place {
@@ -15,7 +16,9 @@ pub view Choices(board: Board, question: Question, on.pick: Pick) {
         class="plain choice process-{place}"
         aria-label="Run {pick.label()}"
         aria-describedby="facts-{place}"
+        aria-busy={saving == pick}
         disabled={left == 0}
+        data-allow-double-press=""
         on.click={on.pick(pick)}
       >
         <span class="row">
@@ -34,6 +37,8 @@ pub view Choices(board: Board, question: Question, on.pick: Pick) {
     <button
       class="plain choice process-{color_of(:idle)}"
       aria-label="Stay idle"
+      aria-busy={saving == Pick.idle}
+      data-allow-double-press=""
       on.click={on.pick(:idle)}
     >
       <span class="row"><Token pick={:idle}/></span>
