@@ -1,5 +1,5 @@
 import test_tabs { open_tab }
-import server/scenarios { TestClient, anonymous, checkpoint }
+import server/scenarios { TestClient, anonymous, checkpoint, kill, start, wait }
 import ./account { mailed_code, signed_in }
 import ./main { play }
 import ./people
@@ -60,5 +60,66 @@ test "an admin can disable another, even the first, but not themselves" with sce
     ann.send(Server.people.set_disabled(id_of(ann, "admin"), true))
     expect first.send(Server.people.list()) fails e and e.kind is :signed_out
     expect ann.send(Server.people.set_disabled(ann_id, true)) fails e and e.kind is :forbidden
+  })
+}
+
+// ## Invitations from an admin who has left
+
+// Returns the code in the link.
+fn invite_by(sender: TestClient, name: Str, role: Role = :admin) -> Text {
+  since = checkpoint()
+  sender.send(Server.people.invite(name, "{name}@example.com", role))
+  mailed_code(name, since)
+}
+
+fn link_works(code: Str) -> Bool {
+  anonymous().send(Server.reset.set_password(code, "a-password")) catch e {
+    expect e.code == "bad-link"
+    return false
+  }
+
+  true
+}
+
+fn listed(staff: TestClient) -> List<Text> {
+  staff.send(Server.people.list()).map(it => "{it.name} {it.role.name}").sorted()
+}
+
+test "disabling or demoting an admin withdraws her invitations for good" with scenarios {
+  (is_demoted, restarts) = (each(false, true), each(false, true))
+  play(() => {
+    (admin, (ivy, ivy_id)) = (signed_in("admin"), invited("ivy", :admin))
+    (jo, kim) = (invite_by(ivy, "jo"), invite_by(ivy, "kim", :instructor))
+    expect link_works(invite_by(ivy, "lee", :instructor))
+    for_max = invite_by(admin, "max", :student)
+    if restarts {
+      kill()
+      start([])
+    }
+
+    if is_demoted {
+      admin.send(Server.people.set_role(ivy_id, :instructor))
+    } else {
+      admin.send(Server.people.set_disabled(ivy_id, true))
+    }
+
+    expect not link_works(jo) and not link_works(kim)
+    ivy_now = if is_demoted { "ivy instructor" } else { "ivy admin" }
+    expect listed(admin) == ["Admin admin", ivy_now, "lee instructor", "max student"]
+    expect link_works(for_max) and signed_in("lee").send(Server.account.is_instructor())
+
+    wait(11m)  // Until then, nobody would be sent another link anyway.
+    since = checkpoint()
+    for name in ["jo", "kim"] {
+      anonymous().send(Server.reset.send_link("{name}@example.com"))
+    }
+
+    wait(1m)
+    expect since.outgoing_calls("MAIL").is_empty()
+
+    admin.send(Server.people.set_role(ivy_id, :admin))
+    admin.send(Server.people.set_disabled(ivy_id, false))
+    expect not link_works(jo) and not link_works(kim)
+    expect link_works(invite_by(admin, "jo"))
   })
 }
