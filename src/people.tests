@@ -1,3 +1,4 @@
+import tasks
 import test_tabs { open_tab }
 import server/scenarios { TestClient, anonymous, checkpoint, kill, start, wait }
 import ./account { mailed_code, signed_in }
@@ -121,5 +122,82 @@ test "disabling or demoting an admin withdraws her invitations for good" with sc
     admin.send(Server.people.set_disabled(ivy_id, false))
     expect not link_works(jo) and not link_works(kim)
     expect link_works(invite_by(admin, "jo"))
+  })
+}
+
+// The first admin makes every change to the others.
+type Colleague = ivy | uma
+type Guest = jo | kim | lee
+
+type Event =
+  | invite(sender: Colleague?, guest: Guest, role: Role)
+  | accept(Guest)
+  | set_role(Colleague, Role)
+  | set_disabled(Colleague, Bool)
+
+data Link { sender: Colleague?, code: Text }
+
+test "a link works just if it's the newest, and its sender has been an admin ever since" (
+  events: [Event; 10],
+) with scenarios {
+  set_time_limit(3m)
+  play(() => {
+    admin = signed_in("admin")
+    ids = Colleague.all.map(it => invited(it.name, :admin).1)
+    var disabled = Set<Colleague>(), demoted = Set<Colleague>(), accepted = Set<Guest>()
+    var waiting = Map<Guest, Link>(), ended = List<Text>()
+    for event in events {
+      match event {
+        :invite(sender, guest, role) => {
+          if accepted.has(guest) { continue }
+          if sender is some(it) and (disabled.has(it) or demoted.has(it)) { continue }
+          code = invite_by(signed_in(sender?.name else "admin"), guest.name, role)
+          if waiting.get(guest) is some(earlier) { ended.push(earlier.code) }
+          waiting[guest] = Link { sender, code }
+        }
+        :accept(guest) => if waiting.swap_remove(guest) is some(link) {
+          expect link_works(link.code)
+          accepted.add(guest)
+        }
+        :set_role(who, role) => {
+          admin.send(Server.people.set_role(ids[Int(who)], role))
+          if role == :admin { demoted.swap_remove(who) } else { demoted.add(who) }
+        }
+        :set_disabled(who, is_disabled) => {
+          admin.send(Server.people.set_disabled(ids[Int(who)], is_disabled))
+          if is_disabled { disabled.add(who) } else { disabled.swap_remove(who) }
+        }
+      }
+
+      for guest in waiting.keys() {
+        link = copy (waiting.get(guest) else never)
+        if link.sender is some(it) and (disabled.has(it) or demoted.has(it)) {
+          ended.push(link.code)
+          _ = waiting.swap_remove(guest)
+        }
+      }
+    }
+
+    expect not ended.any(code => link_works(code))
+    expect listed(admin).size == 3 + accepted.size + waiting.size
+    for _, link in waiting { expect link_works(link.code) }
+  })
+}
+
+test "an invitation doesn't outlast its sender by being sent just as she's removed" with scenarios {
+  is_demoted = each(false, true)
+  play(() => {
+    (admin, (ivy, ivy_id)) = (signed_in("admin"), invited("ivy", :admin))
+    simulate(only: [], () => {
+      replies = tasks.map_index(2, i => if i == 0 {
+        ivy.post_call(Server.people.invite("jo", "jo@example.com", :admin))
+      } else if is_demoted {
+        admin.post_call(Server.people.set_role(ivy_id, :student))
+      } else {
+        admin.post_call(Server.people.set_disabled(ivy_id, true))
+      })
+
+      expect replies[1].status() == 200 and not listed(admin).has("jo admin")
+    })
   })
 }
