@@ -2,6 +2,7 @@
 
 ## Open questions
 - **Should round-robin exercises that were published before newcomers went first change too?** The ticket doesn't say, so they keep the old order in their solutions and corrections, even for a student who hasn't begun. The new order would replay saved picks on a timeline that their students never saw, change worths and totals, and give an exercise's versions different numbers of steps. A duplicate has the new order.
+- **Should upgrading withdraw every waiting invitation?** Older releases didn't record senders or demotions, so the server can't tell if such an invitation came from an admin who was removed before the upgrade. The ticket has them wait until an admin is next disabled or demoted, so one of hers works until then, for up to a week after it was sent. README.md says to withdraw those by hand.
 
 ## Rules that must always hold
 
@@ -10,6 +11,7 @@ Who may see and do what:
 - A student joins a class with its code. She sees its published exercises and her own attempts, and never a draft or anything of another student's.
 - An instructor creates classes. Only a class's own instructor can change it, set its exercises, remove its students or see their marks.
 - An admin is an instructor who also invites people, gives out roles and disables accounts. That doesn't let them into anyone else's class.
+- No invitation can be accepted once its sender has been disabled or demoted.
 
 Marking:
 - Any choice that the policy allows is accepted, and the timeline goes on from that choice.
@@ -63,6 +65,7 @@ Versions, in an exercise with "Different numbers for each student":
 - An instructor sees each student's email address beside her name, since anyone can take any name.
 - Removing a student replaces the class's code, and takes her out of its results. Her answers are kept, and count again if she rejoins.
 - A student who is promoted stays in her classes, keeps her marks and can review her attempts. Once she's demoted, she may answer again. An instructor who is demoted can't open her classes until she's promoted again.
+- Disabling or demoting an admin withdraws every unaccepted invitation that she was the last to send, and any whose sender isn't known. Restoring her doesn't bring them back, and accounts that are in use keep their roles. An admin who hasn't accepted her own invitation counts as an admin here.
 - A class can be renamed, but not deleted.
 - A made-up problem has four processes, and reveals all of its policy's confusions. In a suggestion, A arrives at 0 needing 3 to 7 units, and the others arrive from 1 to 8 needing 1 to 6. In practice, A needs 2 to 8 and the others arrive by 10, with at least one number that a suggestion can't have.
 - A round of practice carries on with the problem that it was dealt, until starting another discards it.

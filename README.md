@@ -17,7 +17,7 @@ Round-robin exercises that were published before the app put newcomers first kee
 
     ADMIN_EMAIL=you@example.com ADMIN_PASSWORD=a-long-password stet run --watch
 
-Open http://127.0.0.1:8081, sign in, and create a class. Students create their own accounts, with a mailed code that `stet run` prints. On the People screen, an admin invites instructors and gives roles. Any admin can demote or disable another. The server also starts with no settings, but then has no admin. `stet run --watch` and the tests need Node 22.15 or later, the scripts in test/ need Python 3, and the tests of a phone's screen need Chromium.
+Open http://127.0.0.1:8081, sign in, and create a class. Students create their own accounts, with a mailed code that `stet run` prints. On the People screen, an admin invites instructors and gives roles. Any admin can demote or disable another, which withdraws the invitations that she has waiting. The server also starts with no settings, but then has no admin. `stet run --watch` and the tests need Node 22.15 or later, the scripts in test/ need Python 3, and the tests of a phone's screen need Chromium.
 
     stet prove --thorough && stet test --thorough --scripts    # checks everything
 
@@ -82,6 +82,7 @@ Besides the parts named above:
 - That no reply gives away a draft, another class or the fact that someone has answered, and that nothing else that's sent to a student has the pattern, another version or who shares hers.
 - That data from before there were versions, or before round robin put newcomers first, opens with the marks, worths and totals that it had. test/samples/ has some that the older servers saved.
 - That a whole round-robin solution is the chart that a textbook's queue gives.
+- That disabling or demoting an admin withdraws her waiting invitations, and those from before senders were recorded, and no others.
 - A class's code, accounts and all of the page, including stale screens, races, lost replies and restarts. That each verdict is in view is tested in Chromium, on a screen of 390 by 800.
 - That right picks never cost a mark, which is tried at random paces and on a slow or broken network. That the notice of an ignored pick is in view, and that no tap on a choice dismisses it, is tested in Chromium.
 
@@ -96,6 +97,7 @@ Stet's pages are experimental, and `stet doc KNOWN.pages` lists their known bugs
 For a hosting service, run `stet release --verify --target x86_64-linux-gnu` and then `stet deploy docker`, which adds a Dockerfile and out/backup. Ship everything in out/, and give it these settings. `stet doc DEPLOY BACKUPS` has the rest.
 - HOST=0.0.0.0 serves other machines, and PORT is 8080 by default. HOSTS lists the names that people call it by, separated by commas, such as notes.example.com or a router's nas.lan or nas.fritz.box. The server refuses any other, apart from an address or a local name such as localhost.
 - STET_BEHIND_PROXY=https says that a proxy in front of it handles TLS. With no proxy, as on a local network, set it to `none`. Passwords and cookies then travel unencrypted.
-- DATA is the folder that it saves in, which has to be on a disk that lasts. After the first start, set DATA_THERE=1, so that it won't start empty if that disk is missing. Back it up with `out/backup --from FOLDER --to NEW_FOLDER`, and never with cp. Do that before upgrading from a release that had round robin's old order, since going back takes a backup.
+- DATA is the folder that it saves in, which has to be on a disk that lasts. After the first start, set DATA_THERE=1, so that it won't start empty if that disk is missing. Back it up with `out/backup --from FOLDER --to NEW_FOLDER`, and never with cp. Do that before upgrading, since going back takes a backup.
 - ADMIN_EMAIL and ADMIN_PASSWORD add an admin. Use an address that's yours, since its mail can reset the password. If no admin can sign in, a new address adds another.
+- When you upgrade from a release that didn't record who sent an invitation, look at the invitations on the People screen. Withdraw any that may be from an admin who has already been disabled or demoted, since those would still work.
 - SMTP is the mail relay's HOST:PORT, and SMTP_LOGIN is user:password@HOST if it needs a login. MAIL_FROM is the sender's address, and SITE_URL is where a mail's links lead.

@@ -156,6 +156,9 @@ pub type State {
 
   // Each user's latest round, by their id.
   pub practice: store.Table<Text, Private<Round>> = store.Table(),
+
+  // By user id: the admin who last invited them. Older invitations have no row.
+  pub inviters: store.Table<Text, Text> = store.Table(),
 }
 
 pub State is store.Tables
@@ -226,11 +229,18 @@ pub State is saved_state.Stored {
   // This runs after every change, and nothing is saved if a rule is broken. Each `proved require`
   // also shows that no mutation can break its rule.
   fn rules(before: State, after: State, edit tx: saved_state.Tx) {
-    State { names, classes, exercises, enrollments, deals, answers, practice } = after
+    State { names, classes, exercises, enrollments, deals, answers, practice, inviters } = after
 
     only_own_name = names.all_changes(before.names, (member_id, _, _) => member_id == tx.user_id)
     is_admin = tx.role >= Role.admin.rank()
     tx.guard_rule("only an admin can set someone else's name", only_own_name or is_admin)
+
+    own_invitations = inviters.all_changes(before.inviters, (_, _, sender_id) => {
+      is_admin and (sender_id is none or sender_id == tx.user_id)
+    })
+
+    kept_invitations = tx.keeps_rule("an admin only invites in her own name", own_invitations)
+    proved require kept_invitations
 
     only_own_classes = classes.all_changes(before.classes, (_, old_class, new_class) => {
       tx.role >= Role.instructor.rank()

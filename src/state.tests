@@ -96,6 +96,12 @@ test "only an admin can set someone else's name" {
   expect not is_allowed(each("bo", "ida"), db => db.names.put("ann", "Ann"))
 }
 
+test "an admin only invites in her own name" {
+  expect is_allowed("ada", db => db.inviters.put("jo", "ada"))
+  expect not is_allowed("ada", db => db.inviters.put("jo", "ivy"))
+  expect not is_allowed("ida", db => db.inviters.put("jo", "ida"))
+}
+
 test "only its instructor can change a class" {
   expect is_allowed("ivo", db => db.classes.put("new", class_of("ivo")))
   expect not is_allowed("ann", db => db.classes.put("new", class_of("ann")))
