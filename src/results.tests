@@ -9,6 +9,7 @@ import ./gradebook
 import ./main { play }
 import ./people
 import ./tutor/versions { four }
+import ./exercises
 
 with scenarios
 
@@ -39,6 +40,32 @@ test "an instructor sees the marks, the confusions and each attempt" with test_t
 
     tab.click("bo")
     expect tab.is_visible("4 / 5 final mark") and tab.is_visible("Picked B")
+  })
+}
+
+test "an unfinished attempt's mark is out of all its steps when its instructor opens it"
+    with test_tabs {
+  is_closed = each(false, true)
+  play(() => {
+    room = Classroom()
+    (id, ann) = (room.publish("Shortest"), room.enroll("ann"))
+    answer_all(ann, id, "AA")
+    for (name, letters) in [("bo", "AB"), ("di", "AAACB"), ("ed", "")] {
+      answer_all(room.enroll(name), id, letters)
+    }
+
+    if is_closed { room.ida.send(Server.exercises.close(id)) }
+    for (name, mark) in [
+      ("ann", "2 / 5, unfinished"),
+      ("bo", "1 / 5, unfinished"),
+      ("di", "5 / 5 final mark"),
+      ("ed", "Not started"),
+    ] {
+      tab = room.ida.open_tab("/exercises/{id}/results/{room.student_id(name)}")
+      expect tab.texts(css(".score")) == [mark]
+    }
+
+    expect ann.open_tab("/exercises/{id}").texts(css(".score")) == ["2 / 2 so far"]
   })
 }
 
