@@ -8,6 +8,7 @@ import ./classroom { Classroom, answer_all, solution_for }
 import ./gradebook
 import ./main { play }
 import ./people
+import ./tutor/policies { problem_of }
 import ./tutor/versions { four }
 import ./exercises
 
@@ -66,6 +67,31 @@ test "an unfinished attempt's mark is out of all its steps when its instructor o
     }
 
     expect ann.open_tab("/exercises/{id}").texts(css(".score")) == ["2 / 2 so far"]
+  })
+}
+
+type ChoiceNumber = Int where 0 <= it < 5
+
+test "every screen gives an instructor the same mark for an attempt" (
+  has_versions: Bool,
+  chosen: List<ChoiceNumber>,
+) with test_tabs {
+  set_time_limit(3m)
+  play(() => {
+    room = Classroom()
+    given = if has_versions { four() } else { problem_of(:round_robin, [(0, 4), (2, 3)]) }
+    (id, ann) = (room.publish("Quiz", given, has_versions: has_versions), room.enroll("ann"))
+    for step, number in chosen {
+      question = ann.send(Server.attempts.mine(id)).board.question else break
+      ann.send(Server.attempts.answer(id, step, question.choices[number % question.choices.size]))
+    }
+
+    tab = room.ida.open_tab("/exercises/{id}/results")
+    in_results = tab.texts(css("tbody tr > :last-child"))
+    tab.visit("/teach/{room.id}?tab=marks")
+    expect tab.texts(css(".grade-link")) == in_results
+    tab.click(css(".grade-link"))
+    expect tab.texts(css(".score")).map(it => it.replace(" final mark", "")) == in_results
   })
 }
 
