@@ -53,7 +53,7 @@ Versions, in an exercise with "Different numbers for each student":
 - An exercise has 2 to 6 processes, which arrive from 0 to 30 and need 1 to 30 units. A quantum is 1 to 10.
 - An exercise closes when it's due, or when its instructor closes it. A due date can't be set in the past, and reopening drops one that has passed. Moving or clearing one that has passed reopens the exercise, unless its instructor closed it.
 - A closed exercise doesn't show the steps that a student hasn't answered.
-- An attempt's mark is out of its own steps, whose number can depend on the side of a tie that she took. An instructor sees an unfinished attempt's mark out of all its steps.
+- An attempt's mark is out of its own steps, whose number can depend on the side of a tie that she took. An instructor sees an unfinished attempt's mark out of all its steps, on every screen. Its student sees it out of those that she has answered.
 - An exercise has one worth for the whole class: the number of steps in the solution that the editor shows. A student earns that worth times her right picks, divided by what her attempt is out of, to the nearest hundredth of a mark. Her total is all that she has earned, as a percentage of the worth of every published exercise, to the nearest percent. In both roundings, halves go up.
 - An exercise's average is the share that those who finished got right of all their steps, to the nearest percent, with halves going up.
 - An exercise has up to 20 versions. None has an arrival more than 3 after the pattern's latest, or work more than 3 above its largest. They're found by a random search of limited length, so a pattern that allows very few may get fewer than it could.

@@ -35,7 +35,7 @@ The proofs cover the server, and trust Stet's store and its sign-in. They don't 
 **Marks**
 - A grade is the number of right picks, out of the steps answered plus those that the corrections would still take. Full marks go to just the finished attempts with no slip.
 - A slip costs exactly one mark, compared with picking the correction. It changes neither the rest of the timeline nor what the grade is out of. The other side of a tie can change both, as NOTES.md says.
-- Each grade that the server sends for the gradebook or an exercise's results is that of its student's saved picks, on her own version if there are any. An exercise's average is right to the nearest percent, with halves rounded up.
+- Each grade that the server sends for the gradebook, an exercise's results or an opened attempt is that of its student's saved picks, on her own version if there are any. An exercise's average is right to the nearest percent, with halves rounded up.
 - An exercise is worth as many marks as the editor's solution has steps, which is the pattern's if it has versions, and each total is made from those worths and her grades, and rounded, as NOTES.md says.
 - Nobody's total is below that of a classmate who got no larger a share of her steps right in any exercise. So full marks add the same for everyone, whichever way the ties went, and an attempt with a slip never adds more.
 - The gradebook has just the class's students and its published exercises. It's only tested that each is listed once, that a grade has the right name and address beside it, and that a student's coursework and an exercise's results leave nothing out. So is putting the figures in the CSV file.

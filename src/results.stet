@@ -87,10 +87,18 @@ export query of_exercise(user: User, db: State, id: Text) -> Results {
   }
 }
 
-pub data Review { title: Text, student: Text, email: Text, version: Int?, board: Board }
+pub data Review {
+  title: Text,
+  student: Text,
+  email: Text,
+  version: Int?,
+  grade: Grade,
+  board: Board,
+}
 
 export query of_student(user: User, db: State, id: Text, student_id: Text) -> Review {
   claim before habit.of_policy(_) { access.is_author_of(db, user, id) }
+  claim if succeeds { access.is_her_grade(db, id, student_id, result.grade) }
   claim if succeeds {
     picks = access.saved_picks(db, id, student_id)
     db.problem_for(id, student_id) is some(hers)
@@ -100,12 +108,13 @@ export query of_student(user: User, db: State, id: Text, student_id: Text) -> Re
   exercise = access.taught_exercise(db, user, id)
   enrollment = access.enrollment(db, user, exercise.class_id, student_id)
   given = access.problem_of(db, user, id, student_id)
-  replayed = marking.replay(given, access.picks(db, user, id, student_id))
+  picks = access.picks(db, user, id, student_id)
   Review {
     title: exercise.title,
     student: account.name_of(db, student_id),
     email: enrollment.email,
     version: db.deals.get((id, student_id)),
-    board: Board(given, replayed),
+    grade: Paper(given, picks).grade,
+    board: Board(given, marking.replay(given, picks)),
   }
 }

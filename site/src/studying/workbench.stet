@@ -3,6 +3,7 @@ import notices
 import widgets/shortcuts
 import ../../../share/problem { Pick }
 import ../../../src/tutor/board { Board }
+import ../../../src/tutor/marking { Mark }
 import ../decisions { PolicyRule }
 import ../timeline { Timeline }
 import ./choices { Choices, Feedback }
@@ -17,7 +18,7 @@ table Hold | notice: Str {
 }
 
 // The children are its heading.
-pub view Workbench(board: Board, may_answer: Bool, children: view(), on.answer: Answer) {
+pub view Workbench(board: Board, may_answer: Bool, children: view(), score: view(Mark) = view(mark) { <Score mark={mark}/> }, on.answer: Answer) {
   live choices = if may_answer and board.question is some(it) { copy it.choices } else { [] }
 
   // A finished process keeps its key, so that a double press which finishes it is heard too.
@@ -88,12 +89,7 @@ pub view Workbench(board: Board, may_answer: Bool, children: view(), on.answer: 
   >
     <header class="row">
       <hgroup>children()</hgroup>
-      if not board.decisions.is_empty() {
-        <p class="score end">
-          <strong>"{board.mark.right} / {board.mark.answered}"</strong>
-          if board.mark.is_done { " final mark" } else { " so far" }
-        </p>
-      }
+      score(board.mark)
     </header>
     <PolicyRule given={board.problem}/>
     <div class="card"><Timeline board={board}/></div>
@@ -119,6 +115,16 @@ pub view Workbench(board: Board, may_answer: Bool, children: view(), on.answer: 
     if @hold is some(reason) { <HoldNotice reason={reason} on.dismiss={@hold = none}/> }
     <Debrief board={board} is_over={board.mark.is_done or not may_answer}/>
   </div>
+}
+
+// A student's mark is out of the steps that she has answered.
+pub view Score(mark: Mark) {
+  if mark.answered > 0 {
+    <p class="score end">
+      <strong>"{mark.right} / {mark.answered}"</strong>
+      if mark.is_done { " final mark" } else { " so far" }
+    </p>
+  }
 }
 
 // It doesn't take the focus, or else a pick that's made with Enter would dismiss it.

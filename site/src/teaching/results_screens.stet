@@ -6,7 +6,7 @@ import ../../../src/tutor/grading { HardDecision }
 import ../../../src/tutor/situations { HardSituation }
 import ../decisions { SolutionCard, policy_name }
 import ../layout { BackLink, Shell }
-import ../studying/workbench { Workbench }
+import ../studying/workbench { Score, Workbench }
 import ./insights { CommonConfusions, GradeChip }
 
 view ResultsScreen(id: Text) at "/exercises/{id}/results" in Shell {
@@ -156,5 +156,12 @@ view ReviewScreen(id: Text, student_id: Text) at "/exercises/{id}/results/{stude
       {@review.email}
       if @review.version is some(number) { " · version {number}" }
     </p>
+    view score(mark) {
+      if mark.is_done {
+        <Score mark={mark}/>
+      } else {
+        <p class="score end"><GradeChip grade={@review.grade}/></p>
+      }
+    }
   </Workbench>
 }
