@@ -1,6 +1,7 @@
+import calls { Seen }
 import csv
 import test_tabs { css }
-import server/scenarios { becomes_true }
+import server/scenarios { TestClient, becomes_true }
 import ./account { signed_in }
 import ./attempts
 import ./classes
@@ -123,6 +124,41 @@ test "only the class's own instructor sees results, and only for her students" {
     expect room.ida.send(Server.results.of_student(id, "stranger")) fails e
       and e.message == "That student isn't in this class."
   })
+}
+
+test "a draft has no results, and only its instructor is told why" with test_tabs {
+  has_versions = each(true, false)
+  play(() => {
+    room = Classroom()
+    (ann, id) = (room.enroll("ann"), room.draft("Four", four(), has_versions: has_versions))
+    ann_id = room.student_id("ann")
+    for address in ["/exercises/{id}/results", "/exercises/{id}/results/{ann_id}"] {
+      expect room.ida.open_tab(address).has_text(css("h1"), "hasn't been published")
+    }
+
+    for other in [ann, people.invited("ivo", :instructor).0] {
+      expect refusals(other, id, ann_id) == refusals(other, "missing", ann_id)
+    }
+
+    room.ida.send(Server.exercises.publish(Seen.of(room.exercise(id))))
+    tab = room.ida.open_tab("/exercises/{id}/results")
+    expect tab.texts(css("tbody tr > :last-child")) == ["Not started"]
+    if has_versions {
+      hers = room.ida.send(Server.results.of_student(id, ann_id)).board.problem
+      expect tab.texts(css("tbody tr > :nth-child(3)"))
+        == ["{(room.versions(id).find(hers) else never) + 1}"]
+    }
+  })
+}
+
+fn refusals(caller: TestClient, id: Str, student_id: Str) -> List<Text> {
+  replies = [
+    caller.post_call(Server.results.of_exercise(id)),
+    caller.post_call(Server.results.of_student(id, student_id)),
+  ]
+
+  expect replies.all(reply => reply.status() == 404)
+  replies.map(reply => Text(reply.body))
 }
 
 test "a demoted instructor can't read her class's answers until she's promoted again" {
