@@ -19,6 +19,10 @@ pub spec fn is_author_of(db: State, user: User, exercise_id: Str) -> Bool {
   db.exercises.row(exercise_id) is some(exercise) and is_instructor_of(db, user, exercise.class_id)
 }
 
+pub spec fn is_published(db: State, exercise_id: Str) -> Bool {
+  db.exercises.row(exercise_id) is some(exercise) and exercise.stage != :draft
+}
+
 pub fn check_instructor(user: User) {
   claim succeeds == (user.role >= Role.instructor.rank())
 
@@ -168,8 +172,9 @@ pub fn picks(db: State, user: User, exercise_id: Str, student_id: Str) -> List<P
   db.picks(private_rows.read_as(student_id), exercise_id)
 }
 
-// The problem that those picks are for.
+// The problem that those picks are for. Nobody has one in a draft.
 pub fn problem_of(db: State, user: User, exercise_id: Str, student_id: Str) -> Problem {
+  proved require is_published(db, exercise_id)
   claim succeeds == (user.id == student_id or is_author_of(db, user, exercise_id))
   claim if succeeds { db.problem_for(exercise_id, student_id) == result }
 

@@ -119,6 +119,7 @@ export query of_class(user: User, db: State, class_id: Text) -> Gradebook {
 }
 
 fn papers_of(db: State, user: User, student_id: Str, published: [(Text, Exercise)]) -> List<Paper> {
+  proved require every entry in published { access.is_published(db, entry.0) }
   claim if succeeds {
     result.size == published.size and every column, (id, _) in published {
       access.is_her_grade(db, id, student_id, result[column].grade)

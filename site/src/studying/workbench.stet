@@ -18,7 +18,13 @@ table Hold | notice: Str {
 }
 
 // The children are its heading.
-pub view Workbench(board: Board, may_answer: Bool, children: view(), score: view(Mark) = view(mark) { <Score mark={mark}/> }, on.answer: Answer) {
+pub view Workbench(
+  board: Board,
+  may_answer: Bool,
+  children: view(),
+  score: view(Mark) = view(mark) { <Score mark={mark}/> },
+  on.answer: Answer,
+) {
   live choices = if may_answer and board.question is some(it) { copy it.choices } else { [] }
 
   // A finished process keeps its key, so that a double press which finishes it is heard too.
