@@ -49,6 +49,7 @@ The proofs cover the server, and trust Stet's store and its sign-in. They don't 
 - No request can publish an exercise with "Different numbers for each student" on and fewer than two versions, or change that setting or its versions once it's published.
 - No request can publish versions without dealing one to every student of the class, or enroll a student without hers in each published exercise that has them. Nor can one change a student's version, or remove it while its exercise exists.
 - A student's board, her coursework, the choices that she may pick from, and the attempt that her instructor opens all come from her version. Her row in the results has its number.
+- No route looks for a student's problem in a draft, where she has no version yet. An exercise's results are sent just when it's published and its instructor asks.
 - Dealing picks a version that has been dealt the fewest times. Counting an exercise's versions, and how often each was dealt, is only tested.
 
 That the search finds enough versions, and within five seconds, is only tested. So is keeping them when only the title or due date changes, and drawing new ones for a duplicate.

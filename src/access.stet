@@ -92,6 +92,19 @@ pub fn taught_exercise(db: State, user: User, id: Str) -> Exercise {
   fail calls.not_found("You have no such exercise. It may have been deleted.")
 }
 
+// Only its instructor learns that it's a draft.
+pub fn exercise_with_results(db: State, user: User, id: Str) -> Exercise {
+  claim succeeds == (is_author_of(db, user, id) and is_published(db, id))
+  claim if succeeds { db.exercises.row(id) == result }
+
+  exercise = taught_exercise(db, user, id)
+  if exercise.stage == :draft {
+    fail calls.not_found("This exercise hasn't been published, so it has no results.")
+  }
+
+  exercise
+}
+
 // ## Students
 
 pub spec fn is_assigned(db: State, user: User, exercise_id: Str) -> Bool {

@@ -36,7 +36,7 @@ pub data Results {
 
 export query of_exercise(user: User, db: State, id: Text) -> Results {
   claim before habit.of_policy(_) { access.is_author_of(db, user, id) }
-  claim succeeds == access.is_author_of(db, user, id)
+  claim succeeds == (access.is_author_of(db, user, id) and access.is_published(db, id))
   claim if succeeds {
     every student in result.students {
       access.is_her_grade(db, id, student.id, student.grade)
@@ -51,7 +51,7 @@ export query of_exercise(user: User, db: State, id: Text) -> Results {
     )
   }
 
-  exercise = access.taught_exercise(db, user, id)
+  exercise = access.exercise_with_results(db, user, id)
   var students = List<StudentResult>()
   var blamed = List<(Text, List<Confusion>)>()
   var steps = List<Step>()
@@ -105,7 +105,7 @@ export query of_student(user: User, db: State, id: Text, student_id: Text) -> Re
       and result.board.shows(hers, marking.replay(hers, picks))
   }
 
-  exercise = access.taught_exercise(db, user, id)
+  exercise = access.exercise_with_results(db, user, id)
   enrollment = access.enrollment(db, user, exercise.class_id, student_id)
   given = access.problem_of(db, user, id, student_id)
   picks = access.picks(db, user, id, student_id)
