@@ -63,7 +63,8 @@ Versions, in an exercise with "Different numbers for each student":
 - Which of the least dealt versions a student gets is left to chance, and she isn't told its number. One who has been promoted is dealt a version too, and so is one who joins after the exercise has closed.
 - With versions, the hardest decisions are situations. Each answered step counts under the first that fits: nothing is ready, the CPU is free, a turn ends, or a process arrives while another runs. Each that has a slip gets a row, with the most wrong picks first, and equal rows in that order.
 - Among any other exercise's hardest decisions, two students faced the same one if it came at the same time and had the same reason. Its row says what had just happened for one of those who slipped.
-- An instructor sees each student's email address beside her name, since anyone can take any name.
+- An instructor sees each student's email address beside her name, since anyone can take any name. Under a confusion, each student is a separate entry, with her address in a column of its own.
+- A name doesn't change how anything else is drawn, on any screen. One that's too long for a table's column or the top bar is cut short there.
 - Removing a student replaces the class's code, and takes her out of its results. Her answers are kept, and count again if she rejoins.
 - A student who is promoted stays in her classes, keeps her marks and can review her attempts. Once she's demoted, she may answer again. An instructor who is demoted can't open her classes until she's promoted again.
 - Disabling or demoting an admin withdraws every unaccepted invitation that she was the last to send, and any whose sender isn't known. Restoring her doesn't bring them back, and accounts that are in use keep their roles. An admin who hasn't accepted her own invitation counts as an admin here.

@@ -84,6 +84,7 @@ Besides the parts named above:
 - That data from before there were versions, or before round robin put newcomers first, opens with the marks, worths and totals that it had. test/samples/ has some that the older servers saved.
 - That a whole round-robin solution is the chart that a textbook's queue gives.
 - That disabling or demoting an admin withdraws her waiting invitations, and those from before senders were recorded, and no others.
+- That each screen draws a name apart from everything else, and that the students under a confusion have their own addresses.
 - A class's code, accounts and all of the page, including stale screens, races, lost replies and restarts. That each verdict is in view is tested in Chromium, on a screen of 390 by 800.
 - That right picks never cost a mark, which is tried at random paces and on a slow or broken network. That the notice of an ignored pick is in view, and that no tap on a choice dismisses it, is tested in Chromium.
 

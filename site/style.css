@@ -11,6 +11,9 @@
 .sign-in-again::backdrop { background: var(--background) }
 fieldset[name=code] { display: contents }
 
+/* A question may have someone's name in it. */
+dialog.confirm h2 { overflow: clip; overflow-clip-margin: 0.25em; overflow-wrap: anywhere }
+
 .back-link {
   display: flex;
   align-items: center;

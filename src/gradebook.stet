@@ -4,7 +4,7 @@ import /share/confusion { Confusion }
 import ./access
 import ./account
 import ./state { Exercise, State }
-import ./tutor/grading { CommonConfusion, Grade, Paper, Worth }
+import ./tutor/grading { CommonConfusion, Grade, Named, Paper, Worth }
 import ./tutor/habit
 import ./tutor/machine { Machine }
 import ./tutor/marking
@@ -80,7 +80,7 @@ export query of_class(user: User, db: State, class_id: Text) -> Gradebook {
 
   worths = exercises.map(heading => heading.worth)
   roster = access.roster(db, user, class_id)
-  var students = List<StudentGrades>(), blamed = List<(Text, List<Confusion>)>()
+  var students = List<StudentGrades>(), blamed = List<(Named, List<Confusion>)>()
   for done, (student_id, enrollment) in roster {
     invariant students.size == done and every i, student in students { student.id == roster[i].0 }
     invariant every student in students {
@@ -102,7 +102,9 @@ export query of_class(user: User, db: State, class_id: Text) -> Gradebook {
       grades,
     })
 
-    blamed.push((enrollment.label(name), papers.flat_map(paper => copy paper.blamed)))
+    blamed.push(
+      (Named { name, email: enrollment.email }, papers.flat_map(paper => copy paper.blamed))
+    )
   }
 
   prove every one in students {

@@ -42,7 +42,7 @@ test "the gradebook has every published exercise, on the screen and in its file"
       "Uses shortest remaining time 1 student, 1 slip",
     ]
     tab.click(css("details:first-child summary"))
-    expect tab.is_visible("ann (ann@example.com), bo (bo@example.com)")
+    expect tab.texts(css(".confusions li")) == ["ann ann@example.com", "bo bo@example.com"]
     expect ann.send(Server.gradebook.of_class(room.id)) fails e and e.kind is :not_found
   })
 }

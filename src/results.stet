@@ -6,7 +6,7 @@ import ./account
 import ./state { State }
 import ./tutor/board { Board }
 import ./tutor/diagnosis
-import ./tutor/grading { CommonConfusion, Grade, HardDecision, Paper }
+import ./tutor/grading { CommonConfusion, Grade, HardDecision, Named, Paper }
 import ./tutor/habit
 import ./tutor/marking { Step }
 import ./tutor/situations { HardSituation }
@@ -53,7 +53,7 @@ export query of_exercise(user: User, db: State, id: Text) -> Results {
 
   exercise = access.exercise_with_results(db, user, id)
   var students = List<StudentResult>()
-  var blamed = List<(Text, List<Confusion>)>()
+  var blamed = List<(Named, List<Confusion>)>()
   var steps = List<Step>()
   for (student_id, enrollment) in access.roster(db, user, exercise.class_id) {
     name = account.name_of(db, student_id)
@@ -69,7 +69,7 @@ export query of_exercise(user: User, db: State, id: Text) -> Results {
       main_confusion,
     })
 
-    blamed.push((enrollment.label(name), paper.blamed))
+    blamed.push((Named { name, email: enrollment.email }, paper.blamed))
     steps += paper.steps
   }
 

@@ -33,9 +33,6 @@ pub ClassIndexes is store.Indexes<Text, Class> {
 // Anyone can type any name, so an instructor knows a student by her confirmed address.
 pub data Enrollment { joined: Moment, email: Text }
 
-// How to name her to her instructor, where there's no column for the address.
-pub fn Enrollment.label(self, name: Str) -> Text { "{name} ({@email})" }
-
 pub data EnrollmentIndexes { student: store.Index<Text> }
 
 pub EnrollmentIndexes is store.Indexes<(Text, Text), Enrollment> {

@@ -3,6 +3,7 @@ import router
 import ../../src/account
 import ../../src/classes
 import ./layout { Field, Shell }
+import ./names { PersonName }
 
 view Home() at "/" in Shell {
   live is_instructor = await Server.account.is_instructor()
@@ -26,7 +27,7 @@ view Home() at "/" in Shell {
     for class in @mine.joined {
       <a class="card class-card" href="/classes/{class.id}">
         <h2>{class.title}</h2>
-        <p class="muted">"Taught by {class.instructor}"</p>
+        <p class="muted">"Taught by "<PersonName name={class.instructor}/></p>
       </a>
     }
     if @is_instructor { <NewClassForm/> } else { <JoinClassForm/> }

@@ -7,6 +7,7 @@ import widgets/menus
 import widgets/toasts
 import widgets/tooltips
 import ../../src/account
+import ./names { PersonName }
 import ./sign_in { SignInAgain }
 
 // Goes around every screen.
@@ -68,7 +69,7 @@ fn section_of(segment: Str) -> Str {
 view AccountMenu(name: Str) {
   <menus.Menu aria-label="Account menu" class="ghost">
     view label() {
-      <Avatar name={name}/> <span class="wide-only">{name}</span>
+      <Avatar name={name}/> <span class="wide-only"><PersonName name={name}/></span>
     }
     <menus.MenuLink href="/account">"Your account"</menus.MenuLink>
     <menus.MenuItem on.click={Server.sign_out("/")}>"Sign out"</menus.MenuItem>

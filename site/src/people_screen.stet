@@ -5,6 +5,7 @@ import widgets/menus
 import ../../src/people { Person }
 import ../../src/roles { Role }
 import ./layout { Field, Shell }
+import ./names { PersonName }
 
 view PeopleScreen() at "/people" in Shell {
   live everyone = await Server.people.list()
@@ -22,7 +23,7 @@ view PeopleScreen() at "/people" in Shell {
     view cell(person, field) {
       match field {
         "name" => {
-          "{person.name} "
+          <PersonName name={person.name}/>" "
           if person.is_invited { <span class="badge">"Invited"</span> }
           if person.is_disabled { <span class="badge danger">"Disabled"</span> }
         }

@@ -143,10 +143,14 @@ pub proof fn one_slip_lowers_a_grade_by_one(
   marking.one_slip_costs_one_mark(Machine(given), careless, careful, at)
 }
 
-pub data CommonConfusion { key confusion: Confusion, slips: Int, students: List<Text> }
+// The two stay apart, since a name can look like anything, including an address.
+pub data Named { name: Text, email: Text }
+pub Named is Ordered
 
-// Takes each student's name with what her slips were blamed on. The most widespread comes first.
-pub fn common_confusions(students: [(Text, List<Confusion>)]) -> List<CommonConfusion> {
+pub data CommonConfusion { key confusion: Confusion, slips: Int, students: List<Named> }
+
+// Takes each student with what her slips were blamed on. The most widespread comes first.
+pub fn common_confusions(students: [(Named, List<Confusion>)]) -> List<CommonConfusion> {
   claim every common in result { common.slips > 0 and sums_up(common, students) }
 
   // None is left out or listed twice.
@@ -172,7 +176,7 @@ pub fn common_confusions(students: [(Text, List<Confusion>)]) -> List<CommonConf
   found.sorted_by(it => (-it.students.size, -it.slips))
 }
 
-fn CommonConfusion.new(suspect: Confusion, students: [(Text, List<Confusion>)]) -> CommonConfusion {
+fn CommonConfusion.new(suspect: Confusion, students: [(Named, List<Confusion>)]) -> CommonConfusion {
   claim result.confusion == suspect and sums_up(result, students)
   claim every student in students {
     if student.1.has(suspect) { result.slips > 0 }
@@ -186,7 +190,7 @@ fn CommonConfusion.new(suspect: Confusion, students: [(Text, List<Confusion>)]) 
 }
 
 // It has all the slips that its confusion was blamed for, and names just those who made them.
-spec fn sums_up(common: CommonConfusion, students: [(Text, List<Confusion>)]) -> Bool {
+spec fn sums_up(common: CommonConfusion, students: [(Named, List<Confusion>)]) -> Bool {
   suspect = common.confusion
   names = students.filter(((_, blamed)) => blamed.has(suspect)).map(it => it.0)
   common.slips == students.sum(((_, blamed)) => blamed.count(it => it == suspect))

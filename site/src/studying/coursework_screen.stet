@@ -2,6 +2,7 @@
 import ../../../src/coursework { Assignment }
 import ../exercise_facts { ExerciseFacts, PolicyTile }
 import ../layout { Shell }
+import ../names { PersonName }
 import ./debrief { Findings }
 
 view CourseworkScreen(id: Text) at "/classes/{id}" in Shell {
@@ -13,7 +14,8 @@ view CourseworkScreen(id: Text) at "/classes/{id}" in Shell {
   <hgroup>
     <h1>{@work.class.title}</h1>
     <p>
-      "Taught by {@work.class.instructor} · you've finished {@finished} of {@work.assignments.size}"
+      "Taught by "<PersonName name={@work.class.instructor}/>
+      " · you've finished {@finished} of {@work.assignments.size}"
     </p>
   </hgroup>
   if @work.assignments.is_empty() {

@@ -1,5 +1,6 @@
 // The parts that an exercise's results and a class's marks share.
 import ../../../src/tutor/grading { CommonConfusion, Grade }
+import ../names { PersonName }
 
 pub view GradeChip(grade: Grade) {
   live mark = grade.mark
@@ -33,7 +34,14 @@ pub view CommonConfusions(confusions: [CommonConfusion], class_size: Int) {
           </small>
           <span class="share"><span style.width="{count * 100 / class_size}%"></span></span>
         </summary>
-        <p>{common.students.join(", ")}</p>
+        <ul>
+          for student in common.students key student.email {
+            <li>
+              <span><PersonName name={student.name}/></span>" "
+              <span class="address badge">{student.email}</span>
+            </li>
+          }
+        </ul>
         <p class="muted">"They're told: {common.confusion.advice()}"</p>
       </details>
     }

@@ -5,6 +5,7 @@ import fields
 import icons { Icon }
 import extra/data_table
 import ../../../src/gradebook { Gradebook }
+import ../names { PersonName }
 import ./insights { CommonConfusions, GradeChip }
 
 pub view ConfusionsTab(class_id: Str) {
@@ -62,7 +63,7 @@ view MarksTable(book: Gradebook) {
     }
     view cell(row, field) {
       match field {
-        "name" => "{row.name}"
+        "name" => <PersonName name={row.name}/>
         "email" => "{row.email}"
         "total" => if row.total is some(percent) { <b>"{percent}%"</b> }
         else => <GradeLink book={book} row={row} exercise_id={field}/>

@@ -6,6 +6,7 @@ import ../../../src/tutor/grading { HardDecision }
 import ../../../src/tutor/situations { HardSituation }
 import ../decisions { SolutionCard, policy_name }
 import ../layout { BackLink, Shell }
+import ../names { PersonName, isolated }
 import ../studying/workbench { Score, Workbench }
 import ./insights { CommonConfusions, GradeChip }
 
@@ -134,7 +135,7 @@ view StudentTable(exercise_id: Str, students: [StudentResult], has_versions: Boo
     view cell(row, field) {
       match field {
         "name" => <a class="row-link" href="/exercises/{exercise_id}/results/{row.id}">
-          {row.name}
+          <PersonName name={row.name}/>
         </a>
         "email" => "{row.email}"
         "version" => if row.version is some(number) { "{number}" }
@@ -148,10 +149,10 @@ view StudentTable(exercise_id: Str, students: [StudentResult], has_versions: Boo
 view ReviewScreen(id: Text, student_id: Text) at "/exercises/{id}/results/{student_id}" in Shell {
   live review = await Server.results.of_student(id, student_id)
 
-  <title>"{@review.student}: {@review.title}"</title>
+  <title>"{isolated(@review.student)}: {@review.title}"</title>
   <Workbench board={@review.board} may_answer={false} on.answer={}>
     <BackLink href="/exercises/{id}/results" label={@review.title}/>
-    <h1>{@review.student}</h1>
+    <h1><PersonName name={@review.student}/></h1>
     <p>
       {@review.email}
       if @review.version is some(number) { " · version {number}" }

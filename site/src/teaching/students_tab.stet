@@ -5,6 +5,7 @@ import extra/data_table
 import widgets/dialog
 import ../../../src/classes { Student, TaughtClass }
 import ../layout { Field }
+import ../names { PersonName, isolated }
 
 pub view StudentsTab(taught: TaughtClass) {
   live students = Server.classes.students(taught.id)
@@ -23,7 +24,7 @@ pub view StudentsTab(taught: TaughtClass) {
   >
     view cell(student, field) {
       match field {
-        "name" => "{student.name}"
+        "name" => <PersonName name={student.name}/>
         "email" => "{student.email}"
         "joined" => "{locale.date_time(student.joined)}"
         else => <RemoveButton class_id={taught.id} student={student}/>
@@ -50,7 +51,7 @@ view RemoveButton(class_id: Str, student: Student) {
     on.click={
       detail = "The class gets a new code, so that they can't rejoin by themselves. Their answers are kept in case they come back."
       if await dialog.confirm(
-        "Remove {student.name}?",
+        "Remove {isolated(student.name)}?",
         detail,
         accept: "Remove student",
         is_destructive: true,
