@@ -1,7 +1,6 @@
 # Notes
 
 ## Open questions
-- **Should round-robin exercises that were published before newcomers went first change too?** The ticket doesn't say, so they keep the old order in their solutions and corrections, even for a student who hasn't begun. The new order would replay saved picks on a timeline that their students never saw, change worths and totals, and give an exercise's versions different numbers of steps. A duplicate has the new order.
 - **Should upgrading withdraw every waiting invitation?** Older releases didn't record senders or demotions, so the server can't tell if such an invitation came from an admin who was removed before the upgrade. The ticket has them wait until an admin is next disabled or demoted, so one of hers works until then, for up to a week after it was sent. README.md says to withdraw those by hand.
 
 ## Rules that must always hold

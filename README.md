@@ -7,11 +7,16 @@ A tutor for CPU scheduling, written in Stet. A student picks what runs at each d
 
 ## Before you count the marks
 The app can't keep a solution from a student who gets it in one of these ways.
-- **A second account or a classmate can give an exercise's solution away.** Anyone with a class's code may join it, click through an exercise, and be shown each step's solution.
+- **A second account or a classmate can give an exercise's solution away.** Anyone with a class's code may join it, click through an exercise, and be shown each step's solution. One mailbox may open several accounts, with addresses such as ann+1@example.com.
 - **"Different numbers for each student" makes that harder, but not impossible.** A classmate with the same version, or enough extra accounts, can still give a solution away. There are at most 20 versions, so a larger class shares them. Another version's solution never earns full marks, but may earn nearly all of them.
 - **An instructor may set a problem that's solved elsewhere.** Nothing stops her from setting a worked example, a duplicate or any numbers that she types, even ones that practice can deal. Practice only stays clear of what Suggest makes, and changing a suggestion's numbers can undo that.
 
-Round-robin exercises that were published before the app put newcomers first keep their old order at ties, so that no mark moves. To set one in the new order, duplicate it. NOTES.md has the details.
+## Other limits
+- **Older round-robin exercises keep the old order at ties.** That's those that were published before the app put newcomers first, so that no mark moves. To set one in the new order, duplicate it. NOTES.md has the details.
+- **"Takes turns" means turns of one unit,** also where the editor says what an exercise reveals. A student who takes longer turns can go unnoticed.
+- **A problem that reveals two confusions may not tell them apart.** The results then name just one, which may not be the student's.
+- **A disabled instructor's class still takes answers,** and nobody can read its marks until she's enabled.
+- **Suggest replaces the whole problem,** including its quantum.
 
 ## Starting it
 
@@ -57,7 +62,7 @@ That the search finds enough versions, and within five seconds, is only tested. 
 **Confusions**
 - A confusion is only blamed for a slip that it would have made, as src/tutor/evidence.stet defines that. A right pick is never blamed.
 - In an attempt's count of confusions, a slip that fits any of its policy's confusions counts once, under the likeliest. That a step's verdict names the likeliest is only tested, and nothing checks that it lists all the others that fit.
-- A policy's confusions include the other three policies, picking too early and needless idling. A student who takes turns by mistake is assumed to take turns of one unit, so longer ones can go unnoticed. Which other confusions each policy has is only tested, and so is the choice between two that are equally likely.
+- A policy's confusions include the other three policies, picking too early and needless idling. Which other confusions each policy has is only tested, and so is the choice between two that are equally likely.
 - A list of confusions has each once, the commonest first, with the right count and the right students for the slips that it's given. Gathering those slips from several exercises or students is only tested.
 
 **Answers**
