@@ -9,6 +9,7 @@ pub fn isolated(name: Str) -> Text {
   for c in name.chars {
     if not is_breakout(c) { plain.push_char(c) }
   }
+
   if plain.bytes.all(byte => byte < 128) { plain } else { "\u{2068}{plain}\u{2069}" }
 }
 

@@ -176,7 +176,10 @@ pub fn common_confusions(students: [(Named, List<Confusion>)]) -> List<CommonCon
   found.sorted_by(it => (-it.students.size, -it.slips))
 }
 
-fn CommonConfusion.new(suspect: Confusion, students: [(Named, List<Confusion>)]) -> CommonConfusion {
+fn CommonConfusion.new(
+  suspect: Confusion,
+  students: [(Named, List<Confusion>)],
+) -> CommonConfusion {
   claim result.confusion == suspect and sums_up(result, students)
   claim every student in students {
     if student.1.has(suspect) { result.slips > 0 }
