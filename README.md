@@ -12,7 +12,7 @@ The app can't keep a solution from a student who gets it in one of these ways.
 - **An instructor may set a problem that's solved elsewhere.** Nothing stops her from setting a worked example, a duplicate or any numbers that she types, even ones that practice can deal. Practice only stays clear of what Suggest makes, and changing a suggestion's numbers can undo that.
 
 ## Other limits
-- **Older round-robin exercises keep the old order at ties.** That's those that were published before the app put newcomers first, so that no mark moves. To set one in the new order, duplicate it. NOTES.md has the details.
+- **Older round-robin exercises keep the old order at ties.** Those are the ones that were published before the app put newcomers first, so that no mark moves. To set one in the new order, duplicate it. NOTES.md has the details.
 - **"Takes turns" means turns of one unit,** also where the editor says what an exercise reveals. A student who takes longer turns can go unnoticed.
 - **A problem that reveals two confusions may not tell them apart.** The results then name just one, which may not be the student's.
 - **A disabled instructor's class still takes answers,** and nobody can read its marks until she's enabled.
@@ -54,7 +54,7 @@ The proofs cover the server, and trust Stet's store and its sign-in. They don't 
 - No request can publish an exercise with "Different numbers for each student" on and fewer than two versions, or change that setting or its versions once it's published.
 - No request can publish versions without dealing one to every student of the class, or enroll a student without hers in each published exercise that has them. Nor can one change a student's version, or remove it while its exercise exists.
 - A student's board, her coursework, the choices that she may pick from, and the attempt that her instructor opens all come from her version. Her row in the results has its number.
-- No route looks for a student's problem in a draft, where she has no version yet. An exercise's results are sent just when it's published and its instructor asks.
+- An exercise's results are sent just when it's published and its instructor asks, and the lookup that gives a route a student's problem is never asked about a draft. What a draft's refusal says is only tested.
 - Dealing picks a version that has been dealt the fewest times. Counting an exercise's versions, and how often each was dealt, is only tested.
 
 That the search finds enough versions, and within five seconds, is only tested. So is keeping them when only the title or due date changes, and drawing new ones for a duplicate.
