@@ -248,6 +248,47 @@ test "closing an exercise takes its choices off an open screen" with test_tabs {
   })
 }
 
+test "closing an unfinished attempt swaps its verdict for what the slips suggest" with test_tabs {
+  play(() => {
+    room = Classroom()
+    (ann, id) = (room.enroll("ann"), room.publish("Shortest"))
+    tab = ann.open_tab("/exercises/{id}")
+    click_all(tab, "AB")
+    expect tab.has_text(css(".feedback"), "Uses shortest remaining time?")
+    expect tab.is_visible("It also fits: Takes turns, as in round robin; Runs the newest arrival.")
+    expect not tab.is_visible("What the slips suggest")
+
+    room.ida.send(Server.exercises.close(id))
+    wait(3s)
+    expect tab.is_visible("What the slips suggest") and tab.is_visible("1 / 2 so far")
+    expect tab.texts(css(".finding :is(h3, .badge)")) == ["Uses shortest remaining time", "1 slip"]
+    expect_takes_no_picks(tab)
+    expect saved_picks(ann, id) == picks_of("AB")
+  })
+}
+
+test "an instructor who opens an attempt that's under way can only read it" with test_tabs {
+  play(() => {
+    room = Classroom()
+    (ann, id) = (room.enroll("ann"), room.publish("Shortest"))
+    answer_all(ann, id, "AB")
+    tab = room.ida.open_tab("/exercises/{id}/results/{room.student_id("ann")}")
+    expect tab.is_visible("1 / 5, unfinished") and tab.is_visible("What the slips suggest")
+    expect tab.texts(css(".decisions .time")) == ["t = 0", "t = 1"]
+    expect_takes_no_picks(tab)
+    expect saved_picks(ann, id) == picks_of("AB")
+  })
+}
+
+// It has no choices and no verdict, and a double press changes nothing on it.
+fn expect_takes_no_picks(tab: BrowserTab) {
+  expect tab.count(css(".choice")) == 0 and tab.count(css("#verdict")) == 0
+  shown = tab.screen()
+  for _ in 0..2 { tab.press("a") }
+  wait(1s)
+  expect tab.screen() == shown and not tab.is_visible("Dismiss")
+}
+
 test "a promotion takes the choices off her screen, until she's a student again" with test_tabs {
   play(() => {
     (room, admin) = (Classroom(), signed_in("admin"))

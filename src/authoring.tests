@@ -34,6 +34,27 @@ test "an instructor writes an exercise, and sees its solution as she types" with
   })
 }
 
+test "a quantum that's out of range hides the solution, until another policy is chosen"
+    with test_tabs {
+  play(() => {
+    room = Classroom()
+    tab = room.ida.open_tab("/teach/{room.id}/new")
+    tab.type("Title", "Warm-up")
+    tab.type("Policy", "Round robin")
+    tab.type("Quantum (the length of a turn)", "11")
+    expect tab.count(css(".cpu")) == 0
+    expect tab.is_visible(
+      "The solution will show once every number is filled in, and within its limits."
+    )
+
+    tab.type("Policy", "First come, first served")
+    expect tab.is_visible("Solution, in 5 decisions")
+    tab.click("Save draft")
+    expect room.ida.send(Server.exercises.list(room.id)).map(it => it.details.problem)
+      == [problem_of(:first_come, [(0, 6), (2, 4), (3, 2)], quantum: 2)]
+  })
+}
+
 test "suggested processes leave no confusion unnoticed" with test_tabs {
   play(() => {
     room = Classroom()

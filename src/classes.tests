@@ -69,6 +69,19 @@ test "a student who's removed can't come back with the code that she knows" {
   })
 }
 
+test "removing a student again, from a screen that's behind, leaves the new code alone" {
+  play(() => {
+    room = Classroom()
+    (di, first_code) = (room.enroll("di"), room.code())
+    di_id = room.student_id("di")
+    room.ida.send(Server.classes.remove_student(room.id, di_id))
+    new_code = room.code()
+    room.ida.send(Server.classes.remove_student(room.id, di_id))
+    expect new_code != first_code and room.code() == new_code
+    expect di.send(Server.classes.join(new_code)) == room.id
+  })
+}
+
 test "a demoted instructor can join a class, but not one whose solutions she has seen" {
   play(() => {
     (room, admin) = (Classroom(), signed_in("admin"))

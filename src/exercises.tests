@@ -2,8 +2,9 @@ import tasks
 import server/scenarios { wait }
 import ./account { signed_in }
 import ./attempts
-import ./classroom { Classroom, shortest_first }
+import ./classroom { Classroom, answer_all, shortest_first }
 import ./main { play }
+import ./results
 import ./tutor/policies { picks_of }
 import ./tutor/version_search { expect_versions_of }
 import ./tutor/versions { four, pair, solutions_of }
@@ -58,6 +59,54 @@ test "an exercise closes when it's due, and a date that has passed can't be set"
     room.ida.send(Server.exercises.reopen(id))
     expect room.exercise(id).stage == :open and room.exercise(id).details.due is none
     expect room.change(id, it => { it.due = due }) fails e and e.message.contains("already passed")
+  })
+}
+
+test "moving or clearing a due date that has passed reopens an exercise, unless she closed it" {
+  play(() => {
+    room = Classroom()
+    (ann, soon, tomorrow) = (room.enroll("ann"), Clock.now() + 1m, Clock.now() + 24h)
+    ids = ["Moved", "Cleared", "Closed"].map(title => room.publish(title, due: soon))
+    room.ida.send(Server.exercises.close(ids[2]))
+    wait(2m)
+    expect ids.all(id => room.exercise(id).stage == :closed)
+
+    room.change(ids[0], it => { it.due = tomorrow })
+    room.change(ids[1], it => { it.due = none })
+    room.change(ids[2], it => { it.due = tomorrow })
+    expect ids.map(id => room.exercise(id).stage) == [:open, :open, :closed]
+    for id in ids[..2] { answer_all(ann, id, "A") }
+    expect answer_all(ann, ids[2], "A") fails e and e.message.contains("has closed")
+
+    room.ida.send(Server.exercises.reopen(ids[2]))
+    expect room.exercise(ids[2]).stage == :open and room.exercise(ids[2]).details.due == tomorrow
+  })
+}
+
+test "a duplicate is a draft with no due date, whose title says that it's a copy if that fits" {
+  (length, suffix) = each((73, " (copy)"), (74, ""))
+  play(() => {
+    (room, title) = (Classroom(), "x".repeat(length))
+    id = room.publish(title, due: Clock.now() + 24h)
+    twin = room.exercise(room.ida.send(Server.exercises.duplicate(id)))
+    expect twin.stage == :draft
+    expect twin.details == Details { title: title + suffix, due: none, problem: shortest_first() }
+  })
+}
+
+test "a draft can't be closed or reopened, and has no results" {
+  play(() => {
+    room = Classroom()
+    id = room.draft("Exam")
+    for call in [Server.exercises.close(id), Server.exercises.reopen(id)] {
+      expect room.ida.send(call) fails e
+        and e.kind is :invalid
+        and e.message == "This exercise is still a draft."
+    }
+
+    expect room.ida.send(Server.results.of_exercise(id)) fails e
+      and e.kind is :not_found
+      and e.message == "This exercise hasn't been published, so it has no results."
   })
 }
 

@@ -107,6 +107,26 @@ test "a second click on a choice that's still being saved is reported too" {
   })
 }
 
+test "after a pick that may not have been saved, none counts until she dismisses the notice" {
+  play(() => {
+    room = Classroom()
+    (bo, id) = (room.enroll("bo"), room.publish("Shortest"))
+    tab = bo.open_tab("/exercises/{id}")
+    tab.set_network(:offline)
+    tab.click("Run A")
+    wait(45s)
+    tab.set_network(:ok)
+    expect tab.is_visible("Your last pick may not have been saved.")
+    tab.click("Run A")
+    wait(1s)
+    expect board_of(bo, id).decisions.is_empty()
+
+    tab.press("escape")
+    tab.click("Run A")
+    expect tab.is_visible("1 / 1 so far") and not tab.is_visible("Dismiss")
+  })
+}
+
 type Tenths = Int where 0 <= it <= 16
 type Network = fast | late_request | late_reply | lost_reply | outage
 

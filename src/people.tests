@@ -1,7 +1,7 @@
 import tasks
 import test_tabs { open_tab }
 import server/scenarios { TestClient, anonymous, checkpoint, kill, start, wait }
-import ./account { mailed_code, signed_in }
+import ./account { joined, mailed_code, signed_in }
 import ./main { play }
 import ./people
 import ./reset
@@ -84,6 +84,20 @@ fn link_works(code: Str) -> Bool {
 
 fn listed(staff: TestClient) -> List<Text> {
   staff.send(Server.people.list()).map(it => "{it.name} {it.role.name}").sorted()
+}
+
+test "withdrawing an invitation frees its address, but one that was accepted stays" with scenarios {
+  play(() => {
+    admin = signed_in("admin")
+    (for_jo, (lee, lee_id)) = (invite_by(admin, "jo", :instructor), invited("lee", :instructor))
+    admin.send(Server.people.withdraw(id_of(admin, "jo")))
+    expect listed(admin) == ["Admin admin", "lee instructor"] and not link_works(for_jo)
+    _ = joined("jo")
+
+    expect admin.send(Server.people.withdraw(lee_id)) fails _
+    expect listed(admin) == ["Admin admin", "jo student", "lee instructor"]
+    expect lee.send(Server.account.is_instructor())
+  })
 }
 
 test "disabling or demoting an admin withdraws her invitations for good" with scenarios {
