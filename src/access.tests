@@ -83,7 +83,7 @@ test "an instructor can't tell that her student is practicing" with scenarios {
   })
 }
 
-// List what a lower role may use after `except`, so that a route that's added later is refused too.
+// It lists what a student may use, so that any new route is expected to refuse her.
 const only_for_instructors = """
   /_calls/* except /_calls/account/* /_calls/reset/* /_calls/session /_calls/sign_out
   /_calls/classes/list /_calls/classes/join /_calls/coursework/* /_calls/attempts/*

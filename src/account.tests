@@ -5,8 +5,7 @@ import server/scenarios {
 }
 import ./main { play }
 
-// `Server.FILE.NAME(…)` makes the call that the page would. A client's `send` sends it and returns
-// the result, or fails as it would on the page. `post_call` returns the whole reply.
+// A new student, who is signed in.
 pub fn joined(name: Str) -> TestClient {
   since = checkpoint()
   _ = post_join(name, none)

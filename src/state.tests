@@ -147,7 +147,7 @@ fn move(edit db: State, exercise_id: Str) {
   expect db.exercises.update(exercise_id, exercise => { exercise.class_id = "nets" })
 }
 
-// Each of these can be a version of Four, beside the others.
+// Each of these can be a version of `four()`, beside the others.
 const version_pairs = [
   [(0, 10), (2, 4), (8, 3), (4, 1)],
   [(2, 4), (0, 9), (8, 3), (4, 1)],

@@ -81,13 +81,18 @@ test "the newcomer is also first when the two compete later" {
   })
 }
 
-test "tied newcomers go by letter, and other policies and the worked example are as they were" {
+test "tied newcomers go by letter, and under other policies the running process carries on" {
   play(() => {
     room = Classroom()
     expect timeline(room.solution(problem_of(:round_robin, [(2, 1), (0, 3), (2, 1)])))
       == "B0 A2 C3 B4"
     expect timeline(room.solution(problem_of(:shortest_remaining, [(0, 4), (2, 2)]))) == "A0 A2 B4"
-    expect timeline(room.ida.send(Server.examples.list())[3])
+  })
+}
+
+test "round robin's worked example has the timeline that was worked out by hand" {
+  play(() => {
+    expect timeline(joined("ann").send(Server.examples.list())[3])
       == "A0 A1 B2 B3 A4 A5 C6 B7 D9 A11 D13 A14"
   })
 }

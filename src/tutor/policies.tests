@@ -73,7 +73,7 @@ test "in the old order, the running process carries on, or else the earliest let
   expect solution(old_turns([(0, 4), (1, 2), (2, 2)])) == "AABBAACC"
 }
 
-test "under shortest remaining time, the running process still wins a tie with a newcomer" {
+test "under shortest remaining time, the running process wins a tie with a newcomer" {
   expect solution(problem_of(:shortest_remaining, [(0, 4), (2, 2)])) == "AAAABB"
 }
 

@@ -16,7 +16,8 @@ fn could_be_practice(given: Problem) -> Bool {
   is_in_range and (first is 2 | 8 or c > 8)
 }
 
-// The ticket's rules, tried in the slowest way. It lists every attempt that earns full marks.
+// NOTES.md's rules for versions, tried in the slowest way. It lists every attempt that earns full
+// marks, and is kept apart from versions.stet, which it checks.
 pub fn expect_versions_of(pattern: Problem, all: [Problem]) {
   expect all.size <= 20
   for version in all {
@@ -57,7 +58,7 @@ test "whatever the pattern, its versions keep the rules" (
   expect_versions_of(pattern, draw(pattern, seed, rounds: 2))
 }
 
-test "Four has 20 versions, and another seed gives others" (seed: u32) {
+test "a pattern of four processes has 20 versions, and another seed gives others" (seed: u32) {
   set_time_limit(2m)
   all = draw(four(), seed)
   expect all.size == 20 and all != draw(four(), Int(seed) + 1)
