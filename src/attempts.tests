@@ -3,7 +3,7 @@ import tasks
 import test_tabs { BrowserTab, css }
 import server/scenarios { TestClient, anonymous, kill, start, wait }
 import ./account { joined, signed_in }
-import ./classroom { Classroom, answer_all }
+import ./classroom { Classroom, answer_all, board_of, picks_on }
 import ./main { play }
 import ./tutor/policies { picks_of }
 import ./classes
@@ -11,10 +11,6 @@ import ./exercises
 import ./people
 
 with scenarios
-
-fn saved_picks(student: TestClient, id: Str) -> List<Pick> {
-  student.send(Server.attempts.mine(id)).board.decisions.map(decision => decision.pick)
-}
 
 fn refusal(student: TestClient, id: Str, step: Int, pick: Pick = :run(0)) -> Text {
   student.send(Server.attempts.answer(id, step, pick)) catch e { return e.message }
@@ -34,7 +30,7 @@ test "a step is answered once, in its turn, with one of its choices" {
 
     answer_all(ann, id, "CB")
     expect refusal(ann, id, 5, :idle) == "Every process has finished."
-    expect saved_picks(ann, id) == picks_of("ABACB")
+    expect picks_on(board_of(ann, id)) == picks_of("ABACB")
   })
 }
 
@@ -45,7 +41,7 @@ test "sending every choice at once saves just one" {
     simulate(only: [], () => {
       replies = tasks.map_index(4, i => ann.post_call(Server.attempts.answer(id, 0, picks[i])))
       accepted = [0, 1, 2, 3].filter(i => replies[i].status() == 200).map(i => picks[i])
-      expect accepted.size == 1 and saved_picks(ann, id) == accepted
+      expect accepted.size == 1 and picks_on(board_of(ann, id)) == accepted
     })
   })
 }
@@ -66,7 +62,7 @@ test "if an answer races the exercise's deletion, just one of them wins" {
       if room.ida.send(Server.exercises.list(room.id)).is_empty() {
         expect statuses == [404, 200]
       } else {
-        expect statuses == [200, 400] and saved_picks(ann, id) == [:idle]
+        expect statuses == [200, 400] and picks_on(board_of(ann, id)) == [:idle]
       }
     })
   })
@@ -81,7 +77,8 @@ test "an answer is saved once through crashes, and still stands after a restart"
     same_call.send(Server.attempts.answer(id, 0, :idle))
     kill()
     start([])
-    expect saved_picks(ann, id) == [:idle] and refusal(ann, id, 0).contains("already answered")
+    expect picks_on(board_of(ann, id)) == [:idle]
+      and refusal(ann, id, 0).contains("already answered")
   })
 }
 
@@ -95,7 +92,7 @@ test "neither rejoining nor deleting the exercise gives a fresh start" {
     expect room.ida.send(Server.exercises.delete(Seen.of(room.exercise(id)))) fails e
       and e.message.contains("can't be deleted")
     _ = ann.send(Server.classes.join(room.code()))
-    expect saved_picks(ann, id) == picks_of("B")
+    expect picks_on(board_of(ann, id)) == picks_of("B")
   })
 }
 
@@ -106,7 +103,8 @@ test "answers stop when an exercise is due or closed, and go on when it's reopen
     id = room.publish("Warm-up", due: Moment.checked_from_ms(Clock.now().ms() + 60_000))
     answer_all(ann, id, "A")
     if each(true, false) { wait(61s) } else { room.ida.send(Server.exercises.close(id)) }
-    expect refusal(ann, id, 1).contains("has closed") and saved_picks(ann, id) == picks_of("A")
+    expect refusal(ann, id, 1).contains("has closed")
+      and picks_on(board_of(ann, id)) == picks_of("A")
     room.ida.send(Server.exercises.reopen(id))
     answer_all(ann, id, "A")
   })
@@ -132,7 +130,7 @@ test "a student who is promoted can't answer, since the editor would solve it fo
     answer_all(ann, id, "B")
     admin.send(Server.people.set_role(room.student_id("ann"), :instructor))
     expect ann.send(Server.attempts.answer(id, 1, :run(0))) fails e and e.kind is :forbidden
-    expect saved_picks(ann, id) == picks_of("B")
+    expect picks_on(board_of(ann, id)) == picks_of("B")
   })
 }
 
@@ -207,7 +205,7 @@ test "keys answer too, and a double press answers only one step" with test_tabs 
 
     // The button that has the focus is now disabled.
     tab.press("c")
-    expect saved_picks(ann, id) == picks_of("A-AC")
+    expect picks_on(board_of(ann, id)) == picks_of("A-AC")
   })
 }
 
@@ -222,7 +220,7 @@ test "a second tab can't answer a step whose solution the first has shown" with 
     laptop.click("Run B")
     wait(5s)
     expect phone.has_text(css("body"), "You've already answered that step")
-    expect saved_picks(ann, id) == picks_of("B")
+    expect picks_on(board_of(ann, id)) == picks_of("B")
   })
 }
 
@@ -263,7 +261,7 @@ test "closing an unfinished attempt swaps its verdict for what the slips suggest
     expect tab.is_visible("What the slips suggest") and tab.is_visible("1 / 2 so far")
     expect tab.texts(css(".finding :is(h3, .badge)")) == ["Uses shortest remaining time", "1 slip"]
     expect_takes_no_picks(tab)
-    expect saved_picks(ann, id) == picks_of("AB")
+    expect picks_on(board_of(ann, id)) == picks_of("AB")
   })
 }
 
@@ -276,7 +274,7 @@ test "an instructor who opens an attempt that's under way can only read it" with
     expect tab.is_visible("1 / 5, unfinished") and tab.is_visible("What the slips suggest")
     expect tab.texts(css(".decisions .time")) == ["t = 0", "t = 1"]
     expect_takes_no_picks(tab)
-    expect saved_picks(ann, id) == picks_of("AB")
+    expect picks_on(board_of(ann, id)) == picks_of("AB")
   })
 }
 

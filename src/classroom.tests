@@ -1,12 +1,14 @@
 // What the scenes share.
 import calls { Seen }
 import server/scenarios { TestClient }
-import /share/problem { Problem }
+import /share/problem { Pick, Problem }
 import ./account { joined }
 import ./attempts
 import ./classes
 import ./exercises { Details, SetExercise }
 import ./people { invited }
+import ./practice
+import ./tutor/board { Board }
 import ./tutor/marking
 import ./tutor/policies { picks_of, problem_of }
 
@@ -60,14 +62,25 @@ pub fn Classroom.exercise(self, id: Str) -> SetExercise { @ida.send(Server.exerc
 
 pub fn Classroom.versions(self, id: Str) -> List<Problem> { @exercise(id).versions else never }
 
+// What a student is shown of her attempt at an exercise.
+pub fn board_of(student: TestClient, id: Str) -> Board {
+  student.send(Server.attempts.mine(id)).board
+}
+
+pub fn practice_board(student: TestClient) -> Board {
+  (student.send(Server.practice.current()) else never).board
+}
+
+pub fn picks_on(board: Board) -> List<Pick> { board.decisions.map(decision => decision.pick) }
+
 // Makes picks such as "AB-C", from wherever the student has got to.
 pub fn answer_all(student: TestClient, id: Str, letters: Str) {
-  answered = student.send(Server.attempts.mine(id)).board.decisions.size
+  answered = board_of(student, id).decisions.size
   for i, pick in picks_of(letters) { student.send(Server.attempts.answer(id, answered + i, pick)) }
 }
 
 // The shown solution of the problem that a student has been given, as `answer_all` takes it.
 pub fn solution_for(student: TestClient, id: Str) -> Text {
-  steps = marking.solution(student.send(Server.attempts.mine(id)).board.problem).steps
+  steps = marking.solution(board_of(student, id).problem).steps
   steps.map(step => Text(if step.ran is :idle { "-" } else { step.ran.label() })).join("")
 }

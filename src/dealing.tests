@@ -6,7 +6,7 @@ import /share/problem { Problem }
 import ./account { joined, signed_in }
 import ./attempts
 import ./classes
-import ./classroom { Classroom, answer_all, solution_for }
+import ./classroom { Classroom, answer_all, board_of, solution_for }
 import ./coursework
 import ./examples
 import ./exercises
@@ -20,10 +20,6 @@ import ./tutor/versions { four }
 
 with scenarios
 
-fn shown_to(student: TestClient, id: Str) -> Problem {
-  student.send(Server.attempts.mine(id)).board.problem
-}
-
 // How many students have been shown each version, with the least first.
 fn spread(room: Classroom, id: Str, shown: [Problem]) -> List<Int> {
   room.versions(id).map(version => shown.count(it => it == version)).sorted()
@@ -35,14 +31,14 @@ test "each student gets a version that has been dealt least, counting those who 
     room = Classroom()
     first = List.filled_by(18, i => room.enroll("s{i}"))
     id = room.publish("Four", four(), has_versions: true)
-    var shown = first.map(student => shown_to(student, id))
+    var shown = first.map(student => board_of(student, id).problem)
     expect spread(room, id, shown) == List.filled(2, 0) + List.filled(18, 1)
 
     room.ida.send(Server.classes.remove_student(room.id, room.student_id("s0")))
-    for i in 18..20 { shown.push(shown_to(room.enroll("s{i}"), id)) }
+    for i in 18..20 { shown.push(board_of(room.enroll("s{i}"), id).problem) }
     expect spread(room, id, shown) == List.filled(20, 1)
 
-    for i in 20..25 { shown.push(shown_to(room.enroll("s{i}"), id)) }
+    for i in 20..25 { shown.push(board_of(room.enroll("s{i}"), id).problem) }
     expect spread(room, id, shown) == List.filled(15, 1) + List.filled(5, 2)
   })
 }
@@ -62,7 +58,7 @@ test "students who join as it's being published each get a different version" {
       })
 
       expect replies.all(reply => reply.status() == 200)
-      expect spread(room, id, students.map(student => shown_to(student, id)))
+      expect spread(room, id, students.map(student => board_of(student, id).problem))
         == List.filled(16, 0) + List.filled(4, 1)
     })
   })
@@ -99,7 +95,7 @@ test "nothing changes a student's version, and she's never sent the pattern or a
     (room, admin) = (Classroom(), signed_in("admin"))
     students = [room.enroll("ann"), room.enroll("bo")]
     id = room.publish("Four", four(), has_versions: true)
-    (dealt, bo_id) = (students.map(student => shown_to(student, id)), room.student_id("bo"))
+    (dealt, bo_id) = (students.map(student => board_of(student, id).problem), room.student_id("bo"))
     answer_all(students[0], id, "--")
 
     var sent = List.filled(2, Text(""))
@@ -125,12 +121,12 @@ test "nothing changes a student's version, and she's never sent the pattern or a
     }
 
     for i, student in students {
-      expect shown_to(student, id) == dealt[i]
+      expect board_of(student, id).problem == dealt[i]
       expect ([four()] + room.versions(id)).filter(given => is_in(sent[i], given)) == [dealt[i]]
       expect not sent[i].contains(`"version"`)
     }
 
-    expect students.map(it => it.send(Server.attempts.mine(id)).board.decisions.size) == [2, 0]
+    expect students.map(it => board_of(it, id).decisions.size) == [2, 0]
   })
 }
 
@@ -146,8 +142,11 @@ test "one who was promoted, was away or comes after it has closed gets a version
 
     room.ida.send(Server.exercises.close(id))
     _ = bo.send(Server.classes.join(room.code()))
-    expect spread(room, id, [ann, bo, room.enroll("cy")].map(student => shown_to(student, id)))
-      == List.filled(17, 0) + List.filled(3, 1)
+    expect spread(
+      room,
+      id,
+      [ann, bo, room.enroll("cy")].map(student => board_of(student, id).problem),
+    ) == List.filled(17, 0) + List.filled(3, 1)
 
     room.ida.send(Server.exercises.delete(Seen.of(room.exercise(id))))
     expect stored_rows("deals").is_empty()
@@ -165,13 +164,13 @@ test "her choices, verdicts and mark come from her version, where others' picks 
 
     // A pick that he isn't offered is refused, and he idles instead.
     for step, pick in picks_of(posted) {
-      question = bo.send(Server.attempts.mine(id)).board.question else break
+      question = board_of(bo, id).question else break
       is_taken = bo.post_call(Server.attempts.answer(id, step, pick)).status() == 200
       expect is_taken == question.choices.has(pick)
       if not is_taken { bo.send(Server.attempts.answer(id, step, :idle)) }
     }
 
-    mark = bo.send(Server.attempts.mine(id)).board.mark
+    mark = board_of(bo, id).mark
     expect mark.right < mark.answered
   })
 }
@@ -183,7 +182,7 @@ test "her screen has her own numbers, and says that her classmates' may differ" 
     notice = "Your classmates' numbers may differ from yours."
     tab = ann.open_tab("/exercises/{id}")
     expect tab.is_visible(notice)
-    for place, process in shown_to(ann, id).processes {
+    for place, process in board_of(ann, id).problem.processes {
       expect tab.attribute(css(".lane.process-{place} .arrival"), "data-tip")
         == "{problem.letter(place)} arrives at {process.arrival}"
     }

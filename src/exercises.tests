@@ -1,8 +1,7 @@
 import tasks
 import server/scenarios { wait }
 import ./account { signed_in }
-import ./attempts
-import ./classroom { Classroom, answer_all, shortest_first }
+import ./classroom { Classroom, answer_all, board_of, shortest_first }
 import ./main { play }
 import ./results
 import ./tutor/policies { picks_of }
@@ -208,9 +207,7 @@ test "with fewer than two versions, publishing is refused with advice" {
 
     room.change(id, it => { it.has_versions = false })
     room.ida.send(Server.exercises.publish(Seen.of(room.exercise(id))))
-    for name in ["ann", "bo"] {
-      expect room.enroll(name).send(Server.attempts.mine(id)).board.problem == pattern
-    }
+    for name in ["ann", "bo"] { expect board_of(room.enroll(name), id).problem == pattern }
   })
 }
 
@@ -236,7 +233,7 @@ test "if a new pattern races the draft's publishing, one wins, and the versions 
         expect_versions_of(wanted.problem, room.versions(id))
       } else {
         expect statuses == [400, 200] and saved == SetExercise { ..shown, stage: :open }
-        expect room.versions(id).has(ann.send(Server.attempts.mine(id)).board.problem)
+        expect room.versions(id).has(board_of(ann, id).problem)
       }
     })
   })

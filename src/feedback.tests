@@ -4,8 +4,7 @@ import test_tabs { BoundingBox, BrowserTab, css }
 import server/scenarios { TestClient, becomes_true, wait }
 import /share/problem { Pick, Policy, Problem }
 import ./account { joined }
-import ./attempts
-import ./classroom { Classroom, answer_all }
+import ./classroom { Classroom, answer_all, board_of, practice_board }
 import ./exercises { Details }
 import ./main { play }
 import ./practice
@@ -74,7 +73,7 @@ test "each verdict in an exercise is in view, for two to six processes" {
     room = Classroom()
     (ann, id) = (room.enroll("ann"), room.publish("Quiz", problem_with(count, policy)))
     tab = open_on_phone(ann, "/exercises/{id}")
-    expect_each_verdict_in_view(tab, () => ann.send(Server.attempts.mine(id)).board)
+    expect_each_verdict_in_view(tab, () => board_of(ann, id))
   })
 }
 
@@ -85,7 +84,7 @@ test "each verdict in practice is in view, under every policy" {
     for policy in Policy.all {
       ann.send(Server.practice.start(policy))
       tab = open_on_phone(ann, "/practice")
-      expect_each_verdict_in_view(tab, () => (ann.send(Server.practice.current()) else never).board)
+      expect_each_verdict_in_view(tab, () => practice_board(ann))
       tab.close()
     }
   })

@@ -2,11 +2,9 @@
 import test_tabs { BrowserTab, css }
 import server/scenarios { TestClient, wait }
 import /share/problem { Pick, Problem }
-import ./attempts
-import ./classroom { Classroom, shortest_first }
+import ./classroom { Classroom, board_of, picks_on, practice_board, shortest_first }
 import ./main { play }
 import ./practice
-import ./tutor/board { Board }
 import ./tutor/marking
 import ./tutor/policies { picks_of, problem_of }
 
@@ -151,11 +149,6 @@ fn pick_on_beat(tab: BrowserTab, pick: Pick, beat: Beat) {
   wait(100ms * beat.pause)
 }
 
-fn board_of(student: TestClient, exercise_id: Text?) -> Board {
-  id = exercise_id else return (student.send(Server.practice.current()) else never).board
-  student.send(Server.attempts.mine(id)).board
-}
-
 test "right picks never cost a mark, at any pace, and none is lost without a notice" (
   is_practice: Bool,
   beats: [Beat; 5],
@@ -164,15 +157,16 @@ test "right picks never cost a mark, at any pace, and none is lost without a not
   play(() => {
     room = Classroom()
     ann = room.enroll("ann")
-    id = if is_practice { none } else { some(room.publish("Shortest", shortest_first())) }
+    id = room.publish("Shortest")
     if is_practice { ann.send(Server.practice.start(:shortest_remaining)) }
-    tab = ann.open_tab(id.map(it => "/exercises/{it}") else "/practice")
-    right = marking.solution(board_of(ann, id).problem).steps.map(step => step.ran)
+    tab = ann.open_tab(if is_practice { "/practice" } else { "/exercises/{id}" })
+    given = if is_practice { practice_board(ann).problem } else { shortest_first() }
+    right = marking.solution(given).steps.map(step => step.ran)
 
     // She doesn't look at the screen.
     for i, beat in beats { pick_on_beat(tab, right[i], beat) }
     wait(10s)
-    saved = board_of(ann, id).decisions.map(it => it.pick)
+    saved = picks_on(if is_practice { practice_board(ann) } else { board_of(ann, id) })
     expect saved.size <= beats.size and saved == right[..saved.size]
 
     tab.set_network(:ok)

@@ -2,6 +2,7 @@ import test_tabs { css }
 import server/scenarios { wait }
 import ./account { joined }
 import ./authoring
+import ./classroom { practice_board }
 import ./main { play }
 import ./people { invited }
 import ./tutor/diagnosis
@@ -63,7 +64,7 @@ test "no round has the processes of a suggestion, and each reveals all of its co
     for policy in Policy.all {
       for _ in 0..1000 {
         ann.send(Server.practice.start(policy))
-        dealt = (ann.send(Server.practice.current()) else never).board.problem
+        dealt = practice_board(ann).problem
         expect diagnosis.revealed_by(dealt) == diagnosis.suspects(policy)
         if suggested.has(without_letters(dealt)) { repeats += 1 }
       }

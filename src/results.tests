@@ -5,7 +5,7 @@ import server/scenarios { TestClient, becomes_true }
 import ./account { signed_in }
 import ./attempts
 import ./classes
-import ./classroom { Classroom, answer_all, solution_for }
+import ./classroom { Classroom, answer_all, board_of, solution_for }
 import ./gradebook
 import ./main { play }
 import ./people
@@ -83,7 +83,7 @@ test "every screen gives an instructor the same mark for an attempt" (
     given = if has_versions { four() } else { problem_of(:round_robin, [(0, 4), (2, 3)]) }
     (id, ann) = (room.publish("Quiz", given, has_versions: has_versions), room.enroll("ann"))
     for step, number in chosen {
-      question = ann.send(Server.attempts.mine(id)).board.question else break
+      question = board_of(ann, id).question else break
       ann.send(Server.attempts.answer(id, step, question.choices[number % question.choices.size]))
     }
 
@@ -190,7 +190,7 @@ test "with versions, the results cover them all together, and list situations" w
       student = room.enroll(name)
       letters = solution_for(student, id)
       answer_all(student, id, if name == "ann" { copy letters } else { "{letters[..6]}-" })
-      hers = student.send(Server.attempts.mine(id)).board.problem
+      hers = board_of(student, id).problem
       numbers.push("{(room.versions(id).find(hers) else never) + 1}")
     }
 

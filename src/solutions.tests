@@ -7,7 +7,7 @@ import server/scenarios { TestClient, wait }
 import /share/problem { Policy, Problem }
 import ./attempts
 import ./classes
-import ./classroom { Classroom, answer_all, shortest_first }
+import ./classroom { Classroom, answer_all, practice_board, shortest_first }
 import ./coursework
 import ./examples
 import ./exercises
@@ -89,7 +89,7 @@ test "at each step, practice sends just the board that an exercise would" {
     room = Classroom()
     ann = room.enroll("ann")
     ann.send(Server.practice.start(policy))
-    given = (ann.send(Server.practice.current()) else never).board.problem
+    given = practice_board(ann).problem
     id = room.publish("Twin", given)
     for step in 0..marking.solution(given).steps.size {
       sent = ann.post_call(Server.practice.current()).body.utf8_lossy()

@@ -3,9 +3,8 @@ import test_tabs { css }
 import server/scenarios { TestClient, anonymous, checkpoint }
 import /share/problem { Problem }
 import ./account { joined, mailed_code, signed_in }
-import ./attempts
 import ./authoring
-import ./classroom { Classroom, answer_all }
+import ./classroom { Classroom, answer_all, board_of, practice_board }
 import ./examples
 import ./main { play, play_on }
 import ./practice
@@ -32,8 +31,6 @@ fn units(shown: Board) -> List<problem.Pick> {
 fn Classroom.solution(self, given: Problem) -> Board {
   @ida.send(Server.authoring.preview(given)).solution
 }
-
-fn board_of(student: TestClient, id: Str) -> Board { student.send(Server.attempts.mine(id)).board }
 
 test "the editor puts the newcomer first, and either side of the tie earns the whole worth"
     with test_tabs {
@@ -131,12 +128,12 @@ test "in practice, a slip at a tie is corrected to the newcomer" {
     var with_ties = 0
     for number in 1..=20 {
       ann.send(Server.practice.start(:round_robin))
-      given = (ann.send(Server.practice.current()) else never).board.problem
+      given = practice_board(ann).problem
       for step in 0..marking.steps_in(given) {
         ann.send(Server.practice.answer(number, step, :idle))
       }
 
-      expect units((ann.send(Server.practice.current()) else never).board) == textbook_chart(given)
+      expect units(practice_board(ann)) == textbook_chart(given)
 
       older = marking.solution(Problem { ..given, tie_order: :running_first })
       if marking.chart_of(older) != textbook_chart(given) { with_ties += 1 }
