@@ -3,7 +3,7 @@ import tasks
 import test_tabs { BrowserTab, css }
 import server/scenarios { TestClient, anonymous, kill, start, wait }
 import ./account { joined, signed_in }
-import ./classroom { Classroom, answer_all, board_of, picks_on }
+import ./classroom { Classroom, answer_all, board_of, make_picks, picks_on }
 import ./main { play }
 import ./tutor/policies { picks_of }
 import ./classes
@@ -136,18 +136,11 @@ test "a student who is promoted can't answer, since the editor would solve it fo
 
 // ## Through the page
 
-fn click_all(tab: BrowserTab, letters: Str) {
-  for letter in letters.chars {
-    tab.click("Run {letter}")
-    wait(1s)
-  }
-}
-
 test "a student slips once, is told why, and loses one mark" with test_tabs {
   play(() => {
     room = Classroom()
     tab = room.enroll("ann").open_tab("/exercises/{room.publish("Warm-up")}")
-    click_all(tab, "AB")
+    make_picks(tab, picks_of("AB"))
     expect tab.has_text(css(".feedback"), "B was wrong at t = 1. A keeps the CPU")
     expect tab.has_text(css(".feedback"), "Uses shortest remaining time?")
     expect tab.is_visible("t = 3 A is running. C arrives. What runs next?")
@@ -157,9 +150,9 @@ test "a student slips once, is told why, and loses one mark" with test_tabs {
     expect tab.texts(css(".lane.process-1 .slip")) == ["Wrong pick at 1: B"]
     expect tab.is_visible("1 / 2 so far")
 
-    click_all(tab, "A")
+    make_picks(tab, picks_of("A"))
     expect tab.is_disabled("Run A") and not tab.received_text().contains("C has the least work")
-    click_all(tab, "CB")
+    make_picks(tab, picks_of("CB"))
     expect tab.received_text().contains("C has the least work")
     expect tab.is_visible("4 / 5 final mark") and tab.is_visible("The average wait was 2.67")
     expect tab.texts(css(".finding h3")) == ["Uses shortest remaining time"]
@@ -173,11 +166,11 @@ test "each lane shows when its process arrived, waited and ran" with test_tabs {
   play(() => {
     room = Classroom()
     tab = room.enroll("ann").open_tab("/exercises/{room.publish("Warm-up")}")
-    click_all(tab, "AA")
+    make_picks(tab, picks_of("AA"))
     expect style_of(tab, ".choice.process-0 .gauge span") == "width: 40%;"
 
     // The timeline is 10 units long, and this takes it to 7.
-    click_all(tab, "AB")
+    make_picks(tab, picks_of("AB"))
     expect style_of(tab, ".now") == "left: 70%;"
     expect style_of(tab, ".lane.process-1 .waiting") == "left: 10%; width: 60%;"
     expect style_of(tab, ".lane.process-1 .slip") == "left: 50%;"
@@ -251,7 +244,7 @@ test "closing an unfinished attempt swaps its verdict for what the slips suggest
     room = Classroom()
     (ann, id) = (room.enroll("ann"), room.publish("Shortest"))
     tab = ann.open_tab("/exercises/{id}")
-    click_all(tab, "AB")
+    make_picks(tab, picks_of("AB"))
     expect tab.has_text(css(".feedback"), "Uses shortest remaining time?")
     expect tab.is_visible("It also fits: Takes turns, as in round robin; Runs the newest arrival.")
     expect not tab.is_visible("What the slips suggest")

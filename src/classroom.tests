@@ -1,6 +1,7 @@
 // What the scenes share.
 import calls { Seen }
-import server/scenarios { TestClient }
+import test_tabs { BrowserTab }
+import server/scenarios { TestClient, wait }
 import /share/problem { Pick, Problem }
 import ./account { joined }
 import ./attempts
@@ -83,4 +84,25 @@ pub fn answer_all(student: TestClient, id: Str, letters: Str) {
 pub fn solution_for(student: TestClient, id: Str) -> Text {
   steps = marking.solution(board_of(student, id).problem).steps
   steps.map(step => Text(if step.ran is :idle { "-" } else { step.ran.label() })).join("")
+}
+
+// ## Picking on the page
+
+pub type Input = key | click | double_click
+
+pub fn button_for(pick: Pick) -> Text {
+  if pick is :idle { "Stay idle" } else { "Run {pick.label()}" }
+}
+
+// Makes each pick, and pauses after it. A second is long enough for the next one to count.
+pub fn make_picks(tab: BrowserTab, picks: [Pick], input: Input = :click, pause: Duration = 1s) {
+  for pick in picks {
+    match input {
+      :key => tab.press(pick.label().first_bytes(1).lower_ascii())
+      :click => tab.click(button_for(pick))
+      :double_click => tab.double_click(button_for(pick))
+    }
+
+    if pause > 0s { wait(pause) }
+  }
 }

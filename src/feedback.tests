@@ -4,7 +4,7 @@ import test_tabs { BoundingBox, BrowserTab, css }
 import server/scenarios { TestClient, becomes_true, wait }
 import /share/problem { Pick, Policy, Problem }
 import ./account { joined }
-import ./classroom { Classroom, answer_all, board_of, practice_board }
+import ./classroom { Classroom, answer_all, board_of, button_for, practice_board }
 import ./exercises { Details }
 import ./main { play }
 import ./practice
@@ -59,7 +59,7 @@ fn expect_each_verdict_in_view(tab: BrowserTab, current: fn() -> Board) {
     }
 
     pick = question.choices[step % question.choices.size]
-    tab.tap(if pick is :idle { "Stay idle" } else { "Run {pick.label()}" })
+    tab.tap(button_for(pick))
     wait(1s)
     expect tab.has_text(css(".feedback"), current().decisions[step].reason)
     expect is_in_view(tab, ".feedback")

@@ -2,7 +2,9 @@
 import test_tabs { BrowserTab, css }
 import server/scenarios { TestClient, wait }
 import /share/problem { Pick, Problem }
-import ./classroom { Classroom, board_of, picks_on, practice_board, shortest_first }
+import ./classroom {
+  Classroom, Input, board_of, make_picks, picks_on, practice_board, shortest_first,
+}
 import ./main { play }
 import ./practice
 import ./tutor/marking
@@ -12,17 +14,6 @@ with scenarios, test_tabs
 
 // Its right picks are A, B and C.
 fn quick() -> Problem { problem_of(:first_come, [(0, 2), (2, 2), (4, 2)]) }
-
-type Input = key | click | double_click
-
-fn make_pick(tab: BrowserTab, pick: Pick, input: Input) {
-  button: Text = if pick is :idle { "Stay idle" } else { "Run {pick.label()}" }
-  match input {
-    :key => tab.press(pick.label().first_bytes(1).lower_ascii())
-    :click => tab.click(button)
-    :double_click => tab.double_click(button)
-  }
-}
 
 fn has_notice(tab: BrowserTab) -> Bool {
   tab.count(css("[role=alert]"), showing: "came too soon") > 0
@@ -37,19 +28,11 @@ test "after a pick that came too soon, she's told, and carries on to full marks"
     room = Classroom()
     tab = room.enroll("ann").open_tab("/exercises/{room.publish("Quick", quick())}")
     if reply > 0s { tab.set_network(:late_reply(reply)) }
-    for i, pick in picks_of("ABC") {
-      make_pick(tab, pick, input)
-      wait(gaps[i])
-    }
-
+    for i, pick in picks_of("ABC") { make_picks(tab, [pick], input, gaps[i]) }
     wait(2s)
     expect tab.texts(css(".score")) == ["1 / 1 so far"] and has_notice(tab)
     if input == :key { tab.press("escape") } else { tab.click("Dismiss") }
-    for pick in picks_of("BC") {
-      make_pick(tab, pick, input)
-      wait(1s)
-    }
-
+    make_picks(tab, picks_of("BC"), input)
     expect tab.is_visible("3 / 3 final mark") and not has_notice(tab)
     expect tab.count(css(".finding")) == 0
   })
@@ -60,11 +43,7 @@ test "a student who picks a second apart sees no notice, and one who is quicker 
   play(() => {
     room = Classroom()
     tab = room.enroll("cy").open_tab("/exercises/{room.publish("Shortest")}")
-    for pick in picks_of("AAACB") {
-      make_pick(tab, pick, input)
-      wait(gap)
-    }
-
+    make_picks(tab, picks_of("AAACB"), input, gap)
     expect has_notice(tab) == (gap < 1s)
     expect tab.is_visible(if gap < 1s { "1 / 1 so far" } else { "5 / 5 final mark" })
   })
@@ -96,11 +75,7 @@ test "a second click on a choice that's still being saved is reported too" {
     room = Classroom()
     tab = room.enroll("ann").open_tab("/exercises/{room.publish("Shortest")}")
     tab.set_network(:late_reply(1500ms))
-    for pick in picks_of("AAACB") {
-      make_pick(tab, pick, :click)
-      wait(1200ms)
-    }
-
+    make_picks(tab, picks_of("AAACB"), :click, 1200ms)
     expect has_notice(tab) and tab.is_visible("1 / 1 so far")
   })
 }
@@ -140,7 +115,7 @@ fn pick_on_beat(tab: BrowserTab, pick: Pick, beat: Beat) {
     :outage => tab.set_network(:offline, optional: true)
   }
 
-  make_pick(tab, pick, beat.input)
+  make_picks(tab, [pick], beat.input, pause: 0s)
   if beat.network == :outage {
     wait(45s)  // The page gives up after 30 seconds.
     tab.set_network(:ok)
@@ -173,8 +148,7 @@ test "right picks never cost a mark, at any pace, and none is lost without a not
     if saved.size < beats.size { expect tab.is_visible("Dismiss") }
     tab.press("escape")
     for pick in right[saved.size..] {
-      make_pick(tab, pick, :click)
-      wait(1s)
+      make_picks(tab, [pick])
       expect not has_notice(tab)
     }
 

@@ -7,11 +7,27 @@ import ./people
 import ./reset
 import ./roles { Role }
 
-// Returns someone whom the admin has invited, and their account's id.
+// Returns the code in the link.
+fn invite_by(sender: TestClient, name: Str, role: Role) -> Text {
+  since = checkpoint()
+  sender.send(Server.people.invite(name, "{name}@example.com", role))
+  mailed_code(name, since)
+}
+
+// If it does, this accepts the invitation.
+fn link_works(code: Str) -> Bool {
+  anonymous().send(Server.reset.set_password(code, "a-password")) catch e {
+    expect e.code == "bad-link"
+    return false
+  }
+
+  true
+}
+
+// Returns someone who has accepted the admin's invitation, and their account's id.
 pub fn invited(name: Str, role: Role = :student) -> (TestClient, Text) {
-  (admin, since) = (signed_in("admin"), checkpoint())
-  admin.send(Server.people.invite(name, "{name}@example.com", role))
-  anonymous().send(Server.reset.set_password(mailed_code(name, since), "a-password"))
+  admin = signed_in("admin")
+  expect link_works(invite_by(admin, name, role))
   (signed_in(name), id_of(admin, name))
 }
 
@@ -29,7 +45,7 @@ test "an admin invites someone as an instructor, demotes them, and disables them
     office.type("Their email", "ann@example.com")
     office.type("Their role", "instructor")
     office.click("Invite")
-    anonymous().send(Server.reset.set_password(mailed_code("ann", since), "a-password"))
+    expect link_works(mailed_code("ann", since))
 
     ann = signed_in("ann")
     expect ann.send(Server.account.is_instructor())
@@ -64,23 +80,7 @@ test "an admin can disable another, even the first, but not themselves" with sce
   })
 }
 
-// ## Invitations from an admin who has left
-
-// Returns the code in the link.
-fn invite_by(sender: TestClient, name: Str, role: Role = :admin) -> Text {
-  since = checkpoint()
-  sender.send(Server.people.invite(name, "{name}@example.com", role))
-  mailed_code(name, since)
-}
-
-fn link_works(code: Str) -> Bool {
-  anonymous().send(Server.reset.set_password(code, "a-password")) catch e {
-    expect e.code == "bad-link"
-    return false
-  }
-
-  true
-}
+// ## Withdrawing invitations
 
 fn listed(staff: TestClient) -> List<Text> {
   staff.send(Server.people.list()).map(it => "{it.name} {it.role.name}").sorted()
@@ -104,7 +104,7 @@ test "disabling or demoting an admin withdraws her invitations for good" with sc
   (is_demoted, restarts) = (each(false, true), each(false, true))
   play(() => {
     (admin, (ivy, ivy_id)) = (signed_in("admin"), invited("ivy", :admin))
-    (jo, kim) = (invite_by(ivy, "jo"), invite_by(ivy, "kim", :instructor))
+    (jo, kim) = (invite_by(ivy, "jo", :admin), invite_by(ivy, "kim", :instructor))
     expect link_works(invite_by(ivy, "lee", :instructor))
     for_max = invite_by(admin, "max", :student)
     if restarts {
@@ -135,7 +135,7 @@ test "disabling or demoting an admin withdraws her invitations for good" with sc
     admin.send(Server.people.set_role(ivy_id, :admin))
     admin.send(Server.people.set_disabled(ivy_id, false))
     expect not link_works(jo) and not link_works(kim)
-    expect link_works(invite_by(admin, "jo"))
+    expect link_works(invite_by(admin, "jo", :admin))
   })
 }
 

@@ -6,6 +6,7 @@ import ./classroom { practice_board }
 import ./main { play }
 import ./people { invited }
 import ./tutor/diagnosis
+import ./tutor/policies { numbers_of }
 
 with scenarios
 
@@ -45,10 +46,6 @@ test "an answer meant for an earlier problem or step is refused" {
   })
 }
 
-fn without_letters(given: Problem) -> List<(Int, Int)> {
-  given.processes.map(it => (Int(it.arrival), Int(it.work))).sorted()
-}
-
 test "no round has the processes of a suggestion, and each reveals all of its confusions" {
   set_time_limit(5m)
   play(() => {
@@ -57,7 +54,7 @@ test "no round has the processes of a suggestion, and each reveals all of its co
     for policy in Policy.all {
       for _ in 0..300 {
         seed = u32(Random.below(1 << 32))
-        suggested.add(without_letters(ida.send(Server.authoring.suggest(policy, seed))))
+        suggested.add(numbers_of(ida.send(Server.authoring.suggest(policy, seed))))
       }
     }
 
@@ -66,7 +63,7 @@ test "no round has the processes of a suggestion, and each reveals all of its co
         ann.send(Server.practice.start(policy))
         dealt = practice_board(ann).problem
         expect diagnosis.revealed_by(dealt) == diagnosis.suspects(policy)
-        if suggested.has(without_letters(dealt)) { repeats += 1 }
+        if suggested.has(numbers_of(dealt)) { repeats += 1 }
       }
     }
 

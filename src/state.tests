@@ -35,12 +35,12 @@ fn sample_state() -> State {
     for step in 0..answered { answer(edit sample, "open", student_id, step) }
   }
 
-  practice(edit sample, "cy", "A-")
-  practice(edit sample, "di", "A-B")
-  practice_on(edit sample, "ed", suggestion, "")
+  practice(edit sample, "cy", queue(), "A-")
+  practice(edit sample, "di", queue(), "A-B")
+  practice(edit sample, "ed", problem_of(:first_come, suggestion), "")
   sample.exercises.insert("older", older_at(:open))
   sample.exercises.insert("older draft", older_at(:draft))
-  practice_in_old_order(edit sample, "flo", "A")
+  practice(edit sample, "flo", older(), "A")
   sample
 }
 
@@ -48,9 +48,11 @@ fn class_of(instructor_id: Str, code: Str = "NEW") -> Class {
   Class { title: "Systems", instructor_id, code }
 }
 
+fn queue(work: Int = 3) -> Problem { problem_of(:first_come, [(0, work), (1, 2)]) }
+fn older() -> Problem { old_turns([(0, 4), (2, 3)]) }
+
 fn exercise_at(stage: Stage, work: Int = 3) -> Exercise {
-  given = problem_of(:first_come, [(0, work), (1, 2)])
-  Exercise { class_id: "os", title: "Queue", problem: given, due: none, stage }
+  Exercise { class_id: "os", title: "Queue", problem: queue(work), due: none, stage }
 }
 
 fn join(edit db: State, student_id: Str, version: Int = 2) {
@@ -62,13 +64,9 @@ fn answer(edit db: State, exercise_id: Str, student_id: Str, step: Int, pick: Pi
   db.answers.put((exercise_id, student_id, step), Private(student_id, pick))
 }
 
-fn practice(edit db: State, user_id: Str, letters: Str, number: Int = 2, work: Int = 3) {
-  round = Round { number, problem: exercise_at(:open, work).problem, picks: picks_of(letters) }
-  db.practice.put(user_id, Private(user_id, round))
-}
-
-fn practice_on(edit db: State, user_id: Str, pairs: [(Int, Int)], letters: Str, number: Int = 1) {
-  round = Round { number, problem: problem_of(:first_come, pairs), picks: picks_of(letters) }
+// Each round in the sample is its owner's second.
+fn practice(edit db: State, user_id: Str, given: Problem, letters: Str, number: Int = 2) {
+  round = Round { number, problem: given, picks: picks_of(letters) }
   db.practice.put(user_id, Private(user_id, round))
 }
 
@@ -162,7 +160,7 @@ fn varied_at(stage: Stage, places: [Size] = [0, 1]) -> Exercise {
 test "versions match their pattern, and share no solution" {
   expect is_allowed("ida", db => db.exercises.put("draft", varied_at(:draft, [0, 1, 2])))
   expect not is_allowed("ida", db => db.exercises.put("draft", varied_at(:draft, [0, 1, 0])))
-  stale = Exercise { ..varied_at(:draft), problem: exercise_at(:draft).problem }
+  stale = Exercise { ..varied_at(:draft), problem: queue() }
   expect not is_allowed("ida", db => db.exercises.put(each("draft", "varied draft"), stale))
 }
 
@@ -189,32 +187,24 @@ test "a published exercise keeps its versions, and whether it has any" {
   expect is_allowed("ida", db => db.exercises.put("varied", varied_at(:closed)))
 }
 
-fn older_at(stage: Stage) -> Exercise {
-  Exercise { ..exercise_at(stage), problem: old_turns([(0, 4), (2, 3)]) }
-}
+fn older_at(stage: Stage) -> Exercise { Exercise { ..exercise_at(stage), problem: older() } }
 
 fn renewed_at(stage: Stage) -> Exercise {
-  Exercise { ..exercise_at(stage), problem: older_at(stage).problem.in_new_order() }
-}
-
-fn practice_in_old_order(edit db: State, user_id: Str, letters: Str, number: Int = 1) {
-  round = Round { number, problem: older_at(:open).problem, picks: picks_of(letters) }
-  db.practice.put(user_id, Private(user_id, round))
+  Exercise { ..exercise_at(stage), problem: older().in_new_order() }
 }
 
 test "nothing is made, published or started in the old order at ties" {
   expect is_allowed("ida", db => db.exercises.put("older draft", renewed_at(:open)))
   expect not is_allowed("ida", db => db.exercises.put("older draft", older_at(:open)))
   expect not is_allowed("ida", db => db.exercises.put(each("new", "draft"), older_at(:draft)))
-  expect not is_allowed("flo", db => practice_in_old_order(edit db, "flo", "", number: 2))
+  expect not is_allowed("flo", db => practice(edit db, "flo", older(), "", number: 3))
 }
 
 test "a published exercise and a round that's under way keep the old order" {
   expect is_allowed("ida", db => db.exercises.put("older", older_at(:closed)))
   expect not is_allowed("ida", db => db.exercises.put("older", renewed_at(:open)))
-  expect is_allowed("flo", db => practice_in_old_order(edit db, "flo", "A-"))
-  renewed = Round { number: 1, problem: renewed_at(:open).problem, picks: picks_of("A-") }
-  expect not is_allowed("flo", db => db.practice.put("flo", Private("flo", renewed)))
+  expect is_allowed("flo", db => practice(edit db, "flo", older(), "A-"))
+  expect not is_allowed("flo", db => practice(edit db, "flo", older().in_new_order(), "A-"))
 }
 
 test "a student's version never changes, and only goes with its exercise" {
@@ -307,36 +297,42 @@ test "with versions, an answer is one of the choices in hers" {
 }
 
 test "nobody changes someone else's practice" {
-  round = Round { number: 1, problem: exercise_at(:open).problem }
+  round = Round { number: 1, problem: queue() }
   expect is_allowed("ann", db => db.practice.put("ann", Private("ann", round)))
   expect not is_allowed("ann", db => db.practice.put("ann", Private("ida", round)))
   expect not is_allowed("ida", db => db.practice.put("ann", Private(each("ann", "ida"), round)))
 }
 
 test "a round of practice only gains one of its choices" {
-  expect is_allowed("cy", db => practice(edit db, "cy", each("A-B", "A--")))
+  expect is_allowed("cy", db => practice(edit db, "cy", queue(), each("A-B", "A--")))
   for letters in ["AA", "AAB", "A", "", "A-A", "A-C", "A-BB"] {
-    expect not is_allowed("cy", db => practice(edit db, "cy", letters))
+    expect not is_allowed("cy", db => practice(edit db, "cy", queue(), letters))
   }
 
-  expect not is_allowed("cy", db => practice(edit db, "cy", "A-B", work: 9))
-  expect not is_allowed("di", db => practice(edit db, "di", "A-B-"))
+  expect not is_allowed("cy", db => practice(edit db, "cy", queue(work: 9), "A-B"))
+  expect not is_allowed("di", db => practice(edit db, "di", queue(), "A-B-"))
 }
 
 test "a new round of practice has a higher number, and no picks" {
-  expect is_allowed("cy", db => practice(edit db, "cy", "", number: 3, work: 9))
-  expect not is_allowed("cy", db => practice(edit db, "cy", "", number: 1))
-  expect not is_allowed("cy", db => practice(edit db, "cy", "A-B", number: 3))
-  expect not is_allowed("ann", db => practice(edit db, "ann", "A"))
+  expect is_allowed("cy", db => practice(edit db, "cy", queue(work: 9), "", number: 3))
+  expect not is_allowed("cy", db => practice(edit db, "cy", queue(), "", number: 1))
+  expect not is_allowed("cy", db => practice(edit db, "cy", queue(), "A-B", number: 3))
+  expect not is_allowed("ann", db => practice(edit db, "ann", queue(), "A"))
 }
 
 test "no new round has processes that Suggest can make, but one that's under way carries on" {
   user_id = each("ann", "ed")
   for pairs in [suggestion[..], suggestion.reversed()[..]] {
-    expect not is_allowed(user_id, db => practice_on(edit db, user_id, pairs, "", number: 2))
+    expect not is_allowed(
+      user_id,
+      db => practice(edit db, user_id, problem_of(:first_come, pairs), "", number: 3),
+    )
   }
 
   later = [(0, 7), (1, 4), (3, 1), (9, 6)]
-  expect is_allowed(user_id, db => practice_on(edit db, user_id, later, "", number: 2))
-  expect is_allowed("ed", db => practice_on(edit db, "ed", suggestion, "A"))
+  expect is_allowed(
+    user_id,
+    db => practice(edit db, user_id, problem_of(:first_come, later), "", number: 3),
+  )
+  expect is_allowed("ed", db => practice(edit db, "ed", problem_of(:first_come, suggestion), "A"))
 }

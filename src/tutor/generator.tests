@@ -1,5 +1,6 @@
 import crc
 import ./marking
+import ./policies { numbers_of }
 
 test "a made-up problem reveals every confusion" (purpose: Purpose, policy: Policy, seed: u32) {
   expect diagnosis.revealed_by(revealing_problem(purpose, policy, seed))
@@ -24,11 +25,10 @@ test "Suggest makes the problems that it always has" {
 fn size_and_variety(purpose: Purpose, policy: Policy) -> List<Int> {
   problems = List.filled_by(300, seed => revealing_problem(purpose, policy, seed))
   solutions = problems.map(given => marking.solution(given).steps.map(step => step.ran))
-  pairs = problems.map(given => given.processes.map(it => (it.arrival, it.work)).sorted())
   [
     solutions.sum(picks => picks.size),
     problems.sum(given => given.processes.sum(it => it.work)),
-    Set.of(pairs).size,
+    Set.of(problems.map(numbers_of)).size,
     Set.of(solutions).size,
   ]
 }

@@ -10,6 +10,11 @@ pub fn old_turns(pairs: [(Int, Int)], quantum: Quantum = 2) -> Problem {
   Problem { ..problem_of(:round_robin, pairs, quantum), tie_order: :running_first }
 }
 
+// The arrivals and amounts of work, without their letters.
+pub fn numbers_of(given: Problem) -> List<(Int, Int)> {
+  given.processes.map(it => (Int(it.arrival), Int(it.work))).sorted()
+}
+
 // Reads picks such as "AB-C", where a dash leaves the CPU idle.
 pub fn picks_of(letters: Str) -> List<Pick> {
   letters.bytes.map(byte => if byte == '-' { Pick.idle } else { Pick.run(Size(byte - 'A')) })

@@ -2,13 +2,8 @@ import /share/problem { Pick, Policy }
 import ./diagnosis
 import ./generator
 import ./marking { Small, SmallPairs, small_problem }
-import ./policies { problem_of }
+import ./policies { numbers_of, problem_of }
 import ./versions { four, pair, solutions_of }
-
-// The arrivals and amounts of work, without their letters.
-fn numbers_of(given: Problem) -> List<(Int, Int)> {
-  given.processes.map(it => (Int(it.arrival), Int(it.work))).sorted()
-}
 
 fn could_be_practice(given: Problem) -> Bool {
   [(0, first), (a, x), (b, y), (c, z)] = numbers_of(given) else return false
