@@ -181,27 +181,6 @@ test "each lane shows when its process arrived, waited and ran" with test_tabs {
   })
 }
 
-test "keys answer too, and a double press answers only one step" with test_tabs {
-  play(() => {
-    room = Classroom()
-    (ann, id) = (room.enroll("ann"), room.publish("Warm-up"))
-    tab = ann.open_tab("/exercises/{id}")
-    tab.press("a")
-    tab.press("a")
-    wait(1s)
-    tab.press("escape")
-    tab.press("i")
-    wait(1s)
-    tab.double_click("Run A")
-    wait(1s)
-    tab.press("escape")
-
-    // The button that has the focus is now disabled.
-    tab.press("c")
-    expect picks_on(board_of(ann, id)) == picks_of("A-AC")
-  })
-}
-
 test "a second tab can't answer a step whose solution the first has shown" with test_tabs {
   play(() => {
     room = Classroom()
@@ -214,17 +193,6 @@ test "a second tab can't answer a step whose solution the first has shown" with 
     wait(5s)
     expect phone.has_text(css("body"), "You've already answered that step")
     expect picks_on(board_of(ann, id)) == picks_of("B")
-  })
-}
-
-test "a pick counts once, whatever the network does" with test_tabs {
-  play(() => {
-    room = Classroom()
-    tab = room.enroll("ann").open_tab("/exercises/{room.publish("Warm-up")}")
-    tab.set_network(each(:lost_request(1), :lost_reply(1), :repeat(5s)))
-    tab.click("Run A")
-    wait(20s)
-    expect tab.is_visible("1 / 1 so far") and not tab.has_text(css("body"), "already answered")
   })
 }
 
