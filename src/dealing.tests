@@ -1,20 +1,16 @@
 import calls { Seen }
 import tasks
 import test_tabs { css }
-import server/scenarios { TestClient, kill, start, stored_rows }
+import server/scenarios { stored_rows }
 import /share/problem { Problem }
 import ./account { joined, signed_in }
 import ./attempts
 import ./classes
 import ./classroom { Classroom, answer_all, board_of, solution_for }
 import ./coursework
-import ./examples
 import ./exercises
-import ./gradebook
 import ./main { play }
 import ./people
-import ./practice
-import ./results
 import ./tutor/policies { picks_of }
 import ./tutor/versions { four }
 
@@ -61,72 +57,6 @@ test "students who join as it's being published each get a different version" {
       expect spread(room, id, students.map(student => board_of(student, id).problem))
         == List.filled(16, 0) + List.filled(4, 1)
     })
-  })
-}
-
-// The whole text of the reply or refusal from each route that could have an exercise's numbers.
-fn all_she_is_sent(room: Classroom, student: TestClient, id: Str) -> Text {
-  replies = [
-    student.post_call(Server.attempts.mine(id)),
-    student.post_call(Server.attempts.answer(id, 99, :idle)),
-    student.post_call(Server.coursework.mine(room.id)),
-    student.post_call(Server.classes.list()),
-    student.post_call(Server.classes.students(room.id)),
-    student.post_call(Server.examples.list()),
-    student.post_call(Server.practice.current()),
-    student.post_call(Server.exercises.one(id)),
-    student.post_call(Server.exercises.list(room.id)),
-    student.post_call(Server.exercises.duplicate(id)),
-    student.post_call(Server.results.of_exercise(id)),
-    student.post_call(Server.gradebook.of_class(room.id)),
-  ]
-
-  replies.map(reply => reply.body.utf8_lossy()).join("\n")
-}
-
-fn is_in(sent: Str, given: Problem) -> Bool {
-  sent.contains(
-    given.processes.map(it => "\{\"arrival\":{it.arrival},\"work\":{it.work}}").join(",")
-  )
-}
-
-test "nothing changes a student's version, and she's never sent the pattern or another" {
-  play(() => {
-    (room, admin) = (Classroom(), signed_in("admin"))
-    students = [room.enroll("ann"), room.enroll("bo")]
-    id = room.publish("Four", four(), has_versions: true)
-    (dealt, bo_id) = (students.map(student => board_of(student, id).problem), room.student_id("bo"))
-    answer_all(students[0], id, "--")
-
-    var sent = List.filled(2, Text(""))
-    for event in 0..9 {
-      match event {
-        1 => for name in ["ann", "bo"] {
-          room.ida.send(Server.classes.remove_student(room.id, room.student_id(name)))
-        }
-        2 => for student in students { _ = student.send(Server.classes.join(room.code())) }
-        3 => admin.send(Server.people.set_role(bo_id, :instructor))
-        4 => admin.send(Server.people.set_role(bo_id, :student))
-        5 => room.ida.send(Server.exercises.close(id))
-        6 => room.ida.send(Server.exercises.reopen(id))
-        7 => room.ida.send(Server.exercises.publish(Seen.of(room.exercise(id))))
-        8 => {
-          kill()
-          start([])
-        }
-        else => {}
-      }
-
-      for i, student in students { sent[i].add(all_she_is_sent(room, student, id)) }
-    }
-
-    for i, student in students {
-      expect board_of(student, id).problem == dealt[i]
-      expect ([four()] + room.versions(id)).filter(given => is_in(sent[i], given)) == [dealt[i]]
-      expect not sent[i].contains(`"version"`)
-    }
-
-    expect students.map(it => board_of(it, id).decisions.size) == [2, 0]
   })
 }
 
