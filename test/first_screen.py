@@ -3,17 +3,13 @@
 import os
 import urllib.request
 
-from harness import new_student, serving, signed_in
-
-PROBLEM = {"policy": "first_come", "quantum": 2, "processes": [{"arrival": a, "work": 2} for a in [0, 2, 4]]}
+from harness import Classroom, new_student, problem_of, serving
 
 with serving():
-    instructor, student = signed_in("admin@example.com"), new_student(0)
-    class_id = instructor.call("classes/create", title="Systems")
-    details = {"title": "Quick", "due": None, "problem": PROBLEM}
-    exercise_id = instructor.call("exercises/create", class_id=class_id, details=details)
-    instructor.call("exercises/publish", seen=instructor.call("exercises/one", id=exercise_id))
-    student.call("classes/join", code=instructor.call("classes/taught", id=class_id)["code"])
+    room = Classroom()
+    exercise_id = room.publish(room.draft(problem_of("first_come", [(0, 2), (2, 2), (4, 2)])))
+    student = new_student(0)
+    room.enroll(student)
     student.call("practice/start", policy="first_come")
 
     for path in [f"/exercises/{exercise_id}", "/practice"]:

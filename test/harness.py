@@ -1,4 +1,4 @@
-"""What the scripts share: the built server, and clients that call it."""
+"""What the scripts share: the built server, clients that call it, and a class to set exercises in."""
 import json
 import os
 import re
@@ -65,6 +65,32 @@ def signed_in(email):
     client = Client()
     client.call("account/sign_in", email=email, password=PASSWORD)
     return client
+
+
+def problem_of(policy, pairs, quantum=2):
+    """Each pair is an arrival time and an amount of work."""
+    return {"policy": policy, "quantum": quantum, "processes": [{"arrival": a, "work": w} for a, w in pairs]}
+
+
+class Classroom:
+    """A new class, which the admin teaches."""
+
+    def __init__(self):
+        self.instructor = signed_in("admin@example.com")
+        self.id = self.instructor.call("classes/create", title="Systems")
+
+    def enroll(self, student):
+        student.call("classes/join", code=self.instructor.call("classes/taught", id=self.id)["code"])
+
+    def draft(self, problem, has_versions=False):
+        """Returns the exercise as it was saved, which is what `publish` takes."""
+        details = {"title": "Quiz", "due": None, "problem": problem, "has_versions": has_versions}
+        exercise_id = self.instructor.call("exercises/create", class_id=self.id, details=details)
+        return self.instructor.call("exercises/one", id=exercise_id)
+
+    def publish(self, draft):
+        self.instructor.call("exercises/publish", seen=draft)
+        return draft["id"]
 
 
 @contextmanager
