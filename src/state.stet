@@ -11,6 +11,8 @@ import ./tutor/machine { Machine }
 import ./tutor/marking
 import ./tutor/versions
 
+part state/upgrades
+
 pub type UserName = Text
   where not it.is_blank() and it.char_count() <= 100, "Enter a name of up to 100 characters."
 
@@ -51,41 +53,6 @@ pub data Exercise {
   versions: List<Problem>? = none,
 }
 
-// Only picks are saved, so an older exercise has to keep the order that they were marked in. An
-// older draft only keeps it for the sake of its versions, whose steps were counted in that order.
-pub Exercise is store.Row {
-  version = 2
-
-  fn upgrade(take old: ExerciseV1) -> Exercise {
-    is_bound = old.stage != :draft or old.versions is not none
-    Exercise {
-      class_id: old.class_id,
-      title: old.title,
-      problem: if is_bound { in_old_order(old.problem) } else { old.problem },
-      due: old.due,
-      stage: old.stage,
-      versions: old.versions.map(all => all.map(in_old_order)),
-    }
-  }
-}
-
-// An exercise from before round robin put newcomers first.
-data ExerciseV1 {
-  class_id: Text,
-  title: Title,
-  problem: Problem,
-  due: Moment?,
-  stage: Stage,
-  versions: List<Problem>? = none,
-}
-
-pub ExerciseV1 is store.Row
-
-fn in_old_order(given: Problem) -> Problem {
-  if given.policy != :round_robin { return given }
-  Problem { ..given, tie_order: :running_first }
-}
-
 // An open exercise closes by itself when it's due.
 pub fn Exercise.stage_at(self, now: Moment) -> Stage {
   // The rules and the mutations both call this, so only this claim would notice a mistake in it.
@@ -120,20 +87,6 @@ pub DealIndexes is store.Indexes<(Text, Text), Int> {
 
 // A made-up problem that someone is practicing on. `number` counts their rounds.
 pub data Round { number: Int, problem: Problem, picks: List<Pick> = [] }
-
-pub Round is store.Row {
-  version = 2
-
-  fn upgrade(take old: RoundV1) -> Round {
-    given = if old.picks.is_empty() { old.problem } else { in_old_order(old.problem) }
-    Round { number: old.number, problem: given, picks: old.picks }
-  }
-}
-
-// A round from before round robin put newcomers first.
-data RoundV1 { number: Int, problem: Problem, picks: List<Pick> = [] }
-
-pub RoundV1 is store.Row
 
 pub type State {
   pub names: store.Table<Text, UserName> = store.Table(),  // by user id
