@@ -1,5 +1,5 @@
-// These tests break each rule in `State.rules` on purpose. The mutations never do, so nothing else
-// would notice if a rule were weakened or removed.
+// These tests break each rule in state/rules.stet on purpose. The mutations never do, so nothing
+// else would notice if a rule were weakened or removed.
 
 import ./tutor/policies { old_turns, picks_of, problem_of }
 import ./tutor/versions { four }
@@ -55,6 +55,24 @@ fn exercise_at(stage: Stage, work: Int = 3) -> Exercise {
   Exercise { class_id: "os", title: "Queue", problem: queue(work), due: none, stage }
 }
 
+// Each of these can be a version of `four()`, beside the others.
+const version_pairs = [
+  [(0, 10), (2, 4), (8, 3), (4, 1)],
+  [(2, 4), (0, 9), (8, 3), (4, 1)],
+  [(0, 9), (4, 1), (2, 4), (8, 2)],
+]
+
+fn varied_at(stage: Stage, places: [Size] = [0, 1]) -> Exercise {
+  all = places.map(place => problem_of(:shortest_job, version_pairs[place]))
+  Exercise { ..exercise_at(stage), problem: four(), versions: all }
+}
+
+fn older_at(stage: Stage) -> Exercise { Exercise { ..exercise_at(stage), problem: older() } }
+
+fn renewed_at(stage: Stage) -> Exercise {
+  Exercise { ..exercise_at(stage), problem: older().in_new_order() }
+}
+
 fn join(edit db: State, student_id: Str, version: Int = 2) {
   db.enrollments.put(("os", student_id), enrollment)
   db.deals.put(("varied", student_id), version)
@@ -89,6 +107,8 @@ fn is_allowed_as(role: Role, user_id: Str, make_edit: fn(edit State)) -> Bool {
   tx.broken_rule is none
 }
 
+// ## Accounts
+
 test "only an admin can set someone else's name" {
   expect is_allowed(each("ann", "ada"), db => db.names.put("ann", "Ann"))
   expect not is_allowed(each("bo", "ida"), db => db.names.put("ann", "Ann"))
@@ -100,6 +120,8 @@ test "an admin only invites in her own name" {
   expect not is_allowed("ida", db => db.inviters.put("jo", "ida"))
 }
 
+// ## Classes
+
 test "only its instructor can change a class" {
   expect is_allowed("ivo", db => db.classes.put("new", class_of("ivo")))
   expect not is_allowed("ann", db => db.classes.put("new", class_of("ann")))
@@ -108,6 +130,14 @@ test "only its instructor can change a class" {
   expect not is_allowed("ivo", db => db.classes.remove("os"))
 }
 
+test "a demoted instructor can change nothing in her old class" {
+  expect not is_allowed_as(:student, "ida", db => db.classes.put("os", class_of("ida")))
+  expect not is_allowed_as(:student, "ida", db => db.enrollments.remove(("os", "ann")))
+  expect not is_allowed_as(:student, "ida", db => db.exercises.put("open", exercise_at(:closed)))
+}
+
+// ## Enrollments
+
 test "a student joins by herself, and only her instructor removes her" {
   expect is_allowed("bo", db => join(edit db, "bo"))
   expect not is_allowed(each("ann", "ida"), db => join(edit db, "bo"))
@@ -115,16 +145,22 @@ test "a student joins by herself, and only her instructor removes her" {
   expect not is_allowed(each("ann", "ivo"), db => db.enrollments.remove(("os", "ann")))
 }
 
+test "someone with an instructor's view of the solutions doesn't join" {
+  rejoined = Enrollment { ..enrollment, email: "new" }
+  expect not is_allowed_as(each(Role.instructor, Role.admin), "bo", db => join(edit db, "bo"))
+  expect not is_allowed_as(:student, "ida", db => db.enrollments.put(("os", "ida"), rejoined))
+}
+
+test "a student who joins is dealt her versions" {
+  expect not is_allowed("bo", db => db.enrollments.put(("os", "bo"), enrollment))
+}
+
+// ## Exercises
+
 test "only a class's instructor sets its exercises" {
   expect is_allowed("ida", db => db.exercises.put("new", exercise_at(:draft)))
   expect not is_allowed(each("ann", "ivo"), db => db.exercises.put("new", exercise_at(:draft)))
   expect not is_allowed("ivo", db => db.exercises.remove("draft"))
-}
-
-test "a demoted instructor can change nothing in her old class" {
-  expect not is_allowed_as(:student, "ida", db => db.classes.put("os", class_of("ida")))
-  expect not is_allowed_as(:student, "ida", db => db.enrollments.remove(("os", "ann")))
-  expect not is_allowed_as(:student, "ida", db => db.exercises.put("open", exercise_at(:closed)))
 }
 
 test "a published problem never changes" {
@@ -145,16 +181,32 @@ fn move(edit db: State, exercise_id: Str) {
   expect db.exercises.update(exercise_id, exercise => { exercise.class_id = "nets" })
 }
 
-// Each of these can be a version of `four()`, beside the others.
-const version_pairs = [
-  [(0, 10), (2, 4), (8, 3), (4, 1)],
-  [(2, 4), (0, 9), (8, 3), (4, 1)],
-  [(0, 9), (4, 1), (2, 4), (8, 2)],
-]
+test "a published exercise keeps its versions, and whether it has any" {
+  for changed in [
+    varied_at(:open, [1, 0]),
+    varied_at(:open, [0, 1, 2]),
+    Exercise { ..varied_at(:open), versions: none },
+  ] {
+    expect not is_allowed("ida", db => db.exercises.put("varied", changed))
+  }
 
-fn varied_at(stage: Stage, places: [Size] = [0, 1]) -> Exercise {
-  all = places.map(place => problem_of(:shortest_job, version_pairs[place]))
-  Exercise { ..exercise_at(stage), problem: four(), versions: all }
+  expect is_allowed("ida", db => db.exercises.put("varied", varied_at(:closed)))
+}
+
+test "a published exercise keeps the old order" {
+  expect is_allowed("ida", db => db.exercises.put("older", older_at(:closed)))
+  expect not is_allowed("ida", db => db.exercises.put("older", renewed_at(:open)))
+}
+
+test "an exercise that has been answered isn't deleted" {
+  expect is_allowed("ida", db => db.exercises.remove("closed"))
+  expect not is_allowed("ida", db => db.exercises.remove("open"))
+}
+
+test "no exercise is made or published in the old order at ties" {
+  expect is_allowed("ida", db => db.exercises.put("older draft", renewed_at(:open)))
+  expect not is_allowed("ida", db => db.exercises.put("older draft", older_at(:open)))
+  expect not is_allowed("ida", db => db.exercises.put(each("new", "draft"), older_at(:draft)))
 }
 
 test "versions match their pattern, and share no solution" {
@@ -175,37 +227,18 @@ fn publish_in_nets(edit db: State, places: [Size]) {
   db.exercises.put("draft", Exercise { ..varied_at(:open, places), class_id: "nets" })
 }
 
-test "a published exercise keeps its versions, and whether it has any" {
-  for changed in [
-    varied_at(:open, [1, 0]),
-    varied_at(:open, [0, 1, 2]),
-    Exercise { ..varied_at(:open), versions: none },
-  ] {
-    expect not is_allowed("ida", db => db.exercises.put("varied", changed))
+test "publishing versions deals one to every student" {
+  for dealt in 0..=4 {
+    expect (dealt == 4) == is_allowed("ida", db => {
+      db.exercises.put("varied draft", varied_at(:open))
+      for i, student_id in ["ann", "cy", "di", "ida"][..dealt] {
+        db.deals.put(("varied draft", student_id), 1 + i % 2)
+      }
+    })
   }
-
-  expect is_allowed("ida", db => db.exercises.put("varied", varied_at(:closed)))
 }
 
-fn older_at(stage: Stage) -> Exercise { Exercise { ..exercise_at(stage), problem: older() } }
-
-fn renewed_at(stage: Stage) -> Exercise {
-  Exercise { ..exercise_at(stage), problem: older().in_new_order() }
-}
-
-test "nothing is made, published or started in the old order at ties" {
-  expect is_allowed("ida", db => db.exercises.put("older draft", renewed_at(:open)))
-  expect not is_allowed("ida", db => db.exercises.put("older draft", older_at(:open)))
-  expect not is_allowed("ida", db => db.exercises.put(each("new", "draft"), older_at(:draft)))
-  expect not is_allowed("flo", db => practice(edit db, "flo", older(), "", number: 3))
-}
-
-test "a published exercise and a round that's under way keep the old order" {
-  expect is_allowed("ida", db => db.exercises.put("older", older_at(:closed)))
-  expect not is_allowed("ida", db => db.exercises.put("older", renewed_at(:open)))
-  expect is_allowed("flo", db => practice(edit db, "flo", older(), "A-"))
-  expect not is_allowed("flo", db => practice(edit db, "flo", older().in_new_order(), "A-"))
-}
+// ## Deals
 
 test "a student's version never changes, and only goes with its exercise" {
   user_id = each("ann", "ida")
@@ -225,22 +258,7 @@ test "a student gets one of the versions that have been dealt least" {
   expect not is_allowed("ann", db => db.deals.put((each("varied draft", "open"), "ann"), 1))
 }
 
-test "every student has a version" {
-  expect not is_allowed("bo", db => db.enrollments.put(("os", "bo"), enrollment))
-  for dealt in 0..=4 {
-    expect (dealt == 4) == is_allowed("ida", db => {
-      db.exercises.put("varied draft", varied_at(:open))
-      for i, student_id in ["ann", "cy", "di", "ida"][..dealt] {
-        db.deals.put(("varied draft", student_id), 1 + i % 2)
-      }
-    })
-  }
-}
-
-test "an exercise that has been answered isn't deleted" {
-  expect is_allowed("ida", db => db.exercises.remove("closed"))
-  expect not is_allowed("ida", db => db.exercises.remove("open"))
-}
+// ## Answers
 
 test "an answer is never changed or removed" {
   expect not is_allowed(
@@ -265,11 +283,9 @@ test "a student answers for herself, in her class, while it's open" {
   )
 }
 
-test "someone with an instructor's view of the solutions doesn't join or answer" {
-  (role, rejoined) = (each(Role.instructor, Role.admin), Enrollment { ..enrollment, email: "new" })
-  expect not is_allowed_as(role, "bo", db => join(edit db, "bo"))
+test "someone with an instructor's view of the solutions doesn't answer" {
+  role = each(Role.instructor, Role.admin)
   expect not is_allowed_as(role, "ann", db => answer(edit db, "open", "ann", 1))
-  expect not is_allowed_as(:student, "ida", db => db.enrollments.put(("os", "ida"), rejoined))
   expect not is_allowed_as(:student, "ida", db => answer(edit db, "open", "ida", 0))
 }
 
@@ -295,6 +311,8 @@ test "with versions, an answer is one of the choices in hers" {
     }
   }
 }
+
+// ## Practice
 
 test "nobody changes someone else's practice" {
   round = Round { number: 1, problem: queue() }
@@ -335,4 +353,10 @@ test "no new round has processes that Suggest can make, but one that's under way
     db => practice(edit db, user_id, problem_of(:first_come, later), "", number: 3),
   )
   expect is_allowed("ed", db => practice(edit db, "ed", problem_of(:first_come, suggestion), "A"))
+}
+
+test "no round is started in the old order at ties, but one that's under way keeps it" {
+  expect not is_allowed("flo", db => practice(edit db, "flo", older(), "", number: 3))
+  expect is_allowed("flo", db => practice(edit db, "flo", older(), "A-"))
+  expect not is_allowed("flo", db => practice(edit db, "flo", older().in_new_order(), "A-"))
 }
