@@ -1,6 +1,6 @@
 // Who may see and do what. Queries and mutations get their rows from these functions, and don't
 // test the user themselves.
-import calls
+import calls { CallError }
 import server/backend { User }
 import server/private_rows
 import /share/problem { Pick, Problem }
@@ -92,16 +92,13 @@ pub fn taught_exercise(db: State, user: User, id: Str) -> Exercise {
   fail calls.not_found("You have no such exercise. It may have been deleted.")
 }
 
-// Only its instructor learns that it's a draft.
-pub fn exercise_with_results(db: State, user: User, id: Str) -> Exercise {
+// A draft is refused with `if_draft`, but only its instructor learns that it's one.
+pub fn published_exercise(db: State, user: User, id: Str, if_draft: CallError) -> Exercise {
   claim succeeds == (is_author_of(db, user, id) and is_published(db, id))
   claim if succeeds { db.exercises.row(id) == result }
 
   exercise = taught_exercise(db, user, id)
-  if exercise.stage == :draft {
-    fail calls.not_found("This exercise hasn't been published, so it has no results.")
-  }
-
+  if not exercise.is_published() { fail if_draft }
   exercise
 }
 
@@ -149,7 +146,7 @@ pub fn assigned_exercises(db: State, user: User, class_id: Str) -> List<(Text, E
 
   _ = joined_class(db, user, class_id)
   all = db.exercises.all_with_key(it => it.class, class_id).to_list()
-  all.filter(((_, exercise)) => exercise.stage != :draft)
+  all.filter(((_, exercise)) => exercise.is_published())
 }
 
 pub fn assigned_exercise(db: State, user: User, id: Str) -> Exercise {
@@ -157,7 +154,7 @@ pub fn assigned_exercise(db: State, user: User, id: Str) -> Exercise {
   claim if succeeds { db.exercises.row(id) == result }
 
   if db.exercises.get(id) is some(exercise)
-      and exercise.stage != :draft
+      and exercise.is_published()
       and db.enrollments.has((exercise.class_id, user.id)) {
     return exercise
   }

@@ -18,7 +18,7 @@ pub fn deal_to_student(edit db: State, class_id: Str, student_id: Str) {
       not earlier.is_dealt() or db.deals.row((id, student_id)) is not none
     }
 
-    if exercise.stage != :draft and exercise.versions is some(all) {
+    if exercise.is_published() and exercise.versions is some(all) {
       deal(edit db, exercise_id, all.size, student_id)
     }
   }

@@ -117,7 +117,7 @@ Update is backend.Change {
     var exercise = access.taught_exercise(db, user, @id)
     details = @change.over(Details(exercise))
     if @drawn is some(drawn) {
-      if exercise.stage != :draft { fail calls.invalid(why_fixed(exercise, details)) }
+      if exercise.is_published() { fail calls.invalid(why_fixed(exercise, details)) }
       (exercise.problem, exercise.versions) = (drawn.details.problem, drawn.versions)
     }
 
@@ -158,13 +158,16 @@ export mutation publish(user: User, edit db: State, now: Now, seen: Seen<SetExer
   dealing.deal_to_class(edit db, id, saved)
 }
 
+const still_a_draft = calls.invalid("This exercise is still a draft.")
+
 export mutation close(user: User, edit db: State, id: Text) {
-  db.exercises.put(id, Exercise { ..published(db, user, id), stage: :closed })
+  saved = access.published_exercise(db, user, id, still_a_draft)
+  db.exercises.put(id, Exercise { ..saved, stage: :closed })
 }
 
 // A due date that has passed is dropped, or the exercise would close again at once.
 export mutation reopen(user: User, edit db: State, now: Now, id: Text) {
-  var exercise = published(db, user, id)
+  var exercise = access.published_exercise(db, user, id, still_a_draft)
   exercise.stage = :open
   if has_passed(exercise.due, now) { exercise.due = none }
   db.exercises.put(id, exercise)
@@ -189,12 +192,6 @@ export mutation delete(user: User, edit db: State, now: Now, seen: Seen<SetExerc
 
   db.exercises.remove(id)
   _ = db.deals.remove_range(:under(id))
-}
-
-fn published(db: State, user: User, id: Str) -> Exercise {
-  exercise = access.taught_exercise(db, user, id)
-  if exercise.stage == :draft { fail calls.invalid("This exercise is still a draft.") }
-  exercise
 }
 
 fn has_passed(due: Moment?, now: Moment) -> Bool { due is some(at) and at <= now }

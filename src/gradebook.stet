@@ -71,7 +71,7 @@ export query of_class(user: User, db: State, class_id: Text) -> Gradebook {
     }
   }
 
-  published = access.taught_exercises(db, user, class_id).filter(((_, it)) => it.stage != :draft)
+  published = access.taught_exercises(db, user, class_id).filter(((_, it)) => it.is_published())
   exercises = published.map(((id, set)) => Heading {
     id,
     title: set.title,

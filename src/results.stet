@@ -1,4 +1,5 @@
 // How a class did on one exercise, for its instructor.
+import calls
 import server/backend { User }
 import /share/confusion { Confusion }
 import ./access
@@ -10,6 +11,8 @@ import ./tutor/grading { CommonConfusion, Grade, HardDecision, Named, Paper }
 import ./tutor/habit
 import ./tutor/marking { Step }
 import ./tutor/situations { HardSituation }
+
+const no_results = calls.not_found("This exercise hasn't been published, so it has no results.")
 
 pub data StudentResult {
   id: Text,
@@ -51,7 +54,7 @@ export query of_exercise(user: User, db: State, id: Text) -> Results {
     )
   }
 
-  exercise = access.exercise_with_results(db, user, id)
+  exercise = access.published_exercise(db, user, id, no_results)
   var students = List<StudentResult>()
   var blamed = List<(Named, List<Confusion>)>()
   var steps = List<Step>()
@@ -105,7 +108,7 @@ export query of_student(user: User, db: State, id: Text, student_id: Text) -> Re
       and result.board.shows(hers, marking.replay(hers, picks))
   }
 
-  exercise = access.exercise_with_results(db, user, id)
+  exercise = access.published_exercise(db, user, id, no_results)
   enrollment = access.enrollment(db, user, exercise.class_id, student_id)
   given = access.problem_of(db, user, id, student_id)
   picks = access.picks(db, user, id, student_id)

@@ -53,6 +53,9 @@ pub data Exercise {
   versions: List<Problem>? = none,
 }
 
+// The rules and claims spell this out for themselves, so that they would notice a mistake in it.
+pub fn Exercise.is_published(self) -> Bool { @stage != :draft }
+
 // An open exercise closes by itself when it's due.
 pub fn Exercise.stage_at(self, now: Moment) -> Stage {
   // The rules and the mutations both call this, so only this claim would notice a mistake in it.
@@ -62,7 +65,7 @@ pub fn Exercise.stage_at(self, now: Moment) -> Stage {
 }
 
 // A draft whose versions were matched in the old order, and may differ in length in the new one.
-pub fn Exercise.is_outdated(self) -> Bool { @stage == :draft and @problem.has_old_order() }
+pub fn Exercise.is_outdated(self) -> Bool { not @is_published() and @problem.has_old_order() }
 
 pub fn Exercise.has_too_few_versions(self) -> Bool {
   claim result == (@versions is some(all) and all.size < 2)
