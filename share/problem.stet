@@ -43,8 +43,6 @@ pub data Problem {
 
 pub fn Problem.has_old_order(self) -> Bool { @tie_order == :running_first }
 
-pub fn Problem.in_new_order(self) -> Problem { Problem { ..self, tie_order: :newcomer_first } }
-
 // What to do with the CPU at one decision. A process goes by its place in the problem's list.
 pub type Pick = run(Size) | idle
 

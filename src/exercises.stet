@@ -5,6 +5,7 @@ import server/backend { After, Now, Tx, User }
 import /share/problem { Problem }
 import ./access
 import ./dealing
+import ./old_order
 import ./state { database, Exercise, State, Title }
 import ./tutor/version_search
 import ./tutor/versions
@@ -23,16 +24,11 @@ pub data SetExercise {
   versions: List<Problem>?,
 }
 
-// Saving a draft puts it in the new order, so that's the solution for the editor to show.
 fn Details.new(exercise: Exercise) -> Details {
   Details {
     title: exercise.title,
     due: exercise.due,
-    problem: if exercise.is_outdated() {
-      exercise.problem.in_new_order()
-    } else {
-      exercise.problem
-    },
+    problem: old_order.problem_to_edit(exercise),
     has_versions: exercise.versions is not none,
   }
 }
@@ -62,8 +58,9 @@ type Drawn { details: Details, versions: List<Problem>? }
   claim if @versions is some(all) { versions.are_versions_of(@details.problem, all) }
   claim not @details.problem.has_old_order()
 
-fn Drawn.new(wanted: Details) -> Drawn {
-  details = Details { ..wanted, problem: wanted.problem.in_new_order() }
+// A duplicate or a caller may bring the old order at ties, which no new draft may have.
+fn Drawn.in_new_order(wanted: Details) -> Drawn {
+  details = Details { ..wanted, problem: old_order.renewed(wanted.problem) }
   if not details.has_versions { return Drawn { details, versions: none } }
   seed = Random.below(1 << 48)
   all = cores.compute(() => version_search.draw(details.problem, seed))
@@ -73,7 +70,7 @@ fn Drawn.new(wanted: Details) -> Drawn {
 
 export mutation create(user: User, class_id: Text, details: Details) -> After<NewDraft, Text> {
   _ = access.taught_class(database.state(), user, class_id)
-  After(NewDraft { class_id, drawn: Drawn(details) })
+  After(NewDraft { class_id, drawn: Drawn.in_new_order(details) })
 }
 
 data NewDraft { class_id: Text, drawn: Drawn }
@@ -101,15 +98,16 @@ export mutation update(user: User, id: Text, change: Edit<Details>) -> After<Upd
   exercise = access.taught_exercise(database.state(), user, id)
   saved = Details(exercise)
   details = change.over(saved)
-  keeps_numbers = details.has_numbers_of(saved) and not exercise.is_outdated()
-  After(Update { id, change, drawn: if keeps_numbers { none } else { Drawn(details) } })
+  keeps_numbers = details.has_numbers_of(saved) and not old_order.needs_new_versions(exercise)
+  drawn = if keeps_numbers { none } else { some(Drawn.in_new_order(details)) }
+  After(Update { id, change, drawn })
 }
 
 fn Details.has_numbers_of(self, other: Details) -> Bool {
   @problem == other.problem and @has_versions == other.has_versions
 }
 
-// `drawn` is none if only the title or the due date changes.
+// `drawn` replaces the problem and its versions. If it's none, the exercise keeps its own.
 data Update { id: Text, change: Edit<Details>, drawn: Drawn? }
 
 Update is backend.Change {
@@ -142,12 +140,7 @@ export mutation publish(user: User, edit db: State, now: Now, seen: Seen<SetExer
   saved = access.taught_exercise(db, user, id)
   seen.check_unchanged(SetExercise(id, saved, now))
   check_still_ahead(saved.due, now)
-  if saved.is_outdated() {
-    fail calls.invalid(
-      "This draft's versions were made before round robin put the newcomer first. Edit it and save it, to get new ones."
-    )
-  }
-
+  old_order.check_can_publish(saved)
   if saved.has_too_few_versions() {
     fail calls.invalid(
       "This exercise needs at least two versions. To get more, add a process or spread the arrivals."
@@ -177,7 +170,7 @@ export mutation reopen(user: User, edit db: State, now: Now, id: Text) {
 export mutation duplicate(user: User, id: Text) -> After<NewDraft, Text> {
   saved = access.taught_exercise(database.state(), user, id)
   title = Title.of("{saved.title} (copy)") else saved.title
-  drawn = Drawn(Details { ..Details(saved), title, due: none })
+  drawn = Drawn.in_new_order(Details { ..Details(saved), title, due: none })
   After(NewDraft { class_id: saved.class_id, drawn })
 }
 

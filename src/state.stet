@@ -64,9 +64,6 @@ pub fn Exercise.stage_at(self, now: Moment) -> Stage {
   if @stage == :open and @due is some(due) and now >= due { :closed } else { @stage }
 }
 
-// A draft whose versions were matched in the old order, and may differ in length in the new one.
-pub fn Exercise.is_outdated(self) -> Bool { not @is_published() and @problem.has_old_order() }
-
 pub fn Exercise.has_too_few_versions(self) -> Bool {
   claim result == (@versions is some(all) and all.size < 2)
 

@@ -50,6 +50,7 @@ fn class_of(instructor_id: Str, code: Str = "NEW") -> Class {
 
 fn queue(work: Int = 3) -> Problem { problem_of(:first_come, [(0, work), (1, 2)]) }
 fn older() -> Problem { old_turns([(0, 4), (2, 3)]) }
+fn renewed() -> Problem { Problem { ..older(), tie_order: :newcomer_first } }
 
 fn exercise_at(stage: Stage, work: Int = 3) -> Exercise {
   Exercise { class_id: "os", title: "Queue", problem: queue(work), due: none, stage }
@@ -69,9 +70,7 @@ fn varied_at(stage: Stage, places: [Size] = [0, 1]) -> Exercise {
 
 fn older_at(stage: Stage) -> Exercise { Exercise { ..exercise_at(stage), problem: older() } }
 
-fn renewed_at(stage: Stage) -> Exercise {
-  Exercise { ..exercise_at(stage), problem: older().in_new_order() }
-}
+fn renewed_at(stage: Stage) -> Exercise { Exercise { ..exercise_at(stage), problem: renewed() } }
 
 fn join(edit db: State, student_id: Str, version: Int = 2) {
   db.enrollments.put(("os", student_id), enrollment)
@@ -358,5 +357,5 @@ test "no new round has processes that Suggest can make, but one that's under way
 test "no round is started in the old order at ties, but one that's under way keeps it" {
   expect not is_allowed("flo", db => practice(edit db, "flo", older(), "", number: 3))
   expect is_allowed("flo", db => practice(edit db, "flo", older(), "A-"))
-  expect not is_allowed("flo", db => practice(edit db, "flo", older().in_new_order(), "A-"))
+  expect not is_allowed("flo", db => practice(edit db, "flo", renewed(), "A-"))
 }
