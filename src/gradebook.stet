@@ -4,10 +4,12 @@ import /share/confusion { Confusion }
 import ./access
 import ./account
 import ./state { Exercise, State }
-import ./tutor/grading { CommonConfusion, Grade, Named, Paper, Worth }
+import ./tutor/common_confusions { CommonConfusion, Named }
+import ./tutor/grading { Grade, Paper }
 import ./tutor/habit
 import ./tutor/machine { Machine }
 import ./tutor/marking
+import ./tutor/totals { Worth }
 
 pub data Heading { id: Text, title: Text, worth: Worth }
 
@@ -51,7 +53,7 @@ export query of_class(user: User, db: State, class_id: Text) -> Gradebook {
   // Each grade is that of her own saved picks, in the exercise that heads its column.
   claim if succeeds {
     every student in result.students {
-      grading.is_total_of(student.total, student.grades, result.exercises.map(it => it.worth))
+      totals.is_total_of(student.total, student.grades, result.exercises.map(it => it.worth))
         and student.grades.size == result.exercises.size
         and every column, heading in result.exercises {
           access.is_her_grade(db, heading.id, student.id, student.grades[column])
@@ -64,7 +66,7 @@ export query of_class(user: User, db: State, class_id: Text) -> Gradebook {
   claim if succeeds {
     every one in result.students {
       every other in result.students {
-        if grading.are_as_good(one.grades, other.grades) {
+        if totals.are_as_good(one.grades, other.grades) {
           (one.total else 0) >= (other.total else 0)
         }
       }
@@ -75,7 +77,7 @@ export query of_class(user: User, db: State, class_id: Text) -> Gradebook {
   exercises = published.map(((id, set)) => Heading {
     id,
     title: set.title,
-    worth: grading.worth_of(set.problem),
+    worth: totals.worth_of(set.problem),
   })
 
   worths = exercises.map(heading => heading.worth)
@@ -84,7 +86,7 @@ export query of_class(user: User, db: State, class_id: Text) -> Gradebook {
   for done, (student_id, enrollment) in roster {
     invariant students.size == done and every i, student in students { student.id == roster[i].0 }
     invariant every student in students {
-      grading.is_total_of(student.total, student.grades, worths)
+      totals.is_total_of(student.total, student.grades, worths)
         and student.grades.size == published.size
         and every column, (id, _) in published {
           access.is_her_grade(db, id, student.id, student.grades[column])
@@ -98,7 +100,7 @@ export query of_class(user: User, db: State, class_id: Text) -> Gradebook {
       id: student_id,
       name,
       email: enrollment.email,
-      total: grading.total_of(grades, worths),
+      total: totals.total_of(grades, worths),
       grades,
     })
 
@@ -109,15 +111,13 @@ export query of_class(user: User, db: State, class_id: Text) -> Gradebook {
 
   prove every one in students {
     every other in students {
-      if grading.are_as_good(one.grades, other.grades) {
-        (one.total else 0) >= (other.total else 0)
-      }
+      if totals.are_as_good(one.grades, other.grades) { (one.total else 0) >= (other.total else 0) }
     }
   } by {
-    grading.doing_as_well_totals_as_much(one.grades, one.total, other.grades, other.total, worths)
+    totals.doing_as_well_totals_as_much(one.grades, one.total, other.grades, other.total, worths)
   }
 
-  Gradebook { exercises, students, confusions: grading.common_confusions(blamed) }
+  Gradebook { exercises, students, confusions: common_confusions.among(blamed) }
 }
 
 fn papers_of(db: State, user: User, student_id: Str, published: [(Text, Exercise)]) -> List<Paper> {

@@ -6,11 +6,12 @@ import ./access
 import ./account
 import ./state { State }
 import ./tutor/board { Board }
+import ./tutor/common_confusions { CommonConfusion, Named }
 import ./tutor/diagnosis
-import ./tutor/grading { CommonConfusion, Grade, HardDecision, Named, Paper }
+import ./tutor/grading { Grade, Paper }
 import ./tutor/habit
+import ./tutor/hardest { HardDecision, HardSituation }
 import ./tutor/marking { Step }
-import ./tutor/situations { HardSituation }
 
 const no_results = calls.not_found("This exercise hasn't been published, so it has no results.")
 
@@ -84,9 +85,9 @@ export query of_exercise(user: User, db: State, id: Text) -> Results {
     solution: board.solved(exercise.problem),
     average: grading.percent_of(students.map(it => it.grade).filter(grade => grade.mark.is_done)),
     students,
-    confusions: grading.common_confusions(blamed),
-    hardest: if has_versions { [] } else { grading.hardest_decisions(steps, 3) },
-    situations: if has_versions { situations.hardest(steps) } else { [] },
+    confusions: common_confusions.among(blamed),
+    hardest: if has_versions { [] } else { hardest.decisions(steps, 3) },
+    situations: if has_versions { hardest.situations(steps) } else { [] },
   }
 }
 

@@ -1,5 +1,6 @@
 // The parts that an exercise's results and a class's marks share.
-import ../../../src/tutor/grading { CommonConfusion, Grade }
+import ../../../src/tutor/common_confusions { CommonConfusion }
+import ../../../src/tutor/grading { Grade }
 import ../names { PersonName }
 
 pub view GradeChip(grade: Grade) {

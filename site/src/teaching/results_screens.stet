@@ -2,8 +2,7 @@
 import fields
 import extra/data_table
 import ../../../src/results { StudentResult }
-import ../../../src/tutor/grading { HardDecision }
-import ../../../src/tutor/situations { HardSituation }
+import ../../../src/tutor/hardest { HardDecision, HardSituation }
 import ../decisions { SolutionCard, policy_name }
 import ../layout { BackLink, Shell }
 import ../names { PersonName, isolated }
