@@ -77,7 +77,7 @@ export query of_class(user: User, db: State, class_id: Text) -> Gradebook {
   exercises = published.map(((id, set)) => Heading {
     id,
     title: set.title,
-    worth: totals.worth_of(set.problem),
+    worth: marking.steps_in(set.problem),
   })
 
   worths = exercises.map(heading => heading.worth)

@@ -1,18 +1,9 @@
 // A student's total over all of a class's exercises.
-import /share/problem { Problem }
 import ./grading { Grade }
-import ./machine { Machine }
-import ./marking
 
 // What an exercise counts for in a total. A tie can change what one attempt is out of, so this is
-// taken from the solution that the editor shows, which is the same for the whole class.
+// the number of steps in the solution that the editor shows, which is the same for the whole class.
 pub type Worth = Int where it > 0
-
-pub fn worth_of(given: Problem) -> Worth {
-  claim result == marking.decisions_from(Machine(given))
-
-  marking.solution(given).steps.size
-}
 
 // A student's total, given her grade in each exercise and what each is worth.
 pub fn total_of(grades: [Grade], worths: [Worth]) -> Int? {
