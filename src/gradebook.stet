@@ -2,10 +2,10 @@
 import server/backend { User }
 import /share/confusion { Confusion }
 import ./access
-import ./account
-import ./state { Exercise, State }
+import ./state { State }
+import ./student_work { StudentWork }
 import ./tutor/common_confusions { CommonConfusion, Named }
-import ./tutor/grading { Grade, Paper }
+import ./tutor/grading { Grade }
 import ./tutor/habit
 import ./tutor/machine { Machine }
 import ./tutor/marking
@@ -80,6 +80,7 @@ export query of_class(user: User, db: State, class_id: Text) -> Gradebook {
     worth: marking.steps_in(set.problem),
   })
 
+  ids = exercises.map(heading => heading.id)
   worths = exercises.map(heading => heading.worth)
   roster = access.roster(db, user, class_id)
   var students = List<StudentGrades>(), blamed = List<(Named, List<Confusion>)>()
@@ -87,26 +88,22 @@ export query of_class(user: User, db: State, class_id: Text) -> Gradebook {
     invariant students.size == done and every i, student in students { student.id == roster[i].0 }
     invariant every student in students {
       totals.is_total_of(student.total, student.grades, worths)
-        and student.grades.size == published.size
-        and every column, (id, _) in published {
+        and student.grades.size == ids.size
+        and every column, id in ids {
           access.is_her_grade(db, id, student.id, student.grades[column])
         }
     }
 
-    name = account.name_of(db, student_id)
-    papers = papers_of(db, user, student_id, published)
-    grades = papers.map(paper => paper.grade)
+    work = StudentWork(db, user, student_id, enrollment, ids)
+    blamed.push(work.blame())
+    grades = work.papers.map(paper => paper.grade)
     students.push(StudentGrades {
       id: student_id,
-      name,
-      email: enrollment.email,
+      name: work.name,
+      email: work.email,
       total: totals.total_of(grades, worths),
       grades,
     })
-
-    blamed.push(
-      (Named { name, email: enrollment.email }, papers.flat_map(paper => copy paper.blamed))
-    )
   }
 
   prove every one in students {
@@ -118,21 +115,4 @@ export query of_class(user: User, db: State, class_id: Text) -> Gradebook {
   }
 
   Gradebook { exercises, students, confusions: common_confusions.among(blamed) }
-}
-
-fn papers_of(db: State, user: User, student_id: Str, published: [(Text, Exercise)]) -> List<Paper> {
-  proved require every entry in published { access.is_published(db, entry.0) }
-  claim if succeeds {
-    result.size == published.size and every column, (id, _) in published {
-      access.is_her_grade(db, id, student_id, result[column].grade)
-    }
-  }
-
-  var papers = List<Paper>()
-  for (id, _) in published {
-    given = access.problem_of(db, user, id, student_id)
-    papers.push(Paper(given, access.picks(db, user, id, student_id)))
-  }
-
-  papers
 }

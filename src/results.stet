@@ -3,12 +3,12 @@ import calls
 import server/backend { User }
 import /share/confusion { Confusion }
 import ./access
-import ./account
 import ./state { State }
+import ./student_work { StudentWork }
 import ./tutor/board { Board }
 import ./tutor/common_confusions { CommonConfusion, Named }
 import ./tutor/diagnosis
-import ./tutor/grading { Grade, Paper }
+import ./tutor/grading { Grade }
 import ./tutor/habit
 import ./tutor/hardest { HardDecision, HardSituation }
 import ./tutor/marking { Step }
@@ -60,21 +60,19 @@ export query of_exercise(user: User, db: State, id: Text) -> Results {
   var blamed = List<(Named, List<Confusion>)>()
   var steps = List<Step>()
   for (student_id, enrollment) in access.roster(db, user, exercise.class_id) {
-    name = account.name_of(db, student_id)
-    given = access.problem_of(db, user, id, student_id)
-    paper = Paper(given, access.picks(db, user, id, student_id))
-    main_confusion = diagnosis.tally(paper.blamed).first()?.confusion
+    work = StudentWork(db, user, student_id, enrollment, [id])
+    blamed.push(work.blame())
+    paper = work.papers[0]
     students.push(StudentResult {
       id: student_id,
-      name,
-      email: enrollment.email,
+      name: work.name,
+      email: work.email,
       version: db.deals.get((id, student_id)),
       grade: paper.grade,
-      main_confusion,
+      main_confusion: diagnosis.tally(paper.blamed).first()?.confusion,
     })
 
-    blamed.push((Named { name, email: enrollment.email }, paper.blamed))
-    steps += paper.steps
+    steps += paper.replayed.steps
   }
 
   has_versions = exercise.versions is not none
@@ -111,14 +109,14 @@ export query of_student(user: User, db: State, id: Text, student_id: Text) -> Re
 
   exercise = access.published_exercise(db, user, id, no_results)
   enrollment = access.enrollment(db, user, exercise.class_id, student_id)
-  given = access.problem_of(db, user, id, student_id)
-  picks = access.picks(db, user, id, student_id)
+  work = StudentWork(db, user, student_id, enrollment, [id])
+  paper = work.papers[0]
   Review {
     title: exercise.title,
-    student: account.name_of(db, student_id),
-    email: enrollment.email,
+    student: work.name,
+    email: work.email,
     version: db.deals.get((id, student_id)),
-    grade: Paper(given, picks).grade,
-    board: Board(given, marking.replay(given, picks)),
+    grade: paper.grade,
+    board: Board(paper.problem, paper.replayed),
   }
 }

@@ -4,7 +4,7 @@ import /share/problem { Pick, Problem }
 import ./diagnosis
 import ./evidence
 import ./machine { Machine }
-import ./marking { Mark, Step }
+import ./marking { Mark, Replay }
 import ./policies
 
 // `out_of` includes the steps that haven't been answered, so stopping early doesn't raise a grade.
@@ -28,12 +28,16 @@ pub spec fn is_percent_of(shown: Int?, grades: [Grade]) -> Bool {
 }
 
 // One attempt, marked and diagnosed.
-pub data Paper { steps: List<Step>, grade: Grade, blamed: List<Confusion> }
+pub data Paper { problem: Problem, replayed: Replay, grade: Grade, blamed: List<Confusion> }
 
 pub fn Paper.new(given: Problem, picks: [Pick]) -> Paper {
   claim is_grade_of(result.grade, given, picks)
-  claim result.steps == marking.replay(given, picks).steps
-  claim evidence.is_fair_blame(result.blamed, diagnosis.suspects(given.policy), result.steps)
+  claim result.problem == given and result.replayed == marking.replay(given, picks)
+  claim evidence.is_fair_blame(
+    result.blamed,
+    diagnosis.suspects(given.policy),
+    result.replayed.steps,
+  )
 
   // Nobody gets full marks without finishing, or is denied them without a slip.
   claim (result.grade.mark.right == result.grade.out_of)
@@ -42,7 +46,8 @@ pub fn Paper.new(given: Problem, picks: [Pick]) -> Paper {
 
   replayed = marking.replay(given, picks)
   grade = Grade { mark: replayed.mark(), out_of: picks.size + replayed.steps_left() }
-  Paper { grade, blamed: diagnosis.blame(given.policy, replayed.steps), steps: replayed.steps }
+  blamed = diagnosis.blame(given.policy, replayed.steps)
+  Paper { problem: given, replayed, grade, blamed }
 }
 
 pub spec fn is_grade_of(grade: Grade, given: Problem, picks: [Pick]) -> Bool {
