@@ -1,5 +1,4 @@
 // An attempt: its timeline, the next decision, and what the earlier ones have shown.
-import notices
 import widgets/shortcuts
 import ../../../share/problem { Pick }
 import ../../../src/tutor/board { Board }
@@ -8,14 +7,7 @@ import ../decisions { PolicyRule }
 import ../timeline { Timeline }
 import ./choices { Choices, Feedback }
 import ./debrief { Debrief }
-
-pub data Answer { step: Int, pick: Pick }
-
-// Why the page has stopped taking picks.
-table Hold | notice: Str {
-  too_soon | "A pick came too soon, and wasn't saved."
-  failed   | "Your last pick may not have been saved."
-}
+import ./pacing { Answer, Hold, pacing }
 
 // The children are its heading.
 pub view Workbench(
@@ -36,62 +28,25 @@ pub view Workbench(
   }
 
   var listener = shortcuts.Listener()
-
-  // Once a pick is lost, her next would answer the wrong step. So she has to see that first.
-  var hold: Hold? = none
-
-  // Any pick is too soon until this one has been saved, and its verdict has had time to be seen.
-  var latest: Answer? = none
-  live is_saving = @latest?.step == board.decisions.size
-
-  fn choose(pick: Pick) {
-    if @hold is not none { return }
-    if @latest is not none {
-      @hold = :too_soon
-    } else if @choices.has(pick) {
-      @latest = Answer { step: board.decisions.size, pick }
-    }
-  }
-
-  // This is a task, since Stet silently drops presses on a button whose handler is still saving.
-  task save {
-    restart on @latest
-
-    answer = @latest else return
-    on_exit(() => { @latest = none })
-    await on.answer(answer) catch error {
-      @hold = :failed
-      fail error
-    }
-
-    Window.scroll_into_view("verdict")
-    await sleep(500ms)
-  }
-
-  // Stet drops a click if someone else's change has just moved its button, and gives this notice.
-  task hold_after_dropped_click {
-    run while notices.all.any(it => it.kind == :unsaved_work)
-
-    if not @choices.is_empty() { @hold = :failed }
-  }
-
-  // The server draws a visit's first screen, where picks would be lost until the script has come.
-  var has_script = false
-  task start { @has_script = true }
+  live pace = pacing(
+    board.decisions.size,
+    @choices,
+    on.answer: await on.answer(value),
+    on.saved: Window.scroll_into_view("verdict"),
+  )
 
   <div
     class="stack workbench"
-    class.held={@hold is not none}
+    class.held={@pace.hold is not none}
     role="presentation"
     on.keydown={
-      if not event.repeat and @listener.press(event, @commands) is some(pick) { choose(pick) }
+      if not event.repeat and @listener.press(event, @commands) is some(pick) {
+        @pace.hear_pick(pick)
+      }
     }
-    on.keydown.escape={@hold = none}
-    // A verdict can move the choices, so a pick that's too soon may land anywhere.
+    on.keydown.escape={@pace.dismiss()}
     data-allow-double-press=""
-    on.click={
-      if @latest is not none and not @is_saving and not @choices.is_empty() { @hold = :too_soon }
-    }
+    on.click={@pace.hear_click()}
   >
     <header class="row">
       <hgroup>children()</hgroup>
@@ -99,13 +54,13 @@ pub view Workbench(
     </header>
     <PolicyRule given={board.problem}/>
     <div class="card"><Timeline board={board}/></div>
-    if may_answer and @has_script {
+    if may_answer and @pace.has_script {
       if board.question is some(question) {
         <Choices
           board={board}
           question={question}
-          saving={if @is_saving { @latest?.pick } else { none }}
-          on.pick={choose(value)}
+          saving={@pace.saving}
+          on.pick={@pace.hear_pick(value)}
         />
       }
       <div id="verdict" class="verdict" role="status">
@@ -118,7 +73,9 @@ pub view Workbench(
         }
       </div>
     }
-    if @hold is some(reason) { <HoldNotice reason={reason} on.dismiss={@hold = none}/> }
+    if @pace.hold is some(reason) {
+      <HoldNotice reason={reason} on.dismiss={@pace.dismiss()}/>
+    }
     <Debrief board={board} is_over={board.mark.is_done or not may_answer}/>
   </div>
 }
