@@ -1,6 +1,7 @@
-// The next decision's buttons, and the verdict on the last one.
+// The next decision's buttons and keys, and the verdict on the last one.
 import icons { Icon }
-import ../../../share/problem { Pick }
+import widgets/shortcuts
+import ../../../share/problem { Pick, Problem }
 import ../../../src/tutor/board { Board, Decision, Question }
 import ../timeline { Token, color_of }
 
@@ -45,6 +46,19 @@ pub view Choices(board: Board, question: Question, saving: Pick?, on.pick: Pick)
       <span class="facts"><b>"Run nothing"</b><small>" and wait"</small></span>
     </button>
   </div>
+}
+
+// A finished process keeps its key, so that a double press which finishes it is heard too.
+pub fn keys_for(given: Problem) -> List<shortcuts.Command<Pick>> {
+  List.filled_by(given.processes.size, place => command_for(:run(place))) + [command_for(:idle)]
+}
+
+fn command_for(pick: Pick) -> shortcuts.Command<Pick> {
+  shortcuts.Command {
+    id: pick,
+    label: pick.label(),
+    keys: pick.label().first_bytes(1).lower_ascii(),
+  }
 }
 
 pub view Feedback(decision: Decision) {

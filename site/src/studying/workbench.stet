@@ -1,32 +1,14 @@
-// An attempt: its timeline, the next decision, and what the earlier ones have shown.
+// An attempt that its student can answer, by its buttons or by their keys.
 import widgets/shortcuts
-import ../../../share/problem { Pick }
 import ../../../src/tutor/board { Board }
-import ../../../src/tutor/marking { Mark }
-import ../decisions { PolicyRule }
-import ../timeline { Timeline }
-import ./choices { Choices, Feedback }
-import ./debrief { Debrief }
+import ./attempt_layout { AttemptLayout, Score }
+import ./choices { Choices, Feedback, keys_for }
 import ./pacing { Answer, Hold, pacing }
 
 // The children are its heading.
-pub view Workbench(
-  board: Board,
-  may_answer: Bool,
-  children: view(),
-  score: view(Mark) = view(mark) { <Score mark={mark}/> },
-  on.answer: Answer,
-) {
+pub view Workbench(board: Board, may_answer: Bool, children: view(), on.answer: Answer) {
   live choices = if may_answer and board.question is some(it) { copy it.choices } else { [] }
-
-  // A finished process keeps its key, so that a double press which finishes it is heard too.
-  live commands = if @choices.is_empty() {
-    []
-  } else {
-    List.filled_by(board.problem.processes.size, place => command_for(:run(place)))
-      + [command_for(:idle)]
-  }
-
+  live commands = if @choices.is_empty() { [] } else { keys_for(board.problem) }
   var listener = shortcuts.Listener()
   live pace = pacing(
     board.decisions.size,
@@ -35,8 +17,9 @@ pub view Workbench(
     on.saved: Window.scroll_into_view("verdict"),
   )
 
-  <div
-    class="stack workbench"
+  <AttemptLayout
+    board={board}
+    is_over={board.mark.is_done or not may_answer}
     class.held={@pace.hold is not none}
     role="presentation"
     on.keydown={
@@ -45,15 +28,12 @@ pub view Workbench(
       }
     }
     on.keydown.escape={@pace.dismiss()}
+    // A click that comes too soon has to be heard to be reported.
     data-allow-double-press=""
     on.click={@pace.hear_click()}
   >
-    <header class="row">
-      <hgroup>children()</hgroup>
-      score(board.mark)
-    </header>
-    <PolicyRule given={board.problem}/>
-    <div class="card"><Timeline board={board}/></div>
+    view heading() { children() }
+    view score() { <Score mark={board.mark}/> }
     if may_answer and @pace.has_script {
       if board.question is some(question) {
         <Choices
@@ -76,18 +56,7 @@ pub view Workbench(
     if @pace.hold is some(reason) {
       <HoldNotice reason={reason} on.dismiss={@pace.dismiss()}/>
     }
-    <Debrief board={board} is_over={board.mark.is_done or not may_answer}/>
-  </div>
-}
-
-// A student's mark is out of the steps that she has answered.
-pub view Score(mark: Mark) {
-  if mark.answered > 0 {
-    <p class="score end">
-      <strong>"{mark.right} / {mark.answered}"</strong>
-      if mark.is_done { " final mark" } else { " so far" }
-    </p>
-  }
+  </AttemptLayout>
 }
 
 // It doesn't take the focus, or else a pick that's made with Enter would dismiss it.
@@ -105,12 +74,4 @@ view HoldNotice(reason: Hold, on.dismiss) {
       "Dismiss"
     </button>
   </div>
-}
-
-fn command_for(pick: Pick) -> shortcuts.Command<Pick> {
-  shortcuts.Command {
-    id: pick,
-    label: pick.label(),
-    keys: pick.label().first_bytes(1).lower_ascii(),
-  }
 }

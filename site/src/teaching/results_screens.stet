@@ -6,7 +6,7 @@ import ../../../src/tutor/hardest { HardDecision, HardSituation }
 import ../decisions { SolutionCard, policy_name }
 import ../layout { BackLink, Shell }
 import ../names { PersonName, isolated }
-import ../studying/workbench { Score, Workbench }
+import ../studying/attempt_layout { AttemptLayout, Score }
 import ./insights { CommonConfusions, GradeChip }
 
 view ResultsScreen(id: Text) at "/exercises/{id}/results" in Shell {
@@ -149,19 +149,21 @@ view ReviewScreen(id: Text, student_id: Text) at "/exercises/{id}/results/{stude
   live review = await Server.results.of_student(id, student_id)
 
   <title>"{isolated(@review.student)}: {@review.title}"</title>
-  <Workbench board={@review.board} may_answer={false} on.answer={}>
-    <BackLink href="/exercises/{id}/results" label={@review.title}/>
-    <h1><PersonName name={@review.student}/></h1>
-    <p>
-      {@review.email}
-      if @review.version is some(number) { " · version {number}" }
-    </p>
-    view score(mark) {
-      if mark.is_done {
-        <Score mark={mark}/>
+  <AttemptLayout board={@review.board} is_over>
+    view heading() {
+      <BackLink href="/exercises/{id}/results" label={@review.title}/>
+      <h1><PersonName name={@review.student}/></h1>
+      <p>
+        {@review.email}
+        if @review.version is some(number) { " · version {number}" }
+      </p>
+    }
+    view score() {
+      if @review.grade.mark.is_done {
+        <Score mark={@review.grade.mark}/>
       } else {
         <p class="score end"><GradeChip grade={@review.grade}/></p>
       }
     }
-  </Workbench>
+  </AttemptLayout>
 }
