@@ -19,6 +19,7 @@ pub fn StudentWork.new(
   exercise_ids: [Text],
 ) -> StudentWork {
   proved require every id in exercise_ids { access.is_published(db, id) }
+  claim if every id in exercise_ids { access.is_author_of(db, user, id) } { succeeds }
   claim if succeeds {
     result.papers.size == exercise_ids.size
       and every i, id in exercise_ids { is_her_paper(db, id, student_id, result.papers[i]) }
